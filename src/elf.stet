@@ -1,0 +1,229 @@
+// Reads what a little-endian ELF file, of 32 or 64 bits, says about its writable data. Addresses
+// are the file's own, to which the loader adds a different base in each process.
+import cursor { Cursor }
+import ./spans { Address, Alignment, Span }
+
+pub table Problem | message: LogLine {
+  not_elf         | "it isn't an ELF file"
+  big_endian      | "it's for a big-endian machine"
+  not_loadable    | "it isn't a shared library or a program"
+  no_sections     | "its section headers have been removed"
+  no_data         | "it has no writable data"
+  truncated       | "it's cut short, or a table in it is damaged"
+  bad_segment     | "one of its segments is damaged"
+  bad_section     | "one of its sections is damaged"
+}
+
+// A part of the file that the loader maps. What's past the first `file_size` bytes is zeros.
+pub data Segment {
+  span: Span,
+  file_offset: Address,
+  file_size: Address,
+  is_writable: Bool,
+  is_executable: Bool,
+}
+
+// A writable section, such as .data or .bss.
+pub data Section { name: Text, span: Span, alignment: Alignment, is_zero_filled: Bool }
+
+pub data Library {
+  segments: List<Segment>,  // in order of address
+  relro: Span?,             // what the loader makes read-only once it has relocated it
+  sections: List<Section>,  // in order of address, and each inside a writable segment
+}
+
+// The values that the ELF specification gives to the fields that are read here.
+const et_exec = 2
+const et_dyn = 3
+const pt_load = 1
+const pt_gnu_relro = 0x6474_e552
+const pf_x = 1
+const pf_w = 2
+const sht_nobits = 8
+const shf_write = 1
+const shf_alloc = 2
+const shf_tls = 0x400
+
+table Class | word_size: Int | segment_header_size: Int | section_header_size: Int {
+  elf32     | 4              | 32                       | 40
+  elf64     | 8              | 56                       | 64
+}
+
+data FileHeader {
+  class: Class,
+  segments_offset: Address,
+  sections_offset: Address,
+  segment_count: Int,
+  section_count: Int,
+  names_index: Int,
+}
+
+data SectionHeader {
+  name_offset: Int,
+  kind: Int,
+  flags: u64,
+  address: u64,
+  offset: u64,
+  size: u64,
+  link: Int,
+  alignment: u64,
+}
+
+fn word(edit fields: Cursor, class: Class) -> u64 {
+  match class {
+    :elf32 => fields.le32()
+    :elf64 => fields.le64()
+  }
+}
+
+fn address_of(number: u64) -> Address? { Address.of(try Int.of(number)) }
+
+fn span_of(start: u64, size: u64) -> Span? { Span.sized(try Int.of(start), try Int.of(size)) }
+
+// Returns the text that starts at this offset of a string table.
+fn name_at(names: [u8], offset: Int) -> Text {
+  rest = names.slice(offset, names.size) else fail Problem.truncated
+  (name, some(_)) = rest.cut(0) else fail Problem.truncated
+  name.utf8_lossy()
+}
+
+fn parse_file_header(bytes: [u8]) -> FileHeader {
+  [0x7f, 'E', 'L', 'F', bits, byte_order, ..] = bytes else fail Problem.not_elf
+  class: Class = match bits {
+    1 => :elf32
+    2 => :elf64
+    else => fail Problem.not_elf
+  }
+
+  if byte_order != 1 { fail Problem.big_endian }
+
+  var fields = cursor.new(bytes)
+  _ = fields.bytes(16)
+  kind = fields.le16()
+  if kind != et_dyn and kind != et_exec { fail Problem.not_loadable }
+
+  _ = fields.bytes(6 + class.word_size)  // the machine, the version and the entry point
+  segments_offset = address_of(word(edit fields, class)) else fail Problem.truncated
+  sections_offset = address_of(word(edit fields, class)) else fail Problem.truncated
+  _ = fields.bytes(8)  // the flags and two sizes
+  segment_count = fields.le16()
+  _ = fields.le16()
+  section_count = fields.le16()
+  if section_count == 0 { fail Problem.no_sections }
+
+  names_index = fields.le16()
+  FileHeader { class, segments_offset, sections_offset, segment_count, section_count, names_index }
+}
+
+// Returns the loaded segments, and the part of them that's read-only after relocation.
+fn parse_segments(bytes: [u8], class: Class) -> (List<Segment>, Span?) {
+  var segments = List<Segment>(), relro: Span? = none
+  for entry in bytes.chunks(class.segment_header_size) {
+    var fields = cursor.new(entry)
+    kind = fields.le32()
+    early_flags: u32? = if class == :elf64 { fields.le32() } else { none }
+    offset = word(edit fields, class)
+    address = word(edit fields, class)
+    _ = word(edit fields, class)  // the physical address
+    size_in_file = word(edit fields, class)
+    size = word(edit fields, class)
+    flags = early_flags else fields.le32()
+    if size == 0 or (kind != pt_load and kind != pt_gnu_relro) { continue }
+
+    span = span_of(address, size) else fail Problem.bad_segment
+    if kind == pt_gnu_relro {
+      relro = span
+      continue
+    }
+
+    if size_in_file > size or segments.last() is some(last) and last.span.end > span.start {
+      fail Problem.bad_segment
+    }
+
+    segments.push(Segment {
+      span,
+      file_offset: address_of(offset) else fail Problem.bad_segment,
+      file_size: address_of(size_in_file) else fail Problem.bad_segment,
+      is_writable: (flags & pf_w) != 0,
+      is_executable: (flags & pf_x) != 0,
+    })
+  }
+
+  (segments, relro)
+}
+
+fn parse_section_header(entry: [u8], class: Class) -> SectionHeader {
+  var fields = cursor.new(entry)
+  name_offset = fields.le32()
+  kind = fields.le32()
+  flags = word(edit fields, class)
+  address = word(edit fields, class)
+  offset = word(edit fields, class)
+  size = word(edit fields, class)
+  link = fields.le32()
+  _ = fields.le32()
+  alignment = word(edit fields, class)
+  SectionHeader { name_offset, kind, flags, address, offset, size, link, alignment }
+}
+
+// .tbss only describes each thread's own memory, and shares its addresses with the next section.
+fn SectionHeader.is_writable_data(self) -> Bool {
+  is_tbss = @kind == sht_nobits and (@flags & shf_tls) != 0
+  (@flags & shf_alloc) != 0 and (@flags & shf_write) != 0 and @size > 0 and not is_tbss
+}
+
+fn writable_sections(headers: [SectionHeader], names: [u8], segments: [Segment]) -> List<Section> {
+  var sections = List<Section>()
+  for header in headers {
+    if not header.is_writable_data() { continue }
+
+    span = span_of(header.address, header.size) else fail Problem.bad_section
+
+    // The format writes "no alignment" as either 0 or 1.
+    alignment = max(address_of(header.alignment) else fail Problem.bad_section, 1)
+    is_mapped = segments.any(segment => segment.is_writable and segment.span.covers(span))
+    if not alignment.is_power_of_two() or not is_mapped { fail Problem.bad_section }
+
+    name = name_at(names, header.name_offset)
+    sections.push(Section { name, span, alignment, is_zero_filled: header.kind == sht_nobits })
+  }
+
+  if sections.is_empty() { fail Problem.no_data }
+
+  sections.sort_by(section => section.span.start)
+  for at in 1..sections.size {
+    if sections[at - 1].span.end > sections[at].span.start { fail Problem.bad_section }
+  }
+
+  sections
+}
+
+// Reads a file of `file_size` bytes. `read_at(offset, size)` is only asked for the tables, since a
+// library with its debugging information can be gigabytes long.
+pub fn parse<E>(file_size: Size, read_at: fn(Int, Int) -> List<u8> fails E) -> Library {
+  parse_tables(file_size, (offset, size) => {
+    if size > file_size - offset { fail Problem.truncated }
+    read_at(offset, size)
+  }) catch cursor.Error(_) {
+    fail Problem.truncated
+  }
+}
+
+fn contents<E>(header: SectionHeader, read_at: fn(Int, Int) -> List<u8> fails E) -> List<u8> {
+  offset = address_of(header.offset) else fail Problem.truncated
+  read_at(offset, address_of(header.size) else fail Problem.truncated)
+}
+
+fn parse_tables<E>(file_size: Size, read_at: fn(Int, Int) -> List<u8> fails E) -> Library {
+  file = parse_file_header(read_at(0, min(file_size, 64)))
+  class = file.class
+  segment_table = read_at(file.segments_offset, file.segment_count * class.segment_header_size)
+  (segments, relro) = parse_segments(segment_table, class)
+
+  section_table = read_at(file.sections_offset, file.section_count * class.section_header_size)
+  headers =
+    section_table.chunks(class.section_header_size).map(entry => parse_section_header(entry, class))
+  names = contents(headers.get(file.names_index) else fail Problem.truncated, read_at)
+  sections = writable_sections(headers, names, segments)
+  Library { segments, relro, sections }
+}

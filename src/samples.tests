@@ -1,0 +1,67 @@
+// Writes small ELF files for the tests. Each has code on page 0, .data.rel.ro on page 1, .data from
+// 0x2000 to 0x4800, and .bss from there to 0x7000. The data is a page lower in the file.
+
+pub data Sample { word_size: Int = 8 }
+
+// A section's header and its bytes. Only a table has any bytes in the file.
+data Part {
+  name: Text,
+  kind: Int,
+  flags: Int = 0,
+  address: Int = 0,
+  size: Int = 0,
+  bytes: List<u8> = [],
+}
+
+// Writes each (size, value) with its lowest byte first.
+fn packed(fields: [(Int, Int)]) -> List<u8> {
+  fields.flat_map(((size, value)) => copy u64(value).le_bytes()[..size])
+}
+
+fn Sample.segment(self, kind: Int, flags: Int, at: Int, file_size: Int, size: Int) -> List<u8> {
+  place = [max(at - 0x1000, 0), at, at, file_size, size].map(value => (@word_size, value))
+  if @word_size == 8 {
+    packed([(4, kind), (4, flags)]) + packed(place) + packed([(8, 0x1000)])
+  } else {
+    packed([(4, kind)]) + packed(place) + packed([(4, flags), (4, 0x1000)])
+  }
+}
+
+fn Sample.parts(self) -> List<Part> {
+  [
+    Part { name: "", kind: 0 },
+    Part { name: ".text", kind: 1, flags: 6, address: 0x400, size: 0x100 },
+    Part { name: ".tbss", kind: 8, flags: 0x403, address: 0x1f00, size: 0x40 },
+    Part { name: ".data.rel.ro", kind: 1, flags: 3, address: 0x1f00, size: 0x100 },
+    Part { name: ".data", kind: 1, flags: 3, address: 0x2000, size: 0x2800 },
+    Part { name: ".bss", kind: 8, flags: 3, address: 0x4800, size: 0x2800 },
+  ]
+}
+
+pub fn Sample.bytes(self) -> List<u8> {
+  word = @word_size
+  header_size = 40 + 3 * word
+  segments = @segment(1, 5, 0, 0x500, 0x500)
+    + @segment(1, 6, 0x1f00, 0x2900, 0x5100)
+    + @segment(0x6474_e552, 4, 0x1f00, 0x100, 0x100)
+
+  var parts = @parts()
+  names = parts.flat_map(part => concat([part.name, [0]])) + concat([".shstrtab", [0]])
+  parts.push(Part { name: ".shstrtab", kind: 3, bytes: names })
+
+  var body = copy segments, headers = List<u8>(), name_offset = 0
+  for part in parts {
+    headers += packed([(4, name_offset), (4, part.kind), (word, part.flags), (word, part.address)])
+    headers += packed([(word, header_size + body.size), (word, max(part.size, part.bytes.size))])
+    headers += packed([(4, parts.size - 2), (4, 0), (word, 32), (word, 0)])
+    body += part.bytes
+    name_offset += part.name.size + 1
+  }
+
+  packed([(4, 0x464c_457f), (1, word / 4), (1, 1), (2, 1), (8, 0), (2, 3), (2, 62), (4, 1)])
+    + packed([(word, 0), (word, header_size), (word, header_size + body.size), (4, 0)])
+    + packed([(2, header_size), (2, segments.size / 3), (2, 3), (2, headers.size / parts.size)])
+    + packed([(2, parts.size), (2, parts.size - 1)])
+    + body
+    + headers
+}
