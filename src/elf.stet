@@ -12,6 +12,7 @@ pub table Problem | message: LogLine {
   truncated       | "it's cut short, or a table in it is damaged"
   bad_segment     | "one of its segments is damaged"
   bad_section     | "one of its sections is damaged"
+  bad_symbol      | "one of its symbols isn't inside its section"
 }
 
 // A part of the file that the loader maps. What's past the first `file_size` bytes is zeros.
@@ -26,10 +27,20 @@ pub data Segment {
 // A writable section, such as .data or .bss.
 pub data Section { name: Text, span: Span, alignment: Alignment, is_zero_filled: Bool }
 
+// A name for some bytes of a writable section.
+pub data Symbol {
+  name: Text,
+  source_file: Text?,  // only known for a static variable
+  span: Span,
+}
+
 pub data Library {
   segments: List<Segment>,  // in order of address
   relro: Span?,             // what the loader makes read-only once it has relocated it
   sections: List<Section>,  // in order of address, and each inside a writable segment
+  symbols: List<Symbol>,
+  is_stripped: Bool,           // if so, `symbols` has only the exported ones
+  relocations: List<Address>,  // where the loader writes, in order
 }
 
 // The values that the ELF specification gives to the fields that are read here.
@@ -39,14 +50,23 @@ const pt_load = 1
 const pt_gnu_relro = 0x6474_e552
 const pf_x = 1
 const pf_w = 2
+const sht_symtab = 2
+const sht_rela = 4
 const sht_nobits = 8
+const sht_rel = 9
+const sht_dynsym = 11
+const sht_relr = 19
 const shf_write = 1
 const shf_alloc = 2
 const shf_tls = 0x400
+const stb_local = 0
+const stt_file = 4
+const stt_tls = 6
 
-table Class | word_size: Int | segment_header_size: Int | section_header_size: Int {
-  elf32     | 4              | 32                       | 40
-  elf64     | 8              | 56                       | 64
+table Class | word_size: Int | segment_header_size: Int | section_header_size: Int
+    | symbol_size: Int {
+  elf32 | 4 | 32 | 40 | 16
+  elf64 | 8 | 56 | 64 | 24
 }
 
 data FileHeader {
@@ -68,6 +88,8 @@ data SectionHeader {
   link: Int,
   alignment: u64,
 }
+
+data SymbolEntry { name_offset: Int, info: u8, section_index: Int, address: u64, size: u64 }
 
 fn word(edit fields: Cursor, class: Class) -> u64 {
   match class {
@@ -198,6 +220,77 @@ fn writable_sections(headers: [SectionHeader], names: [u8], segments: [Segment])
   sections
 }
 
+fn parse_symbol_entry(entry: [u8], class: Class) -> SymbolEntry {
+  var fields = cursor.new(entry)
+  name_offset = fields.le32()
+  early_place: (u64, u64)? = if class == :elf32 { (fields.le32(), fields.le32()) } else { none }
+  info = fields.u8()
+  _ = fields.u8()  // the visibility
+  section_index = fields.le16()
+  (address, size) = early_place else (fields.le64(), fields.le64())
+  SymbolEntry { name_offset, info, section_index, address, size }
+}
+
+fn parse_symbols(bytes: [u8], names: [u8], headers: [SectionHeader], class: Class) -> List<Symbol> {
+  var symbols = List<Symbol>(), current_file = ""
+  for entry_bytes in bytes.chunks(class.symbol_size) {
+    entry = parse_symbol_entry(entry_bytes, class)
+    kind = entry.info & 0xf
+
+    // Each source file's entry comes before its static variables.
+    if kind == stt_file { current_file = name_at(names, entry.name_offset) }
+
+    // An index that's past the headers has a special meaning, such as an absolute value.
+    header = headers.get(entry.section_index) else continue
+    if not header.is_writable_data() or entry.size == 0 or kind == stt_tls { continue }
+
+    span = span_of(entry.address, entry.size) else fail Problem.bad_symbol
+    section = span_of(header.address, header.size) else fail Problem.bad_section
+    if not section.covers(span) { fail Problem.bad_symbol }
+
+    is_static = (entry.info >> 4) == stb_local and not current_file.is_empty()
+    source_file: Text? = if is_static { current_file } else { none }
+    symbols.push(Symbol { name: name_at(names, entry.name_offset), source_file, span })
+  }
+
+  symbols
+}
+
+// An entry of a REL or RELA table starts with its address and its type, which is 0 if it's unused.
+fn parse_relocations(bytes: [u8], entry_words: Int, class: Class) -> List<Address> {
+  require entry_words >= 2
+
+  var addresses = List<Address>()
+  for entry in bytes.chunks(entry_words * class.word_size) {
+    var fields = cursor.new(entry)
+    address = address_of(word(edit fields, class)) else fail Problem.truncated
+    if word(edit fields, class) != 0 { addresses.push(address) }
+  }
+
+  addresses
+}
+
+// In a RELR table, an even word is an address. An odd one has a bit for each of the next words.
+fn parse_packed_relocations(bytes: [u8], class: Class) -> List<Address> {
+  var addresses = List<Address>(), fields = cursor.new(bytes), next = 0
+  while not fields.is_at_end() {
+    entry = word(edit fields, class)
+    if (entry & 1) == 0 {
+      address = address_of(entry) else fail Problem.truncated
+      addresses.push(address)
+      next = address + class.word_size
+      continue
+    }
+
+    for bit in 1..8 * class.word_size {
+      if ((entry >> bit) & 1) != 0 { addresses.push(Address.of(next) else fail Problem.truncated) }
+      next += class.word_size
+    }
+  }
+
+  addresses
+}
+
 // Reads a file of `file_size` bytes. `read_at(offset, size)` is only asked for the tables, since a
 // library with its debugging information can be gigabytes long.
 pub fn parse<E>(file_size: Size, read_at: fn(Int, Int) -> List<u8> fails E) -> Library {
@@ -214,6 +307,28 @@ fn contents<E>(header: SectionHeader, read_at: fn(Int, Int) -> List<u8> fails E)
   read_at(offset, address_of(header.size) else fail Problem.truncated)
 }
 
+fn read_relocations<E>(
+  headers: [SectionHeader],
+  class: Class,
+  read_at: fn(Int, Int) -> List<u8> fails E,
+) -> List<Address> {
+  var addresses = List<Address>()
+  for header in headers {
+    // The loader never sees a table that isn't mapped, such as one that --emit-relocs keeps.
+    if (header.flags & shf_alloc) == 0 { continue }
+
+    match header.kind {
+      elf.sht_rel => addresses += parse_relocations(contents(header, read_at), 2, class)
+      elf.sht_rela => addresses += parse_relocations(contents(header, read_at), 3, class)
+      elf.sht_relr => addresses += parse_packed_relocations(contents(header, read_at), class)
+      else => {}
+    }
+  }
+
+  addresses.sort()
+  addresses
+}
+
 fn parse_tables<E>(file_size: Size, read_at: fn(Int, Int) -> List<u8> fails E) -> Library {
   file = parse_file_header(read_at(0, min(file_size, 64)))
   class = file.class
@@ -225,5 +340,14 @@ fn parse_tables<E>(file_size: Size, read_at: fn(Int, Int) -> List<u8> fails E) -
     section_table.chunks(class.section_header_size).map(entry => parse_section_header(entry, class))
   names = contents(headers.get(file.names_index) else fail Problem.truncated, read_at)
   sections = writable_sections(headers, names, segments)
-  Library { segments, relro, sections }
+
+  full_table = headers.first_where(header => header.kind == sht_symtab)
+  var symbols = List<Symbol>()
+  if (full_table else headers.first_where(header => header.kind == sht_dynsym)) is some(header) {
+    symbol_names = contents(headers.get(header.link) else fail Problem.truncated, read_at)
+    symbols = parse_symbols(contents(header, read_at), symbol_names, headers, class)
+  }
+
+  relocations = read_relocations(headers, class, read_at)
+  Library { segments, relro, sections, symbols, is_stripped: full_table is none, relocations }
 }

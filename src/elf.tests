@@ -4,6 +4,15 @@ fn parse_bytes(bytes: [u8]) -> Library {
   parse(bytes.size, (offset, size) => copy bytes[offset..offset + size])
 }
 
+fn full_sample(word_size: Int) -> Sample {
+  Sample {
+    word_size,
+    variables: [("a.c:count", 0x2000, 4), ("ring", 0x4800, 0x2800), ("marker", 0x2004, 0)],
+    relocations: [0x3000, 0x1f00],
+    packed_relocations: [0x2100, 0b1011, 0b11],
+  }
+}
+
 fn with_byte(at: Int, byte: u8) -> List<u8> {
   var bytes = Sample {}.bytes()
   bytes[at] = byte
@@ -31,11 +40,33 @@ test "reads the segments and the writable sections, of 32 or 64 bits" {
   }
 }
 
+test "reads the variables, and leaves out functions, thread-locals and names with no bytes" {
+  library = parse_bytes(full_sample(each(4, 8)).bytes())
+  expect not library.is_stripped
+  expect library.symbols == [
+    Symbol { name: "count", source_file: "a.c", span: Span { start: 0x2000, end: 0x2004 } },
+    Symbol { name: "ring", source_file: none, span: Span { start: 0x4800, end: 0x7000 } },
+  ]
+}
+
+test "a stripped library still has its exported variables" {
+  library = parse_bytes(Sample { variables: [("ring", 0x4800, 8)], is_stripped: true }.bytes())
+  expect library.is_stripped and library.symbols.map(symbol => symbol.name) == ["ring"]
+}
+
+test "reads plain and packed relocations" {
+  expect parse_bytes(full_sample(8).bytes()).relocations
+    == [0x1f00, 0x2100, 0x2108, 0x2118, 0x2300, 0x3000]
+  expect parse_bytes(full_sample(4).bytes()).relocations
+    == [0x1f00, 0x2100, 0x2104, 0x210c, 0x2180, 0x3000]
+}
+
 test "says what's wrong with a file that it can't use" {
   expect parse_bytes(each("", "#!/bin/sh\n")) fails Problem.not_elf
   expect parse_bytes(with_byte(5, 2)) fails Problem.big_endian
   expect parse_bytes(with_byte(16, 1)) fails Problem.not_loadable
   expect parse_bytes(with_byte(60, 0)) fails Problem.no_sections
+  expect parse_bytes(Sample { variables: [("long", 0x47ff, 2)] }.bytes()) fails Problem.bad_symbol
 
   data_segment = 64 + 56
   expect parse_bytes(with_byte(data_segment + 4, 4)) fails Problem.bad_section      // read-only
@@ -43,12 +74,12 @@ test "says what's wrong with a file that it can't use" {
 }
 
 test "a file that's cut short anywhere is refused" {
-  bytes = Sample {}.bytes()
+  bytes = full_sample(each(4, 8)).bytes()
   for size in 6..bytes.size { expect parse_bytes(bytes[..size]) fails Problem.truncated }
 }
 
 test "a file with a damaged byte is refused, or its sections are still in its segments" {
-  bytes = Sample {}.bytes()
+  bytes = full_sample(each(4, 8)).bytes()
   for at in 0..bytes.size {
     for byte in [u8(0), 1, 0x7f, 0xff] {
       var damaged = copy bytes

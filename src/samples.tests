@@ -1,7 +1,14 @@
 // Writes small ELF files for the tests. Each has code on page 0, .data.rel.ro on page 1, .data from
 // 0x2000 to 0x4800, and .bss from there to 0x7000. The data is a page lower in the file.
 
-pub data Sample { word_size: Int = 8 }
+pub data Sample {
+  word_size: Int = 8,
+  // Each has a name, an address and a size. One that's named "a.c:count" is static in a.c.
+  variables: List<(Text, Int, Int)> = [],
+  relocations: List<Int> = [],
+  packed_relocations: List<Int> = [],  // the words of a RELR table
+  is_stripped: Bool = false,
+}
 
 // A section's header and its bytes. Only a table has any bytes in the file.
 data Part {
@@ -27,7 +34,52 @@ fn Sample.segment(self, kind: Int, flags: Int, at: Int, file_size: Int, size: In
   }
 }
 
+fn Sample.symbol(self, name: Int, info: Int, section: Int, at: Int, size: Int) -> List<u8> {
+  if @word_size == 8 {
+    packed([(4, name), (2, info), (2, section), (8, at), (8, size)])
+  } else {
+    packed([(4, name), (4, at), (4, size), (2, info), (2, section)])
+  }
+}
+
+// Returns the symbols and their names. The first three aren't variables in writable sections.
+fn Sample.symbol_tables(self) -> (List<u8>, List<u8>) {
+  var symbols = @symbol(0, 0, 0, 0, 0) + @symbol(0, 0x12, 1, 0x400, 16) + @symbol(0, 0x16, 2, 0, 4)
+  var names: List<u8> = [0]
+  for (label, at, size) in @variables {
+    (before, after) = label.cut(':')
+    if after is not none {
+      symbols += @symbol(names.size, 4, 0xfff1, 0, 0)
+      names += concat([before, [0]])
+    }
+
+    section = if at < 0x2000 { 3 } else if at < 0x4800 { 4 } else { 5 }
+    symbols += @symbol(names.size, if after is none { 0x11 } else { 1 }, section, at, size)
+    names += concat([after else before, [0]])
+  }
+
+  (symbols, names)
+}
+
 fn Sample.parts(self) -> List<Part> {
+  word = @word_size
+  (symbols, names) = @symbol_tables()
+  relocations = if word == 8 {
+    Part {
+      name: ".rela.dyn",
+      kind: 4,
+      flags: 2,
+      bytes: @relocations.flat_map(at => packed([(8, at), (8, 8), (8, 0)])),
+    }
+  } else {
+    Part {
+      name: ".rel.dyn",
+      kind: 9,
+      flags: 2,
+      bytes: @relocations.flat_map(at => packed([(4, at), (4, 8)])),
+    }
+  }
+
   [
     Part { name: "", kind: 0 },
     Part { name: ".text", kind: 1, flags: 6, address: 0x400, size: 0x100 },
@@ -35,6 +87,15 @@ fn Sample.parts(self) -> List<Part> {
     Part { name: ".data.rel.ro", kind: 1, flags: 3, address: 0x1f00, size: 0x100 },
     Part { name: ".data", kind: 1, flags: 3, address: 0x2000, size: 0x2800 },
     Part { name: ".bss", kind: 8, flags: 3, address: 0x4800, size: 0x2800 },
+    relocations,
+    Part {
+      name: ".relr.dyn",
+      kind: 19,
+      flags: 2,
+      bytes: packed(@packed_relocations.map(entry => (word, entry))),
+    },
+    Part { name: ".symtab", kind: if @is_stripped { 11 } else { 2 }, bytes: symbols },
+    Part { name: ".strtab", kind: 3, bytes: names },
   ]
 }
 
