@@ -43,6 +43,12 @@ pub data Library {
   relocations: List<Address>,  // where the loader writes, in order
 }
 
+// Returns whether one of the loader's writes starts in these bytes.
+pub fn Library.relocates(self, span: Span) -> Bool {
+  next = @relocations.partition_point(address => address < span.start)
+  @relocations.get(next) is some(address) and span.has(address)
+}
+
 // The values that the ELF specification gives to the fields that are read here.
 const et_exec = 2
 const et_dyn = 3

@@ -1,5 +1,6 @@
 // Writes small ELF files for the tests. Each has code on page 0, .data.rel.ro on page 1, .data from
 // 0x2000 to 0x4800, and .bss from there to 0x7000. The data is a page lower in the file.
+import ./elf
 
 pub data Sample {
   word_size: Int = 8,
@@ -125,4 +126,9 @@ pub fn Sample.bytes(self) -> List<u8> {
     + packed([(2, parts.size), (2, parts.size - 1)])
     + body
     + headers
+}
+
+pub fn Sample.library(self) -> elf.Library {
+  bytes = @bytes()
+  elf.parse(bytes.size, (offset, size) => copy bytes[offset..offset + size])
 }
