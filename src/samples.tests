@@ -132,3 +132,17 @@ pub fn Sample.library(self) -> elf.Library {
   bytes = @bytes()
   elf.parse(bytes.size, (offset, size) => copy bytes[offset..offset + size])
 }
+
+// What /proc/PID/maps shows for a sample. `file` is the device, the inode and the path.
+pub fn loaded_maps(base: Int, file: Str) -> Text {
+  [
+    (0, 1, "r-xp 0 {file}"),
+    (1, 2, "r--p 0 {file}"),
+    (2, 5, "rw-p 1000 {file}"),
+    (5, 9, "rw-p 0 00:00 0 "),
+  ]
+    .map(
+      ((first, end, rest)) => "{(base + first * 4096).hex(8)}-{(base + end * 4096).hex(8)} {rest}\n"
+    )
+    .join("")
+}

@@ -1,0 +1,140 @@
+// Reads /proc/PID/maps, and finds where the process has loaded a library.
+import ./elf { Library, Segment }
+import ./spans { Address, PageSize, Span }
+
+pub data Mapping {
+  span: Span,
+  is_writable: Bool,
+  is_executable: Bool,
+  is_private: Bool,
+  file_offset: Int?,  // none if it's too large for any file, as a device's can be
+  device: u64,
+  inode: u64,
+  path: Text,
+}
+
+// Which file the library is. `path` has its links resolved.
+pub data FileIdentity { device: u64, inode: u64, path: Text }
+
+pub data BadLine { line: Text }
+
+fn hex(digits: Str?) -> Int? { (try digits).parse_digits(16) }
+
+// Packs the two numbers as stat does.
+fn device_number(major: u32, minor: u32) -> u64 {
+  (u64(major & 0xffff_f000) << 32)
+    | (u64(major & 0xfff) << 8)
+    | (u64(minor & 0xffff_ff00) << 12)
+    | u64(minor & 0xff)
+}
+
+// A line looks like "7f00-7f80 rw-p 00002000 fe:00 3262      /usr/lib/libc.so.6".
+fn parse_line(line: Str) -> Mapping? {
+  var fields = List<Str>(), rest = line
+  for _ in 0..5 {
+    (field, after) = rest.cut(' ')
+    fields.push(field)
+    rest = after else ""
+  }
+
+  (start, end) = fields[0].cut('-')
+  first = try hex(start)
+  [_, write, execute, sharing] = fields[1].bytes else return none
+  (major, minor) = fields[3].cut(':')
+  Mapping {
+    span: try Span.sized(first, (try hex(end)) - first),
+    is_writable: write == 'w',
+    is_executable: execute == 'x',
+    is_private: sharing == 'p',
+    file_offset: hex(fields[2]),
+    device: device_number(try u32.of(try hex(major)), try u32.of(try hex(minor))),
+    inode: try fields[4].to_u64(),
+    path: rest.trim_start(),
+  }
+}
+
+// Returns the mappings in order of address. It leaves out the kernel's, such as [vsyscall].
+pub fn parse(text: Str) -> List<Mapping> {
+  var mappings = List<Mapping>()
+  for line in text.split('\n') {
+    if line.is_empty() or line.ends_with(" [vsyscall]") { continue }
+    mappings.push(parse_line(line) else fail BadLine { line })
+  }
+
+  mappings
+}
+
+// On btrfs and overlayfs, maps can show another device than stat does, so the path will do instead.
+fn Mapping.is_of(self, file: FileIdentity) -> Bool {
+  @inode == file.inode and (@device == file.device or @path == file.path)
+}
+
+// Returns whether the process has a file that was at the library's path until it was replaced.
+pub fn has_older_copy(mappings: [Mapping], file: FileIdentity) -> Bool {
+  deleted = "{file.path} (deleted)"
+  mappings.any(mapping => mapping.path == deleted and not mapping.is_of(file))
+}
+
+fn mapping_at(mappings: [Mapping], address: Int) -> read Mapping? {
+  mapping = try mappings.get(mappings.partition_point(each => each.span.end <= address))
+  if mapping.span.has(address) { mapping } else { none }
+}
+
+// A process can map the file without loading it, as a debugger does. So this checks that every byte
+// of a writable segment is where the loader would put it. The mappings may be split or merged.
+fn has_data(
+  mappings: [Mapping],
+  file: FileIdentity,
+  library: Library,
+  segment: Segment,
+  base: Int,
+) -> Bool {
+  start = base + segment.span.start
+  var address = start, is_any_writable = false
+  while address < base + segment.span.end {
+    mapping = mapping_at(mappings, address) else return false
+    if not mapping.is_private { return false }
+
+    if address < start + segment.file_size {
+      expected_offset = segment.file_offset + mapping.span.start - start
+      if not mapping.is_of(file) or mapping.file_offset != expected_offset { return false }
+    }
+
+    if mapping.is_writable { is_any_writable = true }
+    address = mapping.span.end
+  }
+
+  is_any_writable or library.relro is some(relro) and relro.covers(segment.span)
+}
+
+fn is_loaded_at(mappings: [Mapping], file: FileIdentity, library: Library, base: Int) -> Bool {
+  library.segments.all(segment => {
+    if segment.is_writable { return has_data(mappings, file, library, segment, base) }
+
+    // Code needn't come from the file, since some programs move it to huge pages.
+    mapping = mapping_at(mappings, base + segment.span.start) else return false
+    mapping.is_executable or not segment.is_executable
+  })
+}
+
+// Returns the base address of each load of the library. With dlmopen there can be several.
+pub fn find_loads(
+  mappings: [Mapping],
+  file: FileIdentity,
+  library: Library,
+  page_size: PageSize,
+) -> List<Address> {
+  var bases = List<Address>()
+  for mapping in mappings {
+    if not mapping.is_of(file) { continue }
+
+    for segment in library.segments {
+      if mapping.file_offset != segment.file_offset.round_down(page_size) { continue }
+
+      base = Address.of(mapping.span.start - segment.span.start.round_down(page_size)) else continue
+      if is_loaded_at(mappings, file, library, base) { bases.push_unique(base) }
+    }
+  }
+
+  bases
+}
