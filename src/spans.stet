@@ -27,6 +27,10 @@ pub fn Span.first_page(self, page_size: PageSize) -> Address { @start / page_siz
 
 pub fn Span.last_page(self, page_size: PageSize) -> Address { (@end - 1) / page_size }
 
+pub fn Span.page_count(self, page_size: PageSize) -> Int {
+  @last_page(page_size) - @first_page(page_size) + 1
+}
+
 test "a span that ends on a boundary doesn't touch the next page" {
   expect Span { start: 4095, end: 8192 }.first_page(4096) == 0
   expect Span { start: 4095, end: 8192 }.last_page(4096) == 1
