@@ -1,7 +1,7 @@
 // Reads what a little-endian ELF file, of 32 or 64 bits, says about its writable data. Addresses
 // are the file's own, to which the loader adds a different base in each process.
 import cursor { Cursor }
-import ./spans { Address, Alignment, Span }
+import ./spans { Address, Alignment, PageSize, Span }
 
 pub table Problem | message: LogLine {
   not_elf         | "it isn't an ELF file"
@@ -24,6 +24,15 @@ pub data Segment {
   is_executable: Bool,
 }
 
+// Where the file's bytes end and the zeros begin.
+pub fn Segment.file_end(self) -> Int { @span.start + @file_size }
+
+// If the zeros begin partway through a page, the loader has to write them, which copies that page.
+pub fn Segment.cleared_page(self, page_size: PageSize) -> Int? {
+  if @file_end() == @span.end or @file_end() % page_size == 0 { return none }
+  @file_end() / page_size
+}
+
 // A writable section, such as .data or .bss.
 pub data Section { name: Text, span: Span, alignment: Alignment, is_zero_filled: Bool }
 
@@ -32,6 +41,11 @@ pub data Symbol {
   name: Text,
   source_file: Text?,  // only known for a static variable
   span: Span,
+}
+
+// Static variables in different files can have the same name, so theirs is written "net.c:retries".
+pub fn Symbol.label(self) -> Text {
+  if @source_file is some(file) { "{file}:{@name}" } else { @name }
 }
 
 pub data Library {

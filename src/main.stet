@@ -3,10 +3,13 @@ import cli
 import io
 import system
 import unix { FileInfo }
+import ./blocks { Blocks }
 import ./elf { Library }
 import ./maps { FileIdentity }
+import ./pagemap
 import ./proc { Pid, Survey }
 import ./report
+import ./suspects
 
 // Finds the variables that may be keeping a library's pages from being shared.
 type Command =
@@ -80,7 +83,11 @@ fn measure(chosen: [Pid], file: FileIdentity, library: Library) -> Survey {
 
 fn list_pages(named: cli.File, options: Pages) -> Text {
   (library, file) = open_library(named)
-  report.summary(measure(options.pids, file, library))
+  blocks = Blocks.of(library)
+  survey = measure(options.pids, file, library)
+  owners = pagemap.copies_by_owner(survey.loads)
+  pages = suspects.copied_pages(owners, survey.page_size, blocks, library)
+  report.costly_pages(survey, pages, blocks, library)
 }
 
 fn run(command: Command) {

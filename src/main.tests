@@ -82,6 +82,54 @@ test "measures every process with the library, or just those that are chosen" wi
   })
 }
 
+test "lists the costliest pages first, and a variable on every page that it touches"
+    with scenarios {
+  with_machine(() => {
+    start_helper(20, "cccc..")
+    start_helper(30, "cscc..")
+    expected = """
+      Measured 2 processes: 7 private copies of 4 pages, costing 28 KiB.
+      One write copies a whole page, so each variable below is only a suspect.
+
+      Page 0x1000: 2 copies, 8 KiB
+        ADDRESS  BYTES  SECTION       CLUE       SUSPECT
+        0x1f00     256  .data.rel.ro  relocated  handlers
+
+      Page 0x3000: 2 copies, 8 KiB
+        ADDRESS         BYTES  SECTION  CLUE  SUSPECT
+        0x2ff8        8 of 16  .data          session
+        0x3008   4088 of 6136  .data          prices
+
+      Page 0x4000: 2 copies, 8 KiB
+        The loader writes to this page, to clear the start of .bss.
+        ADDRESS         BYTES  SECTION  CLUE  SUSPECT
+        0x3008   2048 of 6136  .data          prices
+        0x4800              4  .bss           net.c:retries
+        0x4804   2044 of 6140  .bss           cache
+
+      Page 0x2000: 1 copy, 4 KiB
+        ADDRESS    BYTES  SECTION  CLUE  SUSPECT
+        0x2000         4  .data          frames
+        0x2004      4084  .data          palette
+        0x2ff8   8 of 16  .data          session
+
+      """
+    expect run_command("pages store.so") == CommandResult { stdout: expected }
+  })
+}
+
+test "a name within a larger variable is listed only on its own page, and is safe to print"
+    with scenarios {
+  with_machine(() => {
+    variables: List<(Text, Int, Int)> = [("whole", 0x2000, 0x2000), ("part\u{1b}", 0x3000, 8)]
+    write_file("store.so", Sample { variables }.bytes())
+    start_helper(20, "sccs..")
+    output = run_command("pages store.so").stdout
+    rows = output.lines().filter(line => line.contains(".data"))
+    expect rows[0].ends_with(" whole") and rows[1].ends_with(" whole, part\u{fffd}")
+  })
+}
+
 test "says why a process can't be measured" with scenarios {
   with_machine(() => {
     expect run_command("pages store.so")

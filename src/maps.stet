@@ -95,7 +95,7 @@ fn has_data(
     mapping = mapping_at(mappings, address) else return false
     if not mapping.is_private { return false }
 
-    if address < start + segment.file_size {
+    if address < base + segment.file_end() {
       expected_offset = segment.file_offset + mapping.span.start - start
       if not mapping.is_of(file) or mapping.file_offset != expected_offset { return false }
     }

@@ -61,12 +61,11 @@ pub data Load {
 pub fn Load.add_segment(edit self, segment: Segment, entries: [u8], page_size: PageSize) {
   require entries.size == segment.span.page_count(page_size) * entry_size
 
-  file_end = segment.span.start + segment.file_size
   first_page = segment.span.first_page(page_size)
   for at in 0..entries.size / entry_size {
     page = first_page + at
     entry = entries.le64(at * entry_size) else panic("there's an entry for each page")
-    match classify(entry, is_from_file: page * page_size < file_end) {
+    match classify(entry, is_from_file: page * page_size < segment.file_end()) {
       :own_copy => _ = @own_copies.add(page)
       :forked_copy => _ = @forked_copies.add(page)
       :zeros_or_forked => @unclear_count += 1

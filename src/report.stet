@@ -1,20 +1,74 @@
 // Words the results.
+import unicode
+import ./blocks { Block, Blocks }
 import ./elf { Library }
-import ./pagemap
 import ./proc { Survey }
-import ./spans { PageSize }
+import ./spans { PageSize, Span }
+import ./suspects { CopiedPage, Suspect }
 
 fn memory(page_count: Int, page_size: PageSize) -> Text {
   "{(page_count * page_size / 1024).with_commas()} KiB"
 }
 
-pub fn summary(survey: Survey) -> Text {
-  owners = pagemap.copies_by_owner(survey.loads)
-  copies = owners.sum(pages => pages.size)
-  pages = Set.of(owners.flat_map(pages => copy pages)).size
+fn address(number: Int) -> Text { "0x{number.hex(1)}" }
+
+fn indented(rows: [List<Text>], alignments: [unicode.Align]) -> Text {
+  unicode.format_table(rows, alignments).lines().map(line => "  {line}\n").join("")
+}
+
+// Gives the names that the block has for these of its bytes.
+fn names(block: Block, part: Span) -> Text {
+  if block.is_unnamed() { return "(unnamed)" }
+  block.symbols
+    .filter(symbol => symbol.span.overlaps(part))
+    .map(symbol => symbol.label())
+    .join(", ")
+}
+
+fn summary(survey: Survey, pages: [CopiedPage]) -> Text {
+  copies = pages.sum(page => page.copies)
   "Measured {survey.process_count.with_noun("process", "processes")}: "
-    + "{copies.with_noun("private copy", "private copies")} of {pages.with_noun("page")}, "
+    + "{copies.with_noun("private copy", "private copies")} of {pages.size.with_noun("page")}, "
     + "costing {memory(copies, survey.page_size)}.\n"
+}
+
+fn suspect_row(suspect: Suspect, blocks: Blocks, library: Library) -> List<Text> {
+  block = blocks.all[suspect.block]
+  [
+    address(block.span.start),
+    if suspect.part == block.span {
+      "{block.span.size()}"
+    } else {
+      "{suspect.part.size()} of {block.span.size()}"
+    },
+    library.sections[block.section].name,
+    suspect.clue.label,
+    names(block, suspect.part),
+  ]
+}
+
+fn page_listing(page: CopiedPage, page_size: PageSize, blocks: Blocks, library: Library) -> Text {
+  var text = "Page {address(page.page * page_size)}: {page.copies.with_noun("copy", "copies")}, "
+    + "{memory(page.copies, page_size)}\n"
+  if page.is_cleared_by_loader {
+    text.add("  The loader writes to this page, to clear the start of .bss.\n")
+  }
+
+  var rows: List<List<Text>> = [["ADDRESS", "BYTES", "SECTION", "CLUE", "SUSPECT"]]
+  for suspect in page.suspects { rows.push(suspect_row(suspect, blocks, library)) }
+  text + indented(rows, [:left, :right])
+}
+
+pub fn costly_pages(survey: Survey, pages: [CopiedPage], blocks: Blocks, library: Library) -> Text {
+  var text = summary(survey, pages)
+  if pages.is_empty() { return text }
+
+  text.add("One write copies a whole page, so each variable below is only a suspect.\n")
+  for page in pages {
+    text.add("\n{page_listing(page, survey.page_size, blocks, library)}")
+  }
+
+  text
 }
 
 // What the reader should know about how complete the results are.

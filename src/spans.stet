@@ -22,6 +22,8 @@ pub fn Span.has(self, address: Int) -> Bool { @start <= address < @end }
 
 pub fn Span.covers(self, other: Span) -> Bool { @start <= other.start and other.end <= @end }
 
+pub fn Span.overlaps(self, other: Span) -> Bool { @start < other.end and other.start < @end }
+
 // Pages are numbered from the one at address 0.
 pub fn Span.first_page(self, page_size: PageSize) -> Address { @start / page_size }
 

@@ -1,0 +1,71 @@
+// Matches copied pages to the blocks on them. The flags only say that something on a page was
+// written, so a block is never more than a suspect, even if there's a clue against it.
+import ./blocks { Blocks }
+import ./elf { Library }
+import ./spans { Address, PageSize, Span }
+
+pub table Clue | label: Str {
+  relocated    | "relocated"  // the loader writes an address into this part of it
+  no_clue      | ""
+}
+
+pub data Suspect {
+  block: Size,  // its position among the blocks
+  part: Span,   // its bytes that are on the page
+  clue: Clue,
+}
+
+pub data CopiedPage {
+  page: Address,
+  copies: Int,
+  suspects: List<Suspect>,
+  is_cleared_by_loader: Bool,
+}
+
+fn suspects_on(
+  page: Address,
+  page_size: PageSize,
+  blocks: Blocks,
+  library: Library,
+) -> List<Suspect> {
+  // A block is a suspect if it has a byte on the page, and not otherwise.
+  claim every at, block in blocks.all {
+    result.any(suspect => suspect.block == at)
+      == (block.span.start < (page + 1) * page_size and page * page_size < block.span.end)
+  }
+
+  (first, end) = blocks.on_page(page, page_size)
+  List.filled_by(end - first, offset => {
+    span = blocks.all[first + offset].span
+    part = Span {
+      start: max(span.start, page * page_size),
+      end: min(span.end, (page + 1) * page_size),
+    }
+
+    clue: Clue = if library.relocates(part) { :relocated } else { :no_clue }
+    Suspect { block: first + offset, part, clue }
+  })
+}
+
+// Returns each page that any owner has copied, with the costliest first.
+pub fn copied_pages(
+  owners: [List<Address>],
+  page_size: PageSize,
+  blocks: Blocks,
+  library: Library,
+) -> List<CopiedPage> {
+  var copy_counts = Map<Address, Int>()
+  for pages in owners {
+    for page in pages { copy_counts.increment(page) }
+  }
+
+  var copied = copy_counts.map((page, copies) => CopiedPage {
+    page,
+    copies,
+    suspects: suspects_on(page, page_size, blocks, library),
+    is_cleared_by_loader: library.segments.any(segment => segment.cleared_page(page_size) == page),
+  })
+
+  copied.sort_by(each => (-each.copies, each.page))
+  copied
+}
