@@ -5,6 +5,7 @@ import system
 import unix { FileInfo }
 import ./blocks { Blocks }
 import ./elf { Library }
+import ./hints { Hints }
 import ./maps { FileIdentity }
 import ./pagemap
 import ./proc { Pid, Survey }
@@ -16,7 +17,8 @@ type Command =
   | pages(library: cli.File, Pages)  // list the copied pages, and the suspects on each
 
 data Pages {
-  pids: List<Pid>,  // measure this process, and not all that have loaded the library
+  hints: cli.File?,  // a file that says which variables change
+  pids: List<Pid>,   // measure this process, and not all that have loaded the library
 }
 
 Command is cli.Cli
@@ -58,6 +60,17 @@ fn open_library(named: cli.File) -> (Library, FileIdentity) {
   }
 }
 
+fn read_hints(named: cli.File, blocks: Blocks) -> Hints {
+  hints.parse(io.read_text(named.path()), blocks) catch e {
+    message = match e {
+      io.Error(error) => error.unquoted()
+      hints.BadHint(bad) => "{named.text()}:{bad.line_number}: {bad.problem.message}"
+    }
+
+    fail Failure { trouble: :bad_input, message }
+  }
+}
+
 // A process that the user chose has to be measured. Others are left out, with a note.
 fn measure(chosen: [Pid], file: FileIdentity, library: Library) -> Survey {
   survey = proc.survey(chosen, file, library) catch e {
@@ -84,9 +97,10 @@ fn measure(chosen: [Pid], file: FileIdentity, library: Library) -> Survey {
 fn list_pages(named: cli.File, options: Pages) -> Text {
   (library, file) = open_library(named)
   blocks = Blocks.of(library)
+  given = if options.hints is some(hints_file) { read_hints(hints_file, blocks) } else { Hints {} }
   survey = measure(options.pids, file, library)
   owners = pagemap.copies_by_owner(survey.loads)
-  pages = suspects.copied_pages(owners, survey.page_size, blocks, library)
+  pages = suspects.copied_pages(owners, survey.page_size, blocks, library, given)
   report.costly_pages(survey, pages, blocks, library)
 }
 

@@ -96,6 +96,7 @@ test "lists the costliest pages first, and a variable on every page that it touc
         0x1f00     256  .data.rel.ro  relocated  handlers
 
       Page 0x3000: 2 copies, 8 KiB
+        No hint or relocation explains this page.
         ADDRESS         BYTES  SECTION  CLUE  SUSPECT
         0x2ff8        8 of 16  .data          session
         0x3008   4088 of 6136  .data          prices
@@ -108,13 +109,14 @@ test "lists the costliest pages first, and a variable on every page that it touc
         0x4804   2044 of 6140  .bss           cache
 
       Page 0x2000: 1 copy, 4 KiB
-        ADDRESS    BYTES  SECTION  CLUE  SUSPECT
-        0x2000         4  .data          frames
-        0x2004      4084  .data          palette
-        0x2ff8   8 of 16  .data          session
+        ADDRESS    BYTES  SECTION  CLUE     SUSPECT
+        0x2000         4  .data    changes  frames
+        0x2004      4084  .data             palette
+        0x2ff8   8 of 16  .data             session
 
       """
-    expect run_command("pages store.so") == CommandResult { stdout: expected }
+    write_file("hints", "changes frames\n")
+    expect run_command("pages store.so --hints hints") == CommandResult { stdout: expected }
   })
 }
 
@@ -163,11 +165,13 @@ test "notes what it left out" with scenarios {
   })
 }
 
-test "refuses a file that isn't a library" with scenarios {
+test "refuses a library, a hint or an option that's wrong" with scenarios {
   with_machine(() => {
     write_file("notes", "hello")
     expect run_command("pages notes") == failure(2, "notes: it isn't an ELF file")
     expect run_command("pages nothing") == failure(2, "nothing: no such file or folder")
+    expect run_command("pages store.so --hints notes")
+      == failure(2, "notes:1: expected `changes NAME` or `align NAME BYTES`")
     expect run_command("pages store.so -p 0").exit_code == 2
   })
 }

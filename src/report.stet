@@ -54,6 +54,8 @@ fn page_listing(page: CopiedPage, page_size: PageSize, blocks: Blocks, library: 
     text.add("  The loader writes to this page, to clear the start of .bss.\n")
   }
 
+  if not page.is_explained() { text.add("  No hint or relocation explains this page.\n") }
+
   var rows: List<List<Text>> = [["ADDRESS", "BYTES", "SECTION", "CLUE", "SUSPECT"]]
   for suspect in page.suspects { rows.push(suspect_row(suspect, blocks, library)) }
   text + indented(rows, [:left, :right])

@@ -2,9 +2,11 @@
 // written, so a block is never more than a suspect, even if there's a clue against it.
 import ./blocks { Blocks }
 import ./elf { Library }
+import ./hints { Hints }
 import ./spans { Address, PageSize, Span }
 
 pub table Clue | label: Str {
+  hinted       | "changes"    // the developer says that it changes
   relocated    | "relocated"  // the loader writes an address into this part of it
   no_clue      | ""
 }
@@ -22,11 +24,22 @@ pub data CopiedPage {
   is_cleared_by_loader: Bool,
 }
 
+// Returns whether something is known to write to the page. If not, the hints may be missing a name.
+pub fn CopiedPage.is_explained(self) -> Bool {
+  @is_cleared_by_loader or @suspects.any(suspect => suspect.clue != :no_clue)
+}
+
+fn clue_for(block: Size, part: Span, library: Library, hints: Hints) -> Clue {
+  if hints.changing.has(block) { return :hinted }
+  if library.relocates(part) { :relocated } else { :no_clue }
+}
+
 fn suspects_on(
   page: Address,
   page_size: PageSize,
   blocks: Blocks,
   library: Library,
+  hints: Hints,
 ) -> List<Suspect> {
   // A block is a suspect if it has a byte on the page, and not otherwise.
   claim every at, block in blocks.all {
@@ -42,8 +55,7 @@ fn suspects_on(
       end: min(span.end, (page + 1) * page_size),
     }
 
-    clue: Clue = if library.relocates(part) { :relocated } else { :no_clue }
-    Suspect { block: first + offset, part, clue }
+    Suspect { block: first + offset, part, clue: clue_for(first + offset, part, library, hints) }
   })
 }
 
@@ -53,6 +65,7 @@ pub fn copied_pages(
   page_size: PageSize,
   blocks: Blocks,
   library: Library,
+  hints: Hints,
 ) -> List<CopiedPage> {
   var copy_counts = Map<Address, Int>()
   for pages in owners {
@@ -62,7 +75,7 @@ pub fn copied_pages(
   var copied = copy_counts.map((page, copies) => CopiedPage {
     page,
     copies,
-    suspects: suspects_on(page, page_size, blocks, library),
+    suspects: suspects_on(page, page_size, blocks, library, hints),
     is_cleared_by_loader: library.segments.any(segment => segment.cleared_page(page_size) == page),
   })
 

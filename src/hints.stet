@@ -1,0 +1,91 @@
+// Reads the developer's hints, and finds the variables that they name. A line is one of these:
+//
+//     changes NAME
+//     align NAME BYTES
+//
+// A NAME can be "file.c:name" for a static variable, and can have the wildcards * and ?.
+import glob
+import ./blocks { Blocks }
+import ./spans { Alignment }
+
+// Blocks are known by their positions.
+pub data Hints {
+  changing: Set<Size> = Set(),
+  alignments: Map<Size, Alignment> = Map(),  // the largest that's stated for each
+}
+
+pub table Problem | message: Str {
+  bad_form        | "expected `changes NAME` or `align NAME BYTES`"
+  bad_alignment   | "an alignment has to be a power of two"
+  no_such_name    | "no writable variable has that name"
+  inside_another  | "that name is inside another variable, at an offset that can't be aligned so"
+}
+
+pub data BadHint { line_number: Int, problem: Problem }
+
+// One of a block's names.
+data Name { block: Size, offset: Int }
+
+// Every name and label, so that a long file of exact names needn't search the symbols for each.
+data Index { by_name: Map<Text, List<Name>>, by_label: Map<Text, List<Name>> }
+
+fn Index.of(blocks: Blocks) -> Index {
+  var index = Index { by_name: Map(), by_label: Map() }
+  for position, block in blocks.all {
+    for symbol in block.symbols {
+      name = Name { block: position, offset: symbol.span.start - block.span.start }
+      index.by_name.get_or_insert(symbol.name, []).push(name)
+      index.by_label.get_or_insert(symbol.label(), []).push(name)
+    }
+  }
+
+  index
+}
+
+// A name that matches nothing is refused, since a misspelled hint would inflate the savings.
+fn Index.find(self, pattern: Str) -> List<Name> {
+  // Without a colon, "net*" means the variables that start so, and not those of net.c.
+  known = if pattern.has(':') { @by_label } else { @by_name }
+  var found = List<Name>()
+  if pattern.has('*') or pattern.has('?') {
+    for text, names in known {
+      if glob.matches_wildcard(pattern, text) { found.extend(names) }
+    }
+  } else if known.get(pattern) is some(names) {
+    found.extend(names)
+  }
+
+  if found.is_empty() { fail Problem.no_such_name }
+  found
+}
+
+fn parse_alignment(digits: Str) -> Alignment? {
+  alignment = try Alignment.of(try digits.parse_digits(10))
+  if alignment.is_power_of_two() { alignment } else { none }
+}
+
+fn Hints.add_line(edit self, line: Str, index: Index) {
+  match line.cut('#').0.words().list() {
+    [] => {}
+    ["changes", pattern] => for name in index.find(pattern) { _ = @changing.add(name.block) }
+    ["align", pattern, digits] => {
+      alignment = parse_alignment(digits) else fail Problem.bad_alignment
+      for name in index.find(pattern) {
+        if name.offset % alignment != 0 { fail Problem.inside_another }
+        edit stated = @alignments.get_or_insert(name.block, 1)
+        stated = max(stated, alignment)
+      }
+    }
+    else => fail Problem.bad_form
+  }
+}
+
+pub fn parse(text: Str, blocks: Blocks) -> Hints {
+  index = Index.of(blocks)
+  var hints = Hints {}
+  for at, line in text.lines() {
+    hints.add_line(line, index) catch problem { fail BadHint { line_number: at + 1, problem } }
+  }
+
+  hints
+}
