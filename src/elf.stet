@@ -54,13 +54,14 @@ pub data Library {
   sections: List<Section>,  // in order of address, and each inside a writable segment
   symbols: List<Symbol>,
   is_stripped: Bool,           // if so, `symbols` has only the exported ones
-  relocations: List<Address>,  // where the loader writes, in order
+  relocations: List<Address>,  // where the loader writes a word, in order
+  word_size: Size,
 }
 
-// Returns whether one of the loader's writes starts in these bytes.
+// Returns whether the loader writes to any of these bytes.
 pub fn Library.relocates(self, span: Span) -> Bool {
-  next = @relocations.partition_point(address => address < span.start)
-  @relocations.get(next) is some(address) and span.has(address)
+  next = @relocations.partition_point(address => address + @word_size <= span.start)
+  @relocations.get(next) is some(address) and address < span.end
 }
 
 // The values that the ELF specification gives to the fields that are read here.
@@ -369,5 +370,13 @@ fn parse_tables<E>(file_size: Size, read_at: fn(Int, Int) -> List<u8> fails E) -
   }
 
   relocations = read_relocations(headers, class, read_at)
-  Library { segments, relro, sections, symbols, is_stripped: full_table is none, relocations }
+  Library {
+    segments,
+    relro,
+    sections,
+    symbols,
+    is_stripped: full_table is none,
+    relocations,
+    word_size: class.word_size,
+  }
 }

@@ -29,6 +29,13 @@ pub fn CopiedPage.is_explained(self) -> Bool {
   @is_cleared_by_loader or @suspects.any(suspect => suspect.clue != :no_clue)
 }
 
+// Returns the suspects that can't be ruled out. No hint can speak for data that has no name, and on
+// a page that nothing explains, the writer could be any of them.
+pub fn CopiedPage.possible_writes(self, blocks: Blocks) -> List<Suspect> {
+  if not @is_explained() { return @suspects }
+  @suspects.filter(suspect => suspect.clue != :no_clue or blocks.all[suspect.block].is_unnamed())
+}
+
 fn clue_for(block: Size, part: Span, library: Library, hints: Hints) -> Clue {
   if hints.changing.has(block) { return :hinted }
   if library.relocates(part) { :relocated } else { :no_clue }
