@@ -1,0 +1,110 @@
+import ./estimate
+import ./hints
+import ./samples { Sample }
+import ./suspects
+
+// Returns each variable's new place.
+fn regroup(sample: Sample, hint_text: Str, owners: [List<Address>]) -> Map<Text, Span> {
+  library = sample.library()
+  blocks = Blocks.of(library)
+  given = hints.parse(hint_text, blocks)
+  pages = suspects.copied_pages(owners, 4096, blocks, library, given)
+  places = propose(blocks, given, pages, library, 4096).places
+  var by_name = Map<Text, Span>()
+  for at, block in blocks.all {
+    for symbol in block.symbols { by_name[symbol.name] = places[at] }
+  }
+
+  by_name
+}
+
+test "the written variables gather where .data meets .bss, and the read-only ones stay" {
+  variables: List<(Text, Int, Int)> = [
+    ("fixed", 0x1f80, 0x80),
+    ("hot", 0x2000, 32),
+    ("cold", 0x2020, 0x1fe0),
+    ("idle", 0x4000, 0x800),
+    ("cold_zeros", 0x4800, 0x800),
+    ("large", 0x5000, 0x1fe0),
+    ("hot_zeros", 0x6fe0, 32),
+  ]
+
+  places = regroup(Sample { variables }, "changes hot*\nchanges idle\nchanges large", [[2, 6]])
+  expect places.keys().sorted_by(name => places.get(name)?.start else 0)
+    == ["fixed", "cold", "idle", "hot", "hot_zeros", "large", "cold_zeros"]
+  expect places.get("fixed")?.start == 0x1f80 and places.get("hot_zeros")?.start == 0x4800
+}
+
+test "small variables aren't spread out by the alignments that they happened to have" {
+  variables = List.filled_by(0xa00, at => ("v{at}", 0x2000 + 4 * at, 4))
+  places = regroup(Sample { variables }, "", [])
+  expect places.all((_, place) => place.end <= 0x4800)
+}
+
+type Length = Int where 1 <= it <= 5000
+type Power = Int where 0 <= it <= 13
+
+// A variable, and which of its bytes each of three processes writes, if any.
+data Drawn { size: Length, gap: u8, stated: Power?, writes: [u16?; 3] }
+
+// Lays the variables out in order, until the sections are full.
+fn laid_out(drawn: [Drawn]) -> List<(Text, Int, Int)> {
+  var variables = List<(Text, Int, Int)>(), start = 0x2000
+  for at, each in drawn {
+    start += each.gap
+    if start < 0x4800 < start + each.size { start = 0x4800 }
+    if start + each.size > 0x7000 { break }
+    variables.push(("v{at}", start, each.size))
+    start += each.size
+  }
+
+  variables
+}
+
+// The pages that a process copies, if the variables start here and .data ends there.
+fn written_pages(drawn: [Drawn], process: Size, starts: [Int], data_end: Int) -> List<Address> {
+  var pages = Set<Address>()
+  if data_end % 4096 != 0 { _ = pages.add(data_end / 4096) }
+  for at, start in starts {
+    if drawn[at].writes[process] is some(byte) {
+      _ = pages.add((start + Int(byte) % drawn[at].size) / 4096)
+    }
+  }
+
+  pages.keys()
+}
+
+test "replaying the writes on the new layout copies no more than was estimated" (
+  drawn: List<Drawn>,
+) {
+  variables = laid_out(drawn)
+  var hint_text = ""
+  for at in 0..variables.size {
+    if drawn[at].writes.any(write => write is not none) { hint_text.add("changes v{at}\n") }
+    if drawn[at].stated is some(power) { hint_text.add("align v{at} {1 << power}\n") }
+  }
+
+  library = Sample { variables }.library()
+  blocks = Blocks.of(library)
+  given = hints.parse(hint_text, blocks)
+  old_starts = variables.map(variable => variable.1)
+  owners = List.filled_by(3, process => written_pages(drawn, process, old_starts, 0x4800))
+  pages = suspects.copied_pages(owners, 4096, blocks, library, given)
+  places = propose(blocks, given, pages, library, 4096).places
+
+  var starts = List<Int>(), data_end = 0
+  for at, block in blocks.all {
+    if block.span.start < 0x4800 { data_end = max(data_end, places[at].end) }
+    if block.span.start >= 0x4800 { expect places[at].start >= data_end }
+    if not block.is_unnamed() { starts.push(places[at].start) }
+  }
+
+  expect starts.size == variables.size
+  for at, start in starts {
+    expect start % old_starts[at].gcd(32) == 0
+    if drawn[at].stated is some(power) { expect start % (1 << power) == 0 }
+  }
+
+  replayed = [0, 1, 2].sum(process => written_pages(drawn, process, starts, data_end).size)
+  expect replayed <= estimate.copies_after(places, owners, pages, blocks, library, 4096)
+}
