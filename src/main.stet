@@ -5,23 +5,33 @@ import system
 import unix { FileInfo }
 import ./blocks { Blocks }
 import ./elf { Library }
+import ./estimate
 import ./hints { Hints }
+import ./layout { TooLarge }
 import ./maps { FileIdentity }
 import ./pagemap
 import ./proc { Pid, Survey }
+import ./regroup
 import ./report
 import ./suspects
 
 // Finds the variables that may be keeping a library's pages from being shared.
 type Command =
   | pages(library: cli.File, Pages)  // list the copied pages, and the suspects on each
+  | plan(library: cli.File, Plan)    // propose a layout, and estimate what it would save
 
 data Pages {
   hints: cli.File?,  // a file that says which variables change
   pids: List<Pid>,   // measure this process, and not all that have loaded the library
 }
 
+data Plan {
+  hints: cli.File,  // a file that says which variables change
+  pids: List<Pid>,  // measure this process, and not all that have loaded the library
+}
+
 Command is cli.Cli
+Plan is cli.Cli { pids as "-p --pid PID" }
 Pages is cli.Cli { pids as "-p --pid PID" }
 
 table Trouble  | exit_code: u8 {
@@ -104,9 +114,28 @@ fn list_pages(named: cli.File, options: Pages) -> Text {
   report.costly_pages(survey, pages, blocks, library)
 }
 
+fn plan_layout(named: cli.File, options: Plan) -> Text {
+  (library, file) = open_library(named)
+  blocks = Blocks.of(library)
+  given = read_hints(options.hints, blocks)
+  survey = measure(options.pids, file, library)
+  owners = pagemap.copies_by_owner(survey.loads)
+  pages = suspects.copied_pages(owners, survey.page_size, blocks, library, given)
+  proposal = regroup.propose(blocks, given, pages, library, survey.page_size) catch TooLarge(_) {
+    fail Failure {
+      trouble: :bad_input,
+      message: "with those alignments, the data doesn't fit in memory",
+    }
+  }
+
+  after = estimate.copies_after(proposal.places, owners, pages, blocks, library, survey.page_size)
+  report.plan(survey, pages, proposal, after, blocks, library)
+}
+
 fn run(command: Command) {
   output = match command {
     :pages(library, options) => list_pages(library, options)
+    :plan(library, options) => plan_layout(library, options)
   }
 
   io.with_stdout(print => print(output)) catch e {

@@ -132,6 +132,52 @@ test "a name within a larger variable is listed only on its own page, and is saf
   })
 }
 
+test "proposes a layout, and estimates what it saves" with scenarios {
+  with_machine(() => {
+    start_helper(20, "cccc.c")
+    start_helper(30, "ccsc..")
+    write_file("hints", "changes frames\nchanges session\nchanges net.c:*\nalign session 64\n")
+    expected = """
+      Measured 2 processes: 8 private copies of 5 pages, costing 32 KiB.
+      The layout below would leave about 4 copies, saving 16 KiB (50%).
+      That assumes the hints name every variable that changes.
+
+        NEW     OLD     BYTES  ALIGN  SECTION       GROUP    VARIABLE
+        0x1f00  0x1f00    256     32  .data.rel.ro  written  handlers
+        0x2000  0x3008   6136      8  .data         quiet    prices
+        0x37f8  0x2004   4084      4  .data         quiet    palette
+        0x4800  0x2000      4     32  .data         written  frames
+        0x4840  0x2ff8     16     64  .data         written  session
+        0x4860  0x4800      4     32  .bss          written  net.c:retries
+        0x4880  0x6000      4     32  .bss          written  net.c:errors
+        0x4884  0x4804   6140      4  .bss          quiet    cache
+        0x6080  0x6004   4092      4  .bss          quiet    spare
+
+      """
+    expect run_command("plan store.so --hints hints") == CommandResult { stdout: expected }
+  })
+}
+
+test "proposes nothing if the hints don't explain the copies" with scenarios {
+  with_machine(() => {
+    start_helper(20, "ccsc..")
+    write_file("hints", "")
+    expect run_command("plan store.so --hints hints").stdout.lines()[1..] == [
+      "No hint or relocation explains 1 page, so all that's there counts as written.",
+      "Regrouping isn't expected to save anything, so no layout is proposed.",
+    ]
+  })
+}
+
+test "refuses alignments that no memory could hold" with scenarios {
+  with_machine(() => {
+    start_helper(20, "ccsc..")
+    write_file("hints", "align * {1 << 56}")
+    expect run_command("plan store.so --hints hints")
+      == failure(2, "with those alignments, the data doesn't fit in memory")
+  })
+}
+
 test "says why a process can't be measured" with scenarios {
   with_machine(() => {
     expect run_command("pages store.so")

@@ -3,6 +3,7 @@ import unicode
 import ./blocks { Block, Blocks }
 import ./elf { Library }
 import ./proc { Survey }
+import ./regroup { Proposal }
 import ./spans { PageSize, Span }
 import ./suspects { CopiedPage, Suspect }
 
@@ -71,6 +72,53 @@ pub fn costly_pages(survey: Survey, pages: [CopiedPage], blocks: Blocks, library
   }
 
   text
+}
+
+fn layout_table(proposal: Proposal, blocks: Blocks, library: Library) -> Text {
+  var rows: List<List<Text>> = [["NEW", "OLD", "BYTES", "ALIGN", "SECTION", "GROUP", "VARIABLE"]]
+  for at in List.filled_by(blocks.all.size, at => at).sorted_by(at => proposal.places[at].start) {
+    block = blocks.all[at]
+    rows.push([
+      address(proposal.places[at].start),
+      address(block.span.start),
+      "{proposal.places[at].size()}",
+      "{proposal.alignments[at]}",
+      library.sections[block.section].name,
+      proposal.groups[at].label,
+      names(block, block.span),
+    ])
+  }
+
+  indented(rows, [:left, :left, :right, :right])
+}
+
+pub fn plan(
+  survey: Survey,
+  pages: [CopiedPage],
+  proposal: Proposal,
+  copies_after: Int,
+  blocks: Blocks,
+  library: Library,
+) -> Text {
+  copies = pages.sum(page => page.copies)
+  saved = copies - copies_after
+  var text = summary(survey, pages)
+  unexplained = pages.count(page => not page.is_explained())
+  if unexplained > 0 {
+    text.add(
+      "No hint or relocation explains {unexplained.with_noun("page")}, so all that's there counts as written.\n"
+    )
+  }
+
+  if saved <= 0 {
+    return text + "Regrouping isn't expected to save anything, so no layout is proposed.\n"
+  }
+
+  text
+    + "The layout below would leave about {copies_after.with_noun("copy", "copies")}, "
+    + "saving {memory(saved, survey.page_size)} ({saved * 100 / copies}%).\n"
+    + "That assumes the hints name every variable that changes.\n\n"
+    + layout_table(proposal, blocks, library)
 }
 
 // What the reader should know about how complete the results are.
