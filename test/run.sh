@@ -1,6 +1,13 @@
 #!/bin/sh
-# Tests the output and exit codes of the built program, $PROGRAM. It runs in an empty folder.
+# Runs the built program, $PROGRAM, on real processes that have loaded the library in example/.
 set -eu
+
+example=$(dirname "$0")/../example
+if ! command -v cc > /dev/null || ! command -v ld.gold > /dev/null ||
+  [ "$(getconf PAGESIZE)" != 4096 ]; then
+  echo "it needs a C compiler, the gold linker and pages of 4 KiB" > "$SKIP_FILE"
+  exit 0
+fi
 
 # Runs a command, saves what it prints in the files out and err, and checks its exit code.
 expect_exit() {
@@ -18,8 +25,91 @@ expect_text() {
   grep -qF -- "$2" "$1" || { echo "expected '$2' in $1, but got: $(cat "$1")"; exit 1; }
 }
 
-expect_exit 0 "$PROGRAM" pages "$(grep -om1 '/.*/libc[.-].*' /proc/$$/maps)" --pid $$
-expect_text out 'Measured 1 process:'
+# Starts a program that prints its ID once it's ready, and sets $pid to that.
+started=
+trap 'kill $started 2> /dev/null || :' EXIT
+mkfifo ready
+start() {
+  "$@" > ready &
+  started="$started $!"
+  read -r pid < ready
+  started="$started $pid"
+}
+
+build_library() { cc -shared -fPIC -fdata-sections "$example/store.c" "$@"; }
+copies() { sed -n 's/^Measured .*: \([0-9]*\) private cop.*/\1/p' out; }
+
+cc -o helper "$example/helper.c" -ldl
+hints=$example/store.hints
+
+# The count agrees with the kernel's own, for each way that a linker lays out a library. smaps counts
+# by mapping, and the one for .bss can be merged with a neighbor, so its pages are added by hand:
+# one for each of the five counters there, but the first, which is on the last page of the file.
+for flags in -fuse-ld=bfd -fuse-ld=gold -Wl,-z,norelro -Wl,-z,now -Wl,-z,max-page-size=65536; do
+  build_library $flags -o "lib$flags.so"
+  start ./helper "./lib$flags.so" 60
+  expect_exit 0 "$PROGRAM" pages "lib$flags.so" --hints "$hints"
+  kernel_kib=$(awk '/^[0-9a-f]+-/ { ours = /\/lib-.*\.so$/ } ours && /^Anonymous:/ { n += $2 }
+    END { print n }' "/proc/$pid/smaps")
+  expect_text out "costing $((kernel_kib + 4 * 4)) KiB"
+  [ "$(grep -c " changes " out)" = 10 ]
+done
+
+# Relinking in the proposed order leaves no more copies than were estimated.
+build_library -fuse-ld=gold -o libstore.so
+for _ in 1 2 3; do start ./helper ./libstore.so 60; done
+expect_exit 0 "$PROGRAM" plan libstore.so --hints "$hints"
+expect_text out 'Measured 3 processes'
+before=$(copies)
+estimate=$(sed -n 's/.* about \([0-9]*\) cop.*/\1/p' out)
+awk -f "$example/section-order.awk" out > order
+build_library -fuse-ld=gold -Wl,--section-ordering-file=order -o libregrouped.so
+for _ in 1 2 3; do start ./helper ./libregrouped.so 60; done
+expect_exit 0 "$PROGRAM" pages libregrouped.so
+echo "copies: $before before, $estimate estimated, $(copies) after"
+[ "$(copies)" -le "$estimate" ]
+[ $((estimate * 3)) -le "$before" ]
+
+# A link leads to the same file, but a rebuild is another one.
+ln -s libregrouped.so link.so
+expect_exit 0 "$PROGRAM" pages link.so --pid "$pid"
+rm libregrouped.so
+build_library -o libregrouped.so
+expect_exit 1 "$PROGRAM" pages libregrouped.so --pid "$pid"
+expect_text err 'an older copy'
+
+# A stripped library has lost the names of its static variables.
+build_library -s -o libstripped.so
+start ./helper ./libstripped.so 60
+expect_exit 0 "$PROGRAM" pages libstripped.so
+expect_text err 'is stripped'
+expect_text out racing_sold
+
+# A parent and its child share what was copied before the fork, and pages that are only read are free.
+cat > forker.c <<'C'
+#include <stdio.h>
+#include <unistd.h>
+#define PAGE(name, value) volatile char name[4096] __attribute__((aligned(4096))) = {value}
+PAGE(before_fork, 1); PAGE(after_fork, 1); PAGE(only_read, 1); PAGE(zeros_read, 0); PAGE(zeros_set, 0);
+int main(void) {
+  before_fork[0] = only_read[0] + zeros_read[0];
+  int done[2];
+  char byte;
+  if (pipe(done)) return 1;
+  int child = fork();
+  after_fork[0] = zeros_set[0] = 2;
+  if (child == 0) return write(done[1], "", 1) != 1 || sleep(60);
+  if (read(done[0], &byte, 1) != 1) return 1;
+  printf("%d\n", child);
+  fflush(stdout);
+  sleep(60);
+}
+C
+cc -o forker forker.c
+start ./forker
+expect_exit 0 "$PROGRAM" pages forker
+awk '/^Page/ { copies = $3 } $2 == 4096 && $NF ~ /_/ { print $NF, copies }' out | sort > found
+printf 'after_fork 2\nbefore_fork 1\nzeros_set 2\n' | diff - found
 
 expect_exit 2 "$PROGRAM" pages missing
 expect_text err 'no such file or folder'

@@ -1,0 +1,48 @@
+#!/bin/sh
+# Measures 50 processes that have loaded a library with 200,000 variables, in 45 MB of data.
+set -eu
+
+if ! command -v cc > /dev/null || [ "$(getconf PAGESIZE)" != 4096 ]; then
+  echo "it needs a C compiler and pages of 4 KiB" > "$SKIP_FILE"
+  exit 0
+fi
+
+# Every 200th variable changes.
+awk 'BEGIN {
+  for (i = 0; i < 200000; i++) {
+    printf "%s v%d[%d]%s;\n", i % 3 ? "int" : "char", i, i % 200 ? 1 + i % 149 : 1, i % 7 ? "" : " = {1}"
+  }
+  print "void browse(void) {"
+  for (i = 0; i < 200000; i += 200) { print "v" i "[0]++;"; print "changes v" i > "hints" }
+  print "}"
+}' > large.c
+cc -shared -fPIC -o liblarge.so large.c
+cc -o helper "$(dirname "$0")/../example/helper.c" -ldl
+
+started=
+trap 'kill $started 2> /dev/null || :' EXIT
+mkfifo ready
+for _ in $(seq 50); do
+  ./helper ./liblarge.so 120 > ready &
+  started="$started $!"
+  read -r _ < ready
+done
+
+timeout 60 "$PROGRAM" pages liblarge.so --hints hints > pages
+grep -q '^Measured 50 processes' pages
+[ "$(grep -c ' changes ' pages)" = 1000 ]
+
+timeout 60 "$PROGRAM" plan liblarge.so --hints hints > plan
+head -n 3 plan
+grep -q 'saving .* (9[0-9]%)' plan
+
+# The printed layout has each of readelf's variables once, with its size, aligned and in order.
+readelf -W --dyn-syms liblarge.so | awk '$4 == "OBJECT" { print $8, $3 }' | sort > expected
+awk '$NF ~ /^v[0-9]+$/ { print $NF, $3 }' plan | sort | diff expected -
+grep '^  0x' plan | {
+  end=0
+  while read -r new _ size alignment _; do
+    [ $((new)) -ge $end ] && [ $((new % alignment)) = 0 ] || { echo "$new is misplaced"; exit 1; }
+    end=$((new + size))
+  done
+}
