@@ -7,11 +7,30 @@
   lower it.
 - **What about variables that the hints don't mention?** They're taken not to change, unless they're
   on a copied page that nothing else explains. Then the estimate takes all of that page as written.
+- **What do processes that were forked from one another cost?** Without root, the flags don't say who
+  shares a copy with whom. So a copy that relatives still share is counted once in all, and a .bss
+  page in that state isn't counted, as it looks just like one that was only read. A note says so.
 
 ## Rules that must always hold
 1. A page that's still shared with the file, or that nobody touched, is never reported as copied.
 2. A variable is listed on every copied page that it touches, and on no other.
 3. A variable is never called more than a suspect for being on a copied page.
 4. A proposed layout has every variable once, with its size and its alignment, and no two overlap.
-5. If the hints are right, the proposed layout saves at least what the estimate says.
+5. If the hints are right, the same writes on the proposed layout save at least what the estimate
+   says. Where forked processes still share copies, the estimate is only a rough one.
 6. Only processes that loaded this very file are measured, and none of them is changed.
+
+## Other rules
+- Only writable segments are measured. Addresses are the library's own, as readelf shows them.
+- A private page that's in swap counts as a copy. Thread-local variables aren't listed.
+- Symbols that overlap are one variable with several names. It moves whole, and a hint about any of
+  its names applies to all of it.
+- Bytes with no symbol are listed as `(unnamed)` and keep their room in a layout. On a copied page,
+  they count as written. A gap that the next variable's alignment explains is padding, and is
+  dropped, unless it's relocated or the library is stripped.
+- A variable stays in its section. The sections that the loader makes read-only keep their order.
+- The estimate takes a process to write only the parts of a variable on pages that it had copied.
+- If the estimate shows no savings, no layout is proposed, and the exit code is still 0.
+- A process that has loaded the library twice is charged for both.
+- A process that can't be inspected, ends midway or runs an older copy of the library is left out
+  with a note. If `--pid` named it, that's an error.
