@@ -2,6 +2,7 @@ import ./estimate
 import ./hints
 import ./samples { Sample }
 import ./suspects
+import ./workloads { Variable, Workload, Write }
 
 // Returns each variable's new place.
 fn regroup(sample: Sample, hint_text: Str, owners: [List<Address>]) -> Map<Text, Span> {
@@ -107,4 +108,84 @@ test "replaying the writes on the new layout copies no more than was estimated" 
 
   replayed = [0, 1, 2].sum(process => written_pages(drawn, process, starts, data_end).size)
   expect replayed <= estimate.copies_after(places, owners, pages, blocks, library, 4096)
+}
+
+data Outcome { measured: Int, estimated: Int, starts: List<Int> }
+
+// Plans a layout, and checks that replaying the writes on it copies no more than was estimated.
+fn plan(workload: Workload) -> Outcome {
+  library = workload.library()
+  blocks = Blocks.of(library)
+  given = hints.parse(workload.hint_text(), blocks)
+  owners = workload.replay(workload.starts())
+  pages = suspects.copied_pages(owners, 4096, blocks, library, given)
+  places = propose(blocks, given, pages, library, 4096).places
+  estimated = estimate.copies_after(places, owners, pages, blocks, library, 4096)
+  starts = workload.starts().map(start => {
+    at = blocks.all.find_where(block => block.span.start == start) else panic("each is a block")
+    Int(places[at].start)
+  })
+
+  expect workload.replay(starts).sum(copied => copied.size) <= estimated
+  Outcome { measured: owners.sum(copied => copied.size), estimated, starts }
+}
+
+// Each of ten processes writes these bytes, and each writes `stride` further in than the last.
+fn ten_write(offsets: [Int], stride: Int = 0) -> List<Write> {
+  List.filled_by(10, process => process).flat_map(process => {
+    offsets.map(offset => Write { process, offset: offset + process * stride })
+  })
+}
+
+fn cache(place_count: Int, stride: Int = 0) -> Variable {
+  offsets = List.filled_by(place_count, at => (at + 1) * 16384)
+  Variable { size: 1 << 20, is_zeros: true, writes: ten_write(offsets, stride) }
+}
+
+// Twenty counters that are each followed by a price list, and then these tables.
+fn store_with(tables: [Variable]) -> Workload {
+  shelf: List<Variable> = [Variable { size: 4, writes: ten_write([0]) }, Variable { size: 6000 }]
+  Workload { process_count: 10, variables: List.filled(20, shelf).join([]) + tables }
+}
+
+test "a cache that's written in 20 places doesn't hide the savings" {
+  outcome = plan(store_with([cache(20)]))
+  expect outcome.measured == 420 and outcome.estimated <= 240
+}
+
+test "a cache that's written in 10 places doesn't shrink the savings" {
+  outcome = plan(store_with([cache(10)]))
+  expect outcome.measured == 320 and outcome.estimated <= 140
+}
+
+test "a cache that has initial values doesn't hide the savings" {
+  outcome = plan(store_with([Variable { ..cache(20), is_zeros: false }]))
+  expect outcome.measured == 420 and outcome.estimated <= 250
+}
+
+test "ten tables that are each written in 2 places don't hide the savings" {
+  outcome = plan(store_with(List.filled(10, Variable { ..cache(2), size: 65_576 })))
+  expect outcome.measured == 420 and outcome.estimated <= 240
+}
+
+test "processes that write different places don't hide the savings" {
+  outcome = plan(store_with([cache(20, stride: 65_536)]))
+  expect outcome.measured == 420 and outcome.estimated <= 240
+}
+
+test "tables that are written all over are still packed" {
+  full = Variable { size: 5000, is_zeros: true, writes: ten_write([0, 2500, 4999]) }
+  outcome = plan(store_with(List.filled(40, full)))
+  expect outcome.measured == 710 and outcome.estimated <= 520
+}
+
+test "a cache gets its stated alignment, even though that moves it within its pages" {
+  outcome = plan(store_with([Variable { ..cache(5), stated_alignment: 4096 }]))
+  expect outcome.measured == 270 and outcome.estimated <= 140
+  expect outcome.starts[40] % 4096 == 0
+}
+
+test "a cache by itself has nothing to save" {
+  outcome = plan(Workload { process_count: 10, variables: [cache(20)] })
+  expect outcome.measured == 220 and outcome.estimated >= 220
 }
