@@ -189,3 +189,92 @@ test "a cache by itself has nothing to save" {
   outcome = plan(Workload { process_count: 10, variables: [cache(20)] })
   expect outcome.measured == 220 and outcome.estimated >= 220
 }
+
+type Process = Int where 0 <= it <= 2
+type TableSize = Int where 4097 <= it <= 200_000
+type ListSize = Int where 1 <= it <= 20_000
+
+// A write may be of a whole page or more, so that a page that's split really does cost two.
+data DrawnWrite { process: Process, offset: u32, size: Length }
+type DrawnWrites = List<DrawnWrite> where 1 <= it.size <= 12
+data DrawnTable { size: TableSize, is_zeros: Bool, writes: DrawnWrites }
+
+type Piece =
+  | counter(is_zeros: Bool)
+  | price_list(size: ListSize, is_zeros: Bool)
+  | hash_table(DrawnTable)
+
+// The counters of two such lists fit on one page.
+type Pieces = List<Piece> where it.size <= 50
+
+fn written_whole(size: Int, is_zeros: Bool) -> Variable {
+  Variable {
+    size,
+    is_zeros,
+    writes: List.filled_by(3, process => Write { process, offset: 0, size }),
+  }
+}
+
+fn DrawnTable.variable(self) -> Variable {
+  writes = @writes.map(write => {
+    offset = Int(write.offset) * 1021 % @size  // Small numbers are drawn most, so spread them out.
+    Write { process: write.process, offset, size: min(write.size, @size - offset) }
+  })
+
+  Variable { size: @size, is_zeros: @is_zeros, writes }
+}
+
+fn Piece.variable(self) -> Variable {
+  match self {
+    :counter(is_zeros) => written_whole(4, is_zeros)
+    :price_list(size, is_zeros) => Variable { size, is_zeros }
+    :hash_table(drawn) => drawn.variable()
+  }
+}
+
+// Counts the copies that gathering the counters needn't remove: those of the pages that the loader
+// writes to, and of the pages that have a byte of a written table.
+fn lasting_copies(workload: Workload) -> Int {
+  starts = workload.starts()
+  var lasting = workload.loader_pages(starts)
+  for at, variable in workload.variables {
+    if variable.size <= 4096 or variable.writes.is_empty() { continue }
+    for page in starts[at] / 4096..=(starts[at] + variable.size - 1) / 4096 {
+      _ = lasting.add(page)
+    }
+  }
+
+  workload.replay(starts).sum(copied => copied.count(page => lasting.has(page)))
+}
+
+test "tables cost no more than they did, and all the counters cost a process one page" (
+  before: Pieces,
+  drawn: DrawnTable,
+  after: Pieces,
+) {
+  pieces = before + [Piece.hash_table(drawn)] + after
+  workload = Workload { process_count: 3, variables: pieces.map(piece => piece.variable()) }
+  expect plan(workload).estimated <= lasting_copies(workload) + workload.process_count
+}
+
+data Other { size: ListSize, is_zeros: Bool, is_written: Bool }
+
+test "a table adds only its own copies to the estimate for the others" (
+  others: List<Other>,
+  writes: DrawnWrites,
+) {
+  variables = others.map(other => {
+    if other.is_written { return written_whole(other.size, other.is_zeros) }
+    Variable { size: other.size, is_zeros: other.is_zeros }
+  })
+
+  // A spacer keeps the table off the others' pages.
+  added: List<Variable> = [
+    Variable { size: 4096, is_zeros: true },
+    DrawnTable { size: 200_000, is_zeros: true, writes }.variable(),
+  ]
+
+  alone = plan(Workload { process_count: 3, variables })
+  both = plan(Workload { process_count: 3, variables: variables + added })
+  expect both.estimated - alone.estimated <= both.measured - alone.measured
+}

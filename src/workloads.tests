@@ -96,13 +96,17 @@ pub fn Workload.hint_text(self) -> Text {
   text
 }
 
+// The loader also clears the rest of the page that .data ends on.
+pub fn Workload.loader_pages(self, starts: [Int]) -> Set<Address> {
+  var pages = Set<Address>.of([3, 4])
+  data_end = @section_end(starts, is_zeros: false)
+  if data_end % 4096 != 0 { _ = pages.add(data_end / 4096) }
+  pages
+}
+
 // Returns the pages that each process copies, if the variables start at these addresses.
 pub fn Workload.replay(self, starts: [Int]) -> List<List<Address>> {
-  var by_loader = Set<Address>.of([3, 4])
-  data_end = @section_end(starts, is_zeros: false)
-  if data_end % 4096 != 0 { _ = by_loader.add(data_end / 4096) }
-
-  var copied = List.filled(@process_count, by_loader)
+  var copied = List.filled(@process_count, @loader_pages(starts))
   for at, variable in @variables {
     for write in variable.writes {
       first = starts[at] + write.offset
