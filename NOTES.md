@@ -1,15 +1,7 @@
 # Notes
 
 ## Open questions about the spec
-- **Where is an alignment "stated"?** A symbol table states none. So a hint can state one, and every
-  variable also keeps the largest alignment that it could have been compiled with: the largest power
-  of two that divides its address, up to its section's alignment. A hint can raise that, but never
-  lower it.
-- **What about variables that the hints don't mention?** They're taken not to change, unless they're
-  on a copied page that nothing else explains. Then the estimate takes all of that page as written.
-- **What do processes that were forked from one another cost?** Without root, the flags don't say who
-  shares a copy with whom. So a copy that relatives still share is counted once in all, and a .bss
-  page in that state isn't counted, as it looks just like one that was only read. A note says so.
+None.
 
 ## Rules that must always hold
 1. A page that's still shared with the file, or that nobody touched, is never reported as copied.
@@ -19,8 +11,18 @@
 5. If the hints are right, the same writes on the proposed layout save at least what the estimate
    says. Where forked processes still share copies, the estimate is only a rough one.
 6. Only processes that loaded this very file are measured, and none of them is changed.
+7. A large variable that's written in a few places doesn't hide the savings from regrouping the
+   others, unless a stated alignment stands in the way.
 
 ## Other rules
+- A symbol table states no alignment. So a hint can state one, and every variable also keeps the
+  largest alignment that it could have been compiled with: the largest power of two that divides its
+  address, up to its section's alignment. A hint can raise that, but never lower it.
+- Variables that the hints don't mention are taken not to change, unless they're on a copied page
+  that nothing else explains. Then the estimate takes all of that page as written.
+- Without root, the flags don't say which forked processes share a copy. So a copy that relatives
+  still share is counted once in all, and a .bss page in that state isn't counted, as it looks just
+  like one that was only read. A note says so.
 - Only writable segments are measured. Addresses are the library's own, as readelf shows them.
 - A private page that's in swap counts as a copy. Thread-local variables aren't listed.
 - Symbols that overlap are one variable with several names. It moves whole, and a hint about any of
@@ -30,6 +32,9 @@
   dropped, unless it's relocated or the library is stripped.
 - A variable stays in its section. The sections that the loader makes read-only keep their order.
 - The estimate takes a process to write only the parts of a variable on pages that it had copied.
+  That includes the end of a hinted table on a page that a neighbor may have had copied.
+- A layout has gaps beyond what alignment needs only if a variable of more than a page was written,
+  and they lower the estimate.
 - If the estimate shows no savings, no layout is proposed, and the exit code is still 0.
 - A process that has loaded the library twice is charged for both.
 - A process that can't be inspected, ends midway or runs an older copy of the library is left out

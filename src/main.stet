@@ -5,7 +5,6 @@ import system
 import unix { FileInfo }
 import ./blocks { Blocks }
 import ./elf { Library }
-import ./estimate
 import ./hints { Hints }
 import ./layout { TooLarge }
 import ./maps { FileIdentity }
@@ -121,15 +120,16 @@ fn plan_layout(named: cli.File, options: Plan) -> Text {
   survey = measure(options.pids, file, library)
   owners = pagemap.copies_by_owner(survey.loads)
   pages = suspects.copied_pages(owners, survey.page_size, blocks, library, given)
-  proposal = regroup.propose(blocks, given, pages, library, survey.page_size) catch TooLarge(_) {
+  proposal = regroup.propose(
+    blocks, given, owners, pages, library, survey.page_size,
+  ) catch TooLarge(_) {
     fail Failure {
       trouble: :bad_input,
       message: "with those alignments, the data doesn't fit in memory",
     }
   }
 
-  after = estimate.copies_after(proposal.places, owners, pages, blocks, library, survey.page_size)
-  report.plan(survey, pages, proposal, after, blocks, library)
+  report.plan(survey, pages, proposal, blocks, library)
 }
 
 fn run(command: Command) {

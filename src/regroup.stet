@@ -1,7 +1,12 @@
 // Proposes a layout in which the variables that change are close together. Each stays in its own
 // section, and they gather where .data meets .bss, since the loader copies that page anyway.
+//
+// The flags don't say where on a page a write was. So if a variable moves by part of a page, each
+// of its copied pages has to be counted as two. It avoids that if it's pinned, which means that it
+// keeps its offset within a page. But that takes a gap, so the estimate decides what to pin.
 import ./blocks { Block, Blocks }
 import ./elf { Library, Section }
+import ./estimate
 import ./hints { Hints }
 import ./layout { Layout, Need, are_apart }
 import ./spans { Address, Alignment, PageSize, Span }
@@ -16,7 +21,18 @@ pub table Group | label: Str {
 }
 
 // Each list has an entry for each block.
-pub data Proposal { places: List<Span>, alignments: List<Alignment>, groups: List<Group> }
+pub data Proposal {
+  places: List<Span>,
+  alignments: List<Alignment>,
+  groups: List<Group>,
+  copies_after: Int,  // the estimate
+}
+
+// One way to lay the blocks out.
+data Arrangement {
+  pins: Set<Size> = Set(),
+  starts_new_page: Bool = false,  // for the written blocks that are packed at the end of .data
+}
 
 fn groups_of(
   blocks: Blocks,
@@ -45,6 +61,69 @@ fn alignment_of(block: Block, stated: Alignment?) -> Alignment {
   if stated is some(alignment) { max(block.alignment, alignment) } else { block.alignment }
 }
 
+// Returns whether a block is likely to cost less pinned than packed. Packing adds a page to each
+// run of copied pages, while pinning may add one for an owner that copied all of the block.
+// Each owner's pages have to be in order.
+fn is_sparse(span: Span, owners: [List<Address>], page_size: PageSize) -> Bool {
+  var runs = 0, wholes = 0
+  for copied in owners {
+    first = copied.partition_point(page => page < span.first_page(page_size))
+    end = copied.partition_point(page => page <= span.last_page(page_size))
+    if end - first == span.page_count(page_size) {
+      wholes += 1
+      continue
+    }
+
+    for at in first..end {
+      if at == first or copied[at] > copied[at - 1] + 1 { runs += 1 }
+    }
+  }
+
+  runs > wholes
+}
+
+// Returns the arrangements that are worth estimating, with the plainest first.
+fn arrangements(
+  blocks: Blocks,
+  groups: [Group],
+  needs: [Need],
+  owners: [List<Address>],
+  page_size: PageSize,
+) -> List<Arrangement> {
+  var found: List<Arrangement> = [Arrangement {}]
+  if not groups.has(:written_large) { return found }
+
+  // Pinning just the sparse blocks lets the other large ones be packed. Pinning all but the small
+  // written ones keeps together whatever else shares a copied page now.
+  in_order = owners.map(copied => copied.sorted())
+  var sparse = Set<Size>(), all_but_small = Set<Size>()
+  for at, block in blocks.all {
+    is_offset_allowed = block.span.start % min(needs[at].alignment, page_size) == 0
+    if groups[at] == :written or not is_offset_allowed { continue }
+
+    _ = all_but_small.add(at)
+    if groups[at] == :written_large and is_sparse(block.span, in_order, page_size) {
+      _ = sparse.add(at)
+    }
+  }
+
+  for pins in [sparse, all_but_small] {
+    if pins.is_empty() { continue }
+    found.push(Arrangement { pins })
+    found.push(Arrangement { pins, starts_new_page: true })
+  }
+
+  found
+}
+
+// Places these blocks in order, each at the offset within a page that it has now.
+fn pin(edit layout: Layout, members: [Size], blocks: Blocks, page_size: PageSize) {
+  for at in members {
+    layout.skip_to(layout.end + (blocks.all[at].span.start - layout.end).floor_mod(page_size))
+    layout.place(at)
+  }
+}
+
 // Places these blocks with little padding. The next is always the most demanding one that can start
 // right here, so that the easy ones are left to fill the gaps.
 fn pack(edit layout: Layout, members: [Size]) {
@@ -60,6 +139,10 @@ fn pack(edit layout: Layout, members: [Size]) {
     layout.place(queue.pop_front() else panic("an empty queue is dropped"))
     if queue.is_empty() { _ = alignments.remove(at) }
   }
+}
+
+fn pack_groups(edit layout: Layout, members: [Size], groups: [Group], order: [Group]) {
+  for group in order { pack(edit layout, members.filter(at => groups[at] == group)) }
 }
 
 // The loader fills in nearly all of what it later makes read-only, so no order would help there.
@@ -84,7 +167,9 @@ fn place_section(
   position: Size,
   blocks: Blocks,
   groups: [Group],
+  arrangement: Arrangement,
   library: Library,
+  page_size: PageSize,
 ) {
   section = library.sections[position]
   var members = List<Size>(), alignment = section.alignment
@@ -105,13 +190,30 @@ fn place_section(
 
   if not follows_previous(position, library) { layout.skip_to(section.span.start) }
   layout.skip_to(layout.end.round_up(alignment))
-  order = if section.is_zero_filled { Group.all.reversed() } else { copy Group.all[..] }
-  for group in order { pack(edit layout, members.filter(at => groups[at] == group)) }
+  pinned = members.filter(at => arrangement.pins.has(at))
+  packed = members.filter(at => not arrangement.pins.has(at))
+  if section.is_zero_filled {
+    pack_groups(edit layout, packed, groups, [:written, :written_large])
+    pin(edit layout, pinned, blocks, page_size)
+    pack_groups(edit layout, packed, groups, [:may_change, :quiet])
+    return
+  }
+
+  pack_groups(edit layout, packed, groups, [:quiet, :may_change])
+  pin(edit layout, pinned, blocks, page_size)
+
+  // A small section, such as .got.plt, shares its page with its neighbors.
+  if arrangement.starts_new_page and section.span.size() > page_size {
+    layout.skip_to(layout.end.round_up(page_size))
+  }
+
+  pack_groups(edit layout, packed, groups, [:written_large, :written])
 }
 
 pub fn propose(
   blocks: Blocks,
   hints: Hints,
+  owners: [List<Address>],
   pages: [CopiedPage],
   library: Library,
   page_size: PageSize,
@@ -145,10 +247,18 @@ pub fn propose(
     alignment: alignment_of(blocks.all[at], hints.alignments.get(at)),
   })
 
-  var layout = Layout.new(needs)
-  for position in 0..library.sections.size {
-    place_section(edit layout, position, blocks, groups, library)
-  }
+  alignments = needs.map(need => need.alignment)
+  proposals = arrangements(blocks, groups, needs, owners, page_size).map(arrangement => {
+    var layout = Layout.new(needs)
+    for position in 0..library.sections.size {
+      place_section(edit layout, position, blocks, groups, arrangement, library, page_size)
+    }
 
-  Proposal { places: layout.finish(), alignments: layout.needs.map(need => need.alignment), groups }
+    places = layout.finish()
+    copies_after = estimate.copies_after(places, owners, pages, blocks, library, page_size)
+    Proposal { places, alignments, groups, copies_after }
+  })
+
+  // The first wins a tie, so nothing is pinned unless that saves something.
+  proposals.min_by(proposal => proposal.copies_after) else panic("there's always an arrangement")
 }

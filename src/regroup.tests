@@ -1,4 +1,3 @@
-import ./estimate
 import ./hints
 import ./samples { Sample }
 import ./suspects
@@ -10,7 +9,7 @@ fn regroup(sample: Sample, hint_text: Str, owners: [List<Address>]) -> Map<Text,
   blocks = Blocks.of(library)
   given = hints.parse(hint_text, blocks)
   pages = suspects.copied_pages(owners, 4096, blocks, library, given)
-  places = propose(blocks, given, pages, library, 4096).places
+  places = propose(blocks, given, owners, pages, library, 4096).places
   var by_name = Map<Text, Span>()
   for at, block in blocks.all {
     for symbol in block.symbols { by_name[symbol.name] = places[at] }
@@ -91,7 +90,7 @@ test "replaying the writes on the new layout copies no more than was estimated" 
   old_starts = variables.map(variable => variable.1)
   owners = List.filled_by(3, process => written_pages(drawn, process, old_starts, 0x4800))
   pages = suspects.copied_pages(owners, 4096, blocks, library, given)
-  places = propose(blocks, given, pages, library, 4096).places
+  places = propose(blocks, given, owners, pages, library, 4096).places
 
   var starts = List<Int>(), data_end = 0
   for at, block in blocks.all {
@@ -119,11 +118,11 @@ fn plan(workload: Workload) -> Outcome {
   given = hints.parse(workload.hint_text(), blocks)
   owners = workload.replay(workload.starts())
   pages = suspects.copied_pages(owners, 4096, blocks, library, given)
-  places = propose(blocks, given, pages, library, 4096).places
-  estimated = estimate.copies_after(places, owners, pages, blocks, library, 4096)
+  proposal = propose(blocks, given, owners, pages, library, 4096)
+  estimated = proposal.copies_after
   starts = workload.starts().map(start => {
     at = blocks.all.find_where(block => block.span.start == start) else panic("each is a block")
-    Int(places[at].start)
+    Int(proposal.places[at].start)
   })
 
   expect workload.replay(starts).sum(copied => copied.size) <= estimated
@@ -188,6 +187,35 @@ test "a cache gets its stated alignment, even though that moves it within its pa
 test "a cache by itself has nothing to save" {
   outcome = plan(Workload { process_count: 10, variables: [cache(20)] })
   expect outcome.measured == 220 and outcome.estimated >= 220
+}
+
+test "a cache doesn't keep tables that are written all over from being packed" {
+  full = Variable { size: 5000, writes: ten_write([0, 2500, 4999]) }
+  spaced: List<Variable> = [full, Variable { size: 6000 }]
+  tables = List.filled(40, spaced).join([])
+  expect plan(store_with(tables + [cache(20)])).estimated
+    <= plan(store_with(tables)).estimated + 210
+}
+
+test "wherever the counters would fall, the estimate is within a page of the 23 that are needed" {
+  filler = Variable { size: 6000 + 32 * each(0..128) }
+  outcome = plan(store_with([filler, Variable { ..cache(20), is_zeros: each(false, true) }]))
+  expect outcome.estimated <= 240
+}
+
+test "tables at both ends of .data go on sharing the loader's pages" {
+  in_data = Variable { ..cache(20), is_zeros: false }
+  first: List<Variable> = [in_data]
+  store = store_with([Variable { size: 6000 + 32 * each(0..128) }, in_data, cache(20)])
+  outcome = plan(Workload { ..store, variables: first + store.variables })
+
+  // The first table ends on a counter's page, so that page may have been written too.
+  expect outcome.estimated <= 10 * (3 * 20 + 3 + 1 + 1)
+}
+
+test "a cache that's already aligned as stated keeps its offset" {
+  outcome = plan(store_with([Variable { ..cache(20), stated_alignment: 32 }]))
+  expect outcome.estimated <= 240
 }
 
 type Process = Int where 0 <= it <= 2

@@ -96,12 +96,11 @@ pub fn plan(
   survey: Survey,
   pages: [CopiedPage],
   proposal: Proposal,
-  copies_after: Int,
   blocks: Blocks,
   library: Library,
 ) -> Text {
   copies = pages.sum(page => page.copies)
-  saved = copies - copies_after
+  saved = copies - proposal.copies_after
   var text = summary(survey, pages)
   unexplained = pages.count(page => not page.is_explained())
   if unexplained > 0 {
@@ -115,7 +114,7 @@ pub fn plan(
   }
 
   text
-    + "The layout below would leave about {copies_after.with_noun("copy", "copies")}, "
+    + "The layout below would leave about {proposal.copies_after.with_noun("copy", "copies")}, "
     + "saving {memory(saved, survey.page_size)} ({saved * 100 / copies}%).\n"
     + "That assumes the hints name every variable that changes.\n\n"
     + layout_table(proposal, blocks, library)
