@@ -1,5 +1,6 @@
 #!/bin/sh
-# Measures 50 processes that have loaded a library with 200,000 variables, in 45 MB of data.
+# Measures 50 processes that have loaded a library with 200,000 variables, in 45 MB of data,
+# and a cache of 64 MiB.
 set -eu
 
 if ! command -v cc > /dev/null || [ "$(getconf PAGESIZE)" != 4096 ]; then
@@ -7,12 +8,15 @@ if ! command -v cc > /dev/null || [ "$(getconf PAGESIZE)" != 4096 ]; then
   exit 0
 fi
 
-# Every 200th variable changes.
+# Every 200th variable changes, and the cache is written in 32 places.
 awk 'BEGIN {
   for (i = 0; i < 200000; i++) {
     printf "%s v%d[%d]%s;\n", i % 3 ? "int" : "char", i, i % 200 ? 1 + i % 149 : 1, i % 7 ? "" : " = {1}"
   }
+  print "char v200000[1 << 26];"
   print "void browse(void) {"
+  print "for (int i = 0; i < 32; i++) v200000[(i << 21) + 16384]++;"
+  print "changes v200000" > "hints"
   for (i = 0; i < 200000; i += 200) { print "v" i "[0]++;"; print "changes v" i > "hints" }
   print "}"
 }' > large.c
@@ -30,14 +34,15 @@ done
 
 timeout 60 "$PROGRAM" pages liblarge.so --hints hints > pages
 grep -q '^Measured 50 processes' pages
-[ "$(grep -c ' changes ' pages)" = 1000 ]
+[ "$(grep ' changes ' pages | grep -cv ' v200000$')" = 1000 ]
+[ "$(grep -c ' changes .* v200000$' pages)" = 32 ]
 
 timeout 60 "$PROGRAM" plan liblarge.so --hints hints > plan
 head -n 3 plan
 grep -q 'saving .* (9[0-9]%)' plan
 
 # The printed layout has each of readelf's variables once, with its size, aligned and in order.
-readelf -W --dyn-syms liblarge.so | awk '$4 == "OBJECT" { print $8, $3 }' | sort > expected
+readelf -W --sym-base=10 --dyn-syms liblarge.so | awk '$4 == "OBJECT" { print $8, $3 }' | sort > expected
 awk '$NF ~ /^v[0-9]+$/ { print $NF, $3 }' plan | sort | diff expected -
 grep '^  0x' plan | {
   end=0
