@@ -1,0 +1,109 @@
+# What the scripts that apply plans to real libraries share. A library is built from every C file in
+# the current folder, with $flags, and is loaded by $processes helpers. Its hints are in `hints`.
+example=$(cd "$(dirname "$0")/../example" && pwd)
+if ! command -v cc > /dev/null || ! command -v ld.bfd > /dev/null ||
+  ! command -v ld.gold > /dev/null || [ "$(getconf PAGESIZE)" != 4096 ]; then
+  echo "it needs a C compiler, GNU ld, gold and pages of 4 KiB" > "$SKIP_FILE"
+  exit 0
+fi
+
+cc -o helper "$example/helper.c" -ldl
+mkfifo ready
+started=
+trap stop EXIT
+
+stop() {
+  kill $started 2> /dev/null || :
+  wait 2> /dev/null
+  started=
+}
+
+# Usage: begin TITLE PROCESSES FLAGS
+begin() {
+  title=$1 processes=$2 flags=$3
+  rm -f ./*.c
+}
+
+fail() {
+  echo "$title ($flags): $*"
+  exit 1
+}
+
+# Builds a library, with any other flags that follow its name, and starts its helpers.
+load() {
+  stop
+  cc -shared -fPIC -fdata-sections $flags ./*.c -o "$@" 2>> warnings || fail "$(cat warnings)"
+  chosen=
+  for _ in $(seq "$processes"); do
+    ./helper "./$1" 60 > ready &
+    started="$started $!"
+    read -r pid < ready || fail "a helper died with $1"
+    chosen="$chosen --pid $pid"
+  done
+}
+
+# Prints what the last helper may do with each function and variable, and with the loader's tables.
+protections() {
+  {
+    nm -S "$1" | awk 'NF == 4 { print $1, $4 }'
+    objdump -h "$1" | awk '$2 ~ /^\.(got|dynamic|init_array)$/ { print $4, $2 }'
+  } | awk -v library="/$1" '
+    function hex(text,    n, i) {
+      for (i = 1; i <= length(text); i++) n = n * 16 + index("123456789abcdef", substr(text, i, 1))
+      return n
+    }
+    NR == FNR {
+      split($1, range, "-")
+      end[NR] = hex(range[2])
+      allowed[NR] = $2
+      if (!base && index($NF, library)) base = hex(range[1])
+      next
+    }
+    {
+      for (at = 1; end[at] <= base + hex($1); at++);
+      print $2, allowed[at]
+    }' "/proc/$pid/maps" - | sort
+}
+
+copies_in() { sed -n 's/^Measured .*: \([0-9]*\) private cop.*/\1/p' "$1"; }
+
+# Plans a layout, and sets $measured and $estimate. With no layout, they're the same.
+plan() {
+  load libold.so
+  protections libold.so > before
+  "$PROGRAM" plan libold.so --hints hints $chosen > plan
+  measured=$(copies_in plan)
+  estimate=$(sed -n 's/.* about \([0-9]*\) cop.*/\1/p' plan)
+  estimate=${estimate:-$measured}
+}
+
+# Relinks with one more flag, checks that the library is protected as it was, and sets $left.
+relink() {
+  load libnew.so "$1"
+  protections libnew.so > after
+  diff before after > changes || fail "its protections changed: $(head -n 8 changes)"
+  "$PROGRAM" pages libnew.so $chosen > pages 2> /dev/null
+  left=$(copies_in pages)
+}
+
+# Applies the plan as README.md says, and leaves all that was said on the way in `warnings`.
+apply_script() {
+  awk -f "$example/linker-script.awk" plan > layout.ld 2> warnings
+  relink -Wl,-T,layout.ld
+}
+
+expect_plan() {
+  [ "$measured $estimate" = "$1 $2" ] || fail "$measured were measured, and $estimate estimated"
+}
+
+expect_savings() {
+  [ "$left" -le "$estimate" ] || fail "$left copies are left, but $estimate were estimated"
+  [ ! -s warnings ] || fail "there was a warning: $(cat warnings)"
+}
+
+# Usage: is_aligned NAME BYTES. It goes by the last helper's address, and not just the file's.
+is_aligned() {
+  base=$(awk -F- '/\/libnew\.so$/ { print $1; exit }' "/proc/$pid/maps")
+  address=$(nm libnew.so | awk -v name="$1" '$3 == name { print $1 }')
+  [ $(((0x$base + 0x$address) % $2)) = 0 ]
+}
