@@ -71,7 +71,7 @@ copies_in() { sed -n 's/^Measured .*: \([0-9]*\) private cop.*/\1/p' "$1"; }
 plan() {
   load libold.so
   protections libold.so > before
-  "$PROGRAM" plan libold.so --hints hints $chosen > plan
+  "$PROGRAM" plan libold.so --hints hints $chosen > plan 2> notes || fail "$(cat notes)"
   measured=$(copies_in plan)
   estimate=$(sed -n 's/.* about \([0-9]*\) cop.*/\1/p' plan)
   estimate=${estimate:-$measured}
@@ -82,7 +82,7 @@ relink() {
   load libnew.so "$1"
   protections libnew.so > after
   diff before after > changes || fail "its protections changed: $(head -n 8 changes)"
-  "$PROGRAM" pages libnew.so $chosen > pages 2> /dev/null
+  "$PROGRAM" pages libnew.so $chosen > pages 2> notes || fail "$(cat notes)"
   left=$(copies_in pages)
 }
 

@@ -1,0 +1,76 @@
+# Draws a library from the number `seed`. It writes the C files and `hints`, which are right, and
+# prints the flags to link with. The library aborts if a variable doesn't start as it should.
+function below(n) {
+  state = state * 48271 % 2147483647
+  return state % n
+}
+
+function one_of(choices,    list, count) {
+  count = split(choices, list, "|")
+  return list[1 + below(count)]
+}
+
+function declare(text) { print text > "drawn.c" }
+function run(statement) { body = body "  " statement "\n" }
+function hint(text) { print text > "hints" }
+
+# Some names are also parts of the names of sections, or aren't plain ASCII.
+function new_name(    name) {
+  name = below(8) ? "v" (++names) : one_of("ro|rel|local|café|cost$")
+  return taken[name]++ ? new_name() : name
+}
+
+function array(qualifiers, name, size,    first) {
+  first = below(2)
+  declare(qualifiers "volatile char " name "[" size "] = {" first "};")
+  run("if (" name "[0] != " first ") abort();")
+  if (!first && uses_bounds) run("if (" name " < __bss_start || " name " >= _end) abort();")
+}
+
+function write(name, start, end) {
+  run("for (int i = " start "; i < " end "; i++) " name "[i]++;")
+  hint("changes " name)
+}
+
+function variable(kind, name,    size, start, places) {
+  if (kind == "counter") {
+    array(one_of("|static "), name, 4)
+    write(name, 0, 4)
+  } else if (kind == "list") {
+    array(one_of("|static "), name, 1 + below(20000))
+  } else if (kind == "table") {
+    size = 10000 + below(100000)
+    array("", name, size)
+    for (places = 1 + below(4); places > 0; places--) {
+      start = below(size - 5000)
+      write(name, start, start + 1 + below(5000))
+    }
+  } else {
+    size = one_of("1|3|900")
+    declare("const char *" (kind == "constants" ? "const " : "") name "[" size "] = {\"x\"};")
+    run("if (*" name "[0] != 'x') abort();")
+  }
+}
+
+BEGIN {
+  state = seed
+  for (i = 0; i < 3; i++) below(2)  # Small seeds all start with small numbers.
+
+  printf "" > "hints"
+  declare("#include <stdlib.h>")
+  declare("__attribute__((visibility(\"hidden\"))) extern char __bss_start[], _end[];")
+  uses_bounds = !below(8)  # as a garbage collector does, to find its roots
+  for (count = 2 + below(40); count > 0; count--) {
+    kind = one_of("counter|counter|counter|list|list|list|list|table|pointers|constants")
+    variable(kind, new_name())
+  }
+
+  # These move the start of the writable segment, and add to the sections that come before .data.
+  declare("const char padding[" 1 + below(4096) "] = {1};")
+  if (!below(4)) declare("__thread int per_thread[" 1 + below(300) "] = {1};")
+  if (!below(4)) declare("__attribute__((section(\".data.rel.ro\"))) char *const fixed = \"x\";")
+
+  declare("long browse(void) {\n" body "  return 0;\n}")
+  print one_of("|-Wl,-z,now|-Wl,-z,norelro|-Wl,-z,now,-z,norelro"),
+    one_of("|-O2|-fno-plt|-Wl,--gc-sections|-Wl,-z,noseparate-code|-Wl,-z,max-page-size=65536")
+}

@@ -1,0 +1,12 @@
+#!/bin/sh
+# Draws libraries and flags, and applies each one's plan by the script. Whatever the plan says, the
+# library has to run, and all that's in it has to be just as writable as it was.
+set -eu
+. "$(dirname "$0")/relinking.inc"
+
+for seed in ${SEEDS:-$(seq 100)}; do
+  begin "seed $seed" 1 -fuse-ld=bfd
+  flags="$flags $(awk -v seed="$seed" -f "$(dirname "$0")/draw.awk")"
+  plan
+  apply_script
+done
