@@ -13,6 +13,8 @@ None.
 6. Only processes that loaded this very file are measured, and none of them is changed.
 7. A large variable that's written in a few places doesn't hide the savings from regrouping the
    others, unless a stated alignment stands in the way.
+8. A library that's relinked as README.md says runs as it did before. What was writable stays
+   writable, and what was made read-only still is.
 
 ## Other rules
 - A symbol table states no alignment. So a hint can state one, and every variable also keeps the
@@ -35,7 +37,8 @@ None.
   That includes the end of a hinted table on a page that a neighbor may have had copied.
 - A layout has gaps beyond what alignment needs only if a variable of more than a page was written,
   and they lower the estimate.
-- If the estimate shows no savings, no layout is proposed, and the exit code is still 0.
+- If the estimate shows no savings, no layout is proposed, and the exit code is still 0. Applying
+  such a plan changes nothing.
 - A process that has loaded the library twice is charged for both.
 - A process that can't be inspected, ends midway or runs an older copy of the library is left out
   with a note. If `--pid` named it, that's an error.

@@ -1,20 +1,62 @@
 # Turns a plan into a script for GNU ld's -T, which keeps the order and each variable's offset in
-# a page of 4 KiB. It needs -fdata-sections, and finds the sections as section-order.awk does.
-$1 ~ /^0x/ && ($5 == ".data" || $5 == ".bss") {
-  name = $NF
-  sub(/.*:/, "", name)
-  suffix = name == "(unnamed)" ? "" : "." name
-  inputs = $5 suffix
-  if ($5 == ".data") inputs = inputs " .data.rel" suffix " .data.rel.local" suffix
+# a page of 4 KiB. It needs -fdata-sections, which puts each variable in an input section that's
+# named after it.
+BEGIN {
+  # How the names of each section's inputs begin.
+  prefixes[".data"] = ".data .data.rel .data.rel.local"
+  prefixes[".bss"] = ".bss"
 
-  if ($5 != section) {
-    if (section) print "} } INSERT BEFORE " section ";"
-    section = $5
-    print "SECTIONS { " section ".planned : {"
-  }
-
-  offset = "(" $1 " & 0xfff)"
-  print "  . = ALIGN(ABSOLUTE(.) - " offset ", 0x1000) + " offset "; *(" inputs ")"
+  # What each goes before, in ld's own script. To ld that means right after the previous section,
+  # so "before .data" can be inside what the loader makes read-only.
+  anchor[".data"] = ".data1"
+  anchor[".bss"] = ".bss"
 }
 
-END { if (section) print "} } INSERT BEFORE " section ";" }
+# Returns a statement that skips to the next address that has a row's offset.
+function skip_to(row,    offset) {
+  offset = "(" new[row] " & 0xfff)"
+  return ". = ALIGN(ABSOLUTE(.) - " offset ", 0x1000) + " offset ";"
+}
+
+# Returns the input sections that may hold a row's variable.
+function inputs_of(row,    starts, j, name, input, inputs) {
+  name = variable[row]
+  sub(/.*:/, "", name)
+  if (name == "(unnamed)") return "*(" prefixes[section[row]] ")"
+
+  # A wildcard in a name, or the name `ro`, would take in data that has to be read-only.
+  if (name ~ /[[*?"\\]/) return ""
+  split(prefixes[section[row]], starts, " ")
+  for (j = 1; j in starts; j++) {
+    input = starts[j] "." name
+    if (input !~ /^\.data\.rel\.ro($|\.)/) inputs = inputs " \"" input "\""
+  }
+
+  return "*(" substr(inputs, 2) ")"
+}
+
+# The new .data keeps that name, so that ld still puts a library's own sections after it.
+function place(name, first, last,    opening, row) {
+  opening = name == ".bss" ? "PROVIDE(__bss_start = .); .bss.planned" : name
+  print "SECTIONS { " opening " : {"
+  for (row = first; row <= last; row++) print "  " skip_to(row) " " inputs_of(row)
+  print "} } INSERT BEFORE " anchor[name] ";"
+}
+
+$1 ~ /^0x/ {
+  section[++rows] = $5
+  new[rows] = $1
+  variable[rows] = $NF
+}
+
+END {
+  # A script with no INSERT would replace ld's own, and leave nothing read-only.
+  if (!rows) print "SECTIONS { } INSERT AFTER .data;"
+
+  for (first = 1; first <= rows; first = last + 1) {
+    name = section[first]
+    last = first
+    while (section[last + 1] == name) last++
+    if (name in prefixes) place(name, first, last)
+  }
+}
