@@ -45,3 +45,40 @@ for hardening in "" -Wl,-z,norelro; do
   expect_savings
   [ "$left" -le 220 ] || fail "$left copies are left"
 done
+
+# Each of twenty files has a private variable, which is a counter in ten and a table in the others.
+# Usage: write_states NAME. In the name, N stands for the file's number.
+write_states() {
+  for i in $(seq 0 19); do
+    name=$(echo "$1" | sed "s/N/$i/")
+    if [ $((i % 2)) = 0 ]; then
+      echo "static int $name = 1; void use$i(void) { $name++; }"
+      echo "changes file$(printf %02d "$i").c:$name" >&3
+    else
+      echo "static char $name[6000] = {1}; char *use$i(void) { return $name; }"
+    fi > "file$(printf %02d "$i").c"
+  done 3> hints
+
+  {
+    for i in $(seq 0 2 18); do echo "void use$i(void);"; done
+    echo "long browse(void) {"
+    for i in $(seq 0 2 18); do echo "use$i();"; done
+    echo "return 0; }"
+  } > store.c
+}
+
+for way in script order; do
+  [ $way = script ] && linker=bfd || linker=gold
+  begin "the same name, by the $way" 10 -fuse-ld=$linker
+  write_states state
+  plan
+  expect_plan 120 30
+  apply_$way
+  expect_warning 'file[0-9]*\.c:state'
+
+  begin "renamed, by the $way" 10 -fuse-ld=$linker
+  write_states stateN
+  plan
+  apply_$way
+  expect_savings
+done

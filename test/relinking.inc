@@ -86,10 +86,15 @@ relink() {
   left=$(copies_in pages)
 }
 
-# Applies the plan as README.md says, and leaves all that was said on the way in `warnings`.
+# These apply the plan as README.md says, and leave all that was said on the way in `warnings`.
 apply_script() {
   awk -f "$example/linker-script.awk" plan > layout.ld 2> warnings
   relink -Wl,-T,layout.ld
+}
+
+apply_order() {
+  awk -f "$example/section-order.awk" plan > order 2> warnings
+  relink -Wl,--section-ordering-file=order
 }
 
 expect_plan() {
@@ -99,6 +104,11 @@ expect_plan() {
 expect_savings() {
   [ "$left" -le "$estimate" ] || fail "$left copies are left, but $estimate were estimated"
   [ ! -s warnings ] || fail "there was a warning: $(cat warnings)"
+}
+
+expect_warning() {
+  grep -q -- "$1.*the savings may not be reached" warnings ||
+    fail "$left copies are left of $estimate estimated, with no warning of $1: $(cat warnings)"
 }
 
 # Usage: is_aligned NAME BYTES. It goes by the last helper's address, and not just the file's.
