@@ -1,5 +1,6 @@
 # Draws a library from the number `seed`. It writes the C files and `hints`, which are right, and
-# prints the flags to link with. The library aborts if a variable doesn't start as it should.
+# prints the flags to link with. The library aborts if a variable doesn't start as it should. If it
+# has anything that README.md says a script can't place, the file `obstacles` says what.
 function below(n) {
   state = state * 48271 % 2147483647
   return state % n
@@ -13,6 +14,7 @@ function one_of(choices,    list, count) {
 function declare(text) { print text > "drawn.c" }
 function run(statement) { body = body "  " statement "\n" }
 function hint(text) { print text > "hints" }
+function obstacle(what) { print what > "obstacles" }
 
 # Some names are also parts of the names of sections, or aren't plain ASCII.
 function new_name(    name) {
@@ -36,6 +38,7 @@ function variable(kind, name,    size, start, places) {
   if (kind == "counter") {
     array(one_of("|static "), name, 4)
     write(name, 0, 4)
+    if (!below(8)) declare("extern char also_" name "[4] __attribute__((alias(\"" name "\")));")
   } else if (kind == "list") {
     array(one_of("|static "), name, 1 + below(20000))
   } else if (kind == "table") {
@@ -52,25 +55,49 @@ function variable(kind, name,    size, start, places) {
   }
 }
 
+# Declares a counter or a list that has no input section of its own.
+function hard_variable(kind, name,    size) {
+  obstacle(kind)
+  size = one_of("4|6000")
+  if (kind == "same name") {
+    array("static ", name, size)
+    print "static char " name "[" one_of("4|6000") "] = {" below(2) "};" > "other.c"
+    print "char *other_" name "(void) { return " name "; }" > "other.c"
+  } else if (kind == "common") {
+    declare("__attribute__((common)) volatile char " name "[" size "];")
+  } else {
+    declare("__attribute__((section(\"" kind "\"))) volatile char " name "[" size "] = {1};")
+  }
+
+  if (size == 4) write(name, 0, 4)
+}
+
 BEGIN {
   state = seed
   for (i = 0; i < 3; i++) below(2)  # Small seeds all start with small numbers.
 
   printf "" > "hints"
+  printf "" > "obstacles"
+  hard_kind = below(3) ? "" : one_of("same name|common|.data|its_own")
   declare("#include <stdlib.h>")
   declare("__attribute__((visibility(\"hidden\"))) extern char __bss_start[], _end[];")
   uses_bounds = !below(8)  # as a garbage collector does, to find its roots
   for (count = 2 + below(40); count > 0; count--) {
     kind = one_of("counter|counter|counter|list|list|list|list|table|pointers|constants")
-    variable(kind, new_name())
+    if (hard_kind && !below(3)) hard_variable(hard_kind, new_name())
+    else variable(kind, new_name())
   }
 
   # These move the start of the writable segment, and add to the sections that come before .data.
   declare("const char padding[" 1 + below(4096) "] = {1};")
   if (!below(4)) declare("__thread int per_thread[" 1 + below(300) "] = {1};")
-  if (!below(4)) declare("__attribute__((section(\".data.rel.ro\"))) char *const fixed = \"x\";")
+  hardening = one_of("|-Wl,-z,now|-Wl,-z,norelro|-Wl,-z,now,-z,norelro")
+  if (!below(4)) {
+    declare("__attribute__((section(\".data.rel.ro\"))) char *const fixed = \"x\";")
+    if (hardening ~ /norelro/) obstacle(".data.rel.ro")
+  }
 
   declare("long browse(void) {\n" body "  return 0;\n}")
-  print one_of("|-Wl,-z,now|-Wl,-z,norelro|-Wl,-z,now,-z,norelro"),
+  print hardening,
     one_of("|-O2|-fno-plt|-Wl,--gc-sections|-Wl,-z,noseparate-code|-Wl,-z,max-page-size=65536")
 }
