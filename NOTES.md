@@ -15,6 +15,8 @@ None.
    others, unless a stated alignment stands in the way.
 8. A library that's relinked as README.md says runs as it did before. What was writable stays
    writable, and what was made read-only still is.
+9. If the hints are right, a library that's relinked by the script saves at least what the estimate
+   says, or there's a warning that it may not.
 
 ## Other rules
 - A symbol table states no alignment. So a hint can state one, and every variable also keeps the
@@ -42,3 +44,5 @@ None.
 - A process that has loaded the library twice is charged for both.
 - A process that can't be inspected, ends midway or runs an older copy of the library is left out
   with a note. If `--pid` named it, that's an error.
+- Names clash only within a section. Both ways of applying a plan then warn on standard error, even if
+  the variables are all quiet, and still write the linker's input and exit with 0.

@@ -1,6 +1,6 @@
 # Turns a plan into a script for GNU ld's -T, which keeps the order and each variable's offset in
 # a page of 4 KiB. It needs -fdata-sections, which puts each variable in an input section that's
-# named after it.
+# named after it. It warns of whatever the plan shows that it can't place.
 BEGIN {
   # How the names of each section's inputs begin.
   prefixes[".data"] = ".data .data.rel .data.rel.local"
@@ -12,27 +12,37 @@ BEGIN {
   anchor[".bss"] = ".bss"
 }
 
+function warn(problem) {
+  print "warning: " problem ", so the savings may not be reached" > "/dev/stderr"
+}
+
 # Returns a statement that skips to the next address that has a row's offset.
 function skip_to(row,    offset) {
   offset = "(" new[row] " & 0xfff)"
   return ". = ALIGN(ABSOLUTE(.) - " offset ", 0x1000) + " offset ";"
 }
 
-# Returns the input sections that may hold a row's variable.
-function inputs_of(row,    starts, j, name, input, inputs) {
-  name = variable[row]
-  sub(/.*:/, "", name)
-  if (name == "(unnamed)") return "*(" prefixes[section[row]] ")"
+# Returns the input sections that may hold a row's variable. They may be named for any of its names.
+function inputs_of(row,    labels, starts, i, j, name, key, input, inputs) {
+  if (variable[row] == "(unnamed)") return "*(" prefixes[section[row]] ")"
 
-  # A wildcard in a name, or the name `ro`, would take in data that has to be read-only.
-  if (name ~ /[[*?"\\]/) return ""
   split(prefixes[section[row]], starts, " ")
-  for (j = 1; j in starts; j++) {
-    input = starts[j] "." name
-    if (input !~ /^\.data\.rel\.ro($|\.)/) inputs = inputs " \"" input "\""
+  for (i = split(variable[row], labels, ", "); i > 0; i--) {
+    name = labels[i]
+    sub(/.*:/, "", name)
+    key = section[row] " " name
+    if (!(key in owner)) owner[key] = row
+    if (owner[key] != row) clashes[key] = clashes[key] ", " labels[i]
+
+    # A wildcard in a name, or the name `ro`, would take in data that has to be read-only.
+    if (name ~ /[[*?"\\]/) continue
+    for (j = 1; j in starts; j++) {
+      input = starts[j] "." name
+      if (input !~ /^\.data\.rel\.ro($|\.)/) inputs = inputs " \"" input "\""
+    }
   }
 
-  return "*(" substr(inputs, 2) ")"
+  return inputs ? "*(" substr(inputs, 2) ")" : ""
 }
 
 # The new .data keeps that name, so that ld still puts a library's own sections after it.
@@ -46,7 +56,8 @@ function place(name, first, last,    opening, row) {
 $1 ~ /^0x/ {
   section[++rows] = $5
   new[rows] = $1
-  variable[rows] = $NF
+  sub(/^.*  (quiet|may change|written) +/, "")
+  variable[rows] = $0
 }
 
 END {
@@ -59,4 +70,6 @@ END {
     while (section[last + 1] == name) last++
     if (name in prefixes) place(name, first, last)
   }
+
+  for (key in clashes) warn("the linker can't tell apart " variable[owner[key]] clashes[key])
 }

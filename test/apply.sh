@@ -82,3 +82,13 @@ for way in script order; do
   apply_$way
   expect_savings
 done
+
+# With an alias, the section is named for just one of a variable's names.
+begin "aliases, by the order" 10 -fuse-ld=gold
+write_store
+for i in $(seq 20); do
+  echo "extern int a$i __attribute__((alias(\"counter$i\"))), z$i __attribute__((alias(\"a$i\")));"
+done >> store.c
+plan
+apply_order
+expect_savings
