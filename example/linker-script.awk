@@ -1,13 +1,17 @@
-# Turns a plan into a script for GNU ld's -T, which keeps the order and each variable's offset in
-# a page of 4 KiB. It needs -fdata-sections, which puts each variable in an input section that's
-# named after it. It warns of whatever the plan shows that it can't place.
+# Turns a plan into a script for GNU ld's -T, which keeps the order and each variable's offset within
+# a page. It needs -fdata-sections, which puts each variable in an input section that's named after
+# it. It warns of whatever the plan shows that it can't place.
 BEGIN {
+  runtime = "*crtbegin*"  # the C runtime's object file, which wasn't compiled so
+
   # How the names of each section's inputs begin.
+  prefixes[".data.rel.ro"] = ".data.rel.ro .data.rel.ro.local"
   prefixes[".data"] = ".data .data.rel .data.rel.local"
   prefixes[".bss"] = ".bss"
 
   # What each goes before, in ld's own script. To ld that means right after the previous section,
   # so "before .data" can be inside what the loader makes read-only.
+  anchor[".data.rel.ro"] = ".dynamic"
   anchor[".data"] = ".data1"
   anchor[".bss"] = ".bss"
 }
@@ -16,16 +20,19 @@ function warn(problem) {
   print "warning: " problem ", so the savings may not be reached" > "/dev/stderr"
 }
 
+function hex(text,    n, i) {
+  for (i = 3; i <= length(text); i++) n = n * 16 + index("123456789abcdef", substr(text, i, 1))
+  return n
+}
+
 # Returns a statement that skips to the next address that has a row's offset.
 function skip_to(row,    offset) {
-  offset = "(" new[row] " & 0xfff)"
-  return ". = ALIGN(ABSOLUTE(.) - " offset ", 0x1000) + " offset ";"
+  offset = new[row] % page
+  return sprintf(". = ALIGN(ABSOLUTE(.) - 0x%x, %d) + 0x%x;", offset, page, offset)
 }
 
 # Returns the input sections that may hold a row's variable. They may be named for any of its names.
 function inputs_of(row,    labels, starts, i, j, name, key, input, inputs) {
-  if (variable[row] == "(unnamed)") return "*(" prefixes[section[row]] ")"
-
   split(prefixes[section[row]], starts, " ")
   for (i = split(variable[row], labels, ", "); i > 0; i--) {
     name = labels[i]
@@ -38,36 +45,68 @@ function inputs_of(row,    labels, starts, i, j, name, key, input, inputs) {
     if (name ~ /[[*?"\\]/) continue
     for (j = 1; j in starts; j++) {
       input = starts[j] "." name
-      if (input !~ /^\.data\.rel\.ro($|\.)/) inputs = inputs " \"" input "\""
+      if (section[row] == ".data" && input ~ /^\.data\.rel\.ro($|\.)/) continue
+      if (input == ".data.rel.local") inputs = inputs " EXCLUDE_FILE(" runtime ")"
+      inputs = inputs " \"" input "\""
     }
   }
 
   return inputs ? "*(" substr(inputs, 2) ")" : ""
 }
 
+# The runtime has a flag in .bss, and one pointer with no name in .data.
+function is_the_runtimes(row) {
+  if (section[row] == ".bss") return variable[row] ~ /^crtstuff\.c:/
+  return section[row] == ".data" && variable[row] == "(unnamed)" && !pointers++
+}
+
 # The new .data keeps that name, so that ld still puts a library's own sections after it.
 function place(name, first, last,    opening, row) {
   opening = name == ".bss" ? "PROVIDE(__bss_start = .); .bss.planned" : name
   print "SECTIONS { " opening " : {"
-  for (row = first; row <= last; row++) print "  " skip_to(row) " " inputs_of(row)
+  for (row = first; row <= last; row++) {
+    if (is_the_runtimes(row)) print "  " skip_to(row) " " runtime "(" prefixes[name] ")"
+    else if (variable[row] != "(unnamed)") print "  " skip_to(row) " " inputs_of(row)
+  }
+
+  # A section that the script doesn't place starts wherever this one ends.
+  if (last < rows && !(section[last + 1] in prefixes)) print "  " skip_to(last + 1)
   print "} } INSERT BEFORE " anchor[name] ";"
+}
+
+# The plan gives the size of a page only as what each copy costs.
+$1 == "Measured" && $4 != 0 {
+  gsub(/,/, "")
+  page = $(NF - 1) * 1024 / $4
 }
 
 $1 ~ /^0x/ {
   section[++rows] = $5
-  new[rows] = $1
+  new[rows] = hex($1)
+  if ($1 != $2) is_moved[$5] = 1
   sub(/^.*  (quiet|may change|written) +/, "")
   variable[rows] = $0
 }
 
 END {
   # A script with no INSERT would replace ld's own, and leave nothing read-only.
-  if (!rows) print "SECTIONS { } INSERT AFTER .data;"
+  if (!rows) {
+    print "SECTIONS { } INSERT AFTER .data;"
+    exit
+  }
+
+  # With -z norelro, ld starts the writable segment at the offset where the one before it ended,
+  # unless starting on a new page would save one. It never would if the segment ends with a page.
+  print "SECTIONS { " skip_to(1) " } INSERT BEFORE .tdata;"
+  print "SECTIONS { . = ALIGN(" page "); } INSERT BEFORE .stab;"
 
   for (first = 1; first <= rows; first = last + 1) {
     name = section[first]
     last = first
     while (section[last + 1] == name) last++
+
+    # A plan has no reason to rearrange what the loader makes read-only, so that's usually left to ld.
+    if (name == ".data.rel.ro" && !is_moved[name] && !is_moved[section[last + 1]]) continue
     if (name in prefixes) place(name, first, last)
   }
 
