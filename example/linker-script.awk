@@ -60,18 +60,35 @@ function is_the_runtimes(row) {
   return section[row] == ".data" && variable[row] == "(unnamed)" && !pointers++
 }
 
+# ld pads the end of .bss to a whole word.
+function is_padding(row) {
+  return section[row] == ".bss" && old[row] == highest[".bss"] && size[row] < 8
+}
+
 # The new .data keeps that name, so that ld still puts a library's own sections after it.
-function place(name, first, last,    opening, row) {
+function place(name, first, last,    opening, row, unnamed) {
   opening = name == ".bss" ? "PROVIDE(__bss_start = .); .bss.planned" : name
   print "SECTIONS { " opening " : {"
   for (row = first; row <= last; row++) {
     if (is_the_runtimes(row)) print "  " skip_to(row) " " runtime "(" prefixes[name] ")"
     else if (variable[row] != "(unnamed)") print "  " skip_to(row) " " inputs_of(row)
+    else if (!is_padding(row)) unnamed += size[row]
   }
 
   # A section that the script doesn't place starts wherever this one ends.
   if (last < rows && !(section[last + 1] in prefixes)) print "  " skip_to(last + 1)
   print "} } INSERT BEFORE " anchor[name] ";"
+  if (unnamed) warn(unnamed " bytes of " name " have no name to place them by")
+}
+
+function shift(row) { return new[row] - old[row] }
+
+# Any other section stays in one piece, and follows the one before it with no more than padding.
+function leave(name, first, last,    gap, row) {
+  gap = new[first] - (new[first - 1] + size[first - 1])
+  row = (gap < alignment[first] || (section[first - 1] in prefixes)) ? first + 1 : first
+  while (row <= last && shift(row) == shift(row - 1)) row++
+  if (row <= last) warn("the script can't move " variable[row] " in the section " name)
 }
 
 # The plan gives the size of a page only as what each copy costs.
@@ -81,9 +98,16 @@ $1 == "Measured" && $4 != 0 {
 }
 
 $1 ~ /^0x/ {
-  section[++rows] = $5
+  name = $5
+  sub(/\.planned$/, "", name)  # The library may have been linked by an earlier plan's script.
+  section[++rows] = name
   new[rows] = hex($1)
-  if ($1 != $2) is_moved[$5] = 1
+  old[rows] = hex($2)
+  size[rows] = $3
+  alignment[rows] = $4
+  if (shift(rows)) is_moved[name] = 1
+  if (old[rows] > highest[name]) highest[name] = old[rows]
+
   sub(/^.*  (quiet|may change|written) +/, "")
   variable[rows] = $0
 }
@@ -108,6 +132,7 @@ END {
     # A plan has no reason to rearrange what the loader makes read-only, so that's usually left to ld.
     if (name == ".data.rel.ro" && !is_moved[name] && !is_moved[section[last + 1]]) continue
     if (name in prefixes) place(name, first, last)
+    else leave(name, first, last)
   }
 
   for (key in clashes) warn("the linker can't tell apart " variable[owner[key]] clashes[key])

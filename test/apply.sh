@@ -92,3 +92,28 @@ done >> store.c
 plan
 apply_order
 expect_savings
+
+# A stripped library's private variables have no names.
+begin "stripped" 10 "-fuse-ld=bfd -s"
+write_store
+sed -i 's/^int counter/static &/' store.c
+echo "changes cache" > hints
+plan
+apply_script
+expect_warning "bytes of .data have no name"
+
+begin "a section of its own" 10 -fuse-ld=bfd
+write_store
+sed -i 's/\(int counter\|char prices\)/__attribute__((section("shelves"))) &/g' store.c
+plan
+apply_script
+expect_warning "in the section shelves"
+
+# A script renames .bss, so that's what a later plan for the same library finds.
+echo "SECTIONS { .bss.planned : { *(.bss .bss.*) } } INSERT BEFORE .bss;" > earlier.ld
+begin "a second plan" 3 "-fuse-ld=bfd -Wl,-T,earlier.ld"
+copy_example
+plan
+flags=-fuse-ld=bfd
+apply_script
+expect_savings
