@@ -117,3 +117,19 @@ plan
 flags=-fuse-ld=bfd
 apply_script
 expect_savings
+
+begin "a variable with no section to itself" 10 -fuse-ld=bfd
+write_store
+sed -i 's/^int counter7 /__attribute__((section(".data"))) &/' store.c
+plan
+apply_script
+expect_warning "counter7 isn't where"
+
+# Nothing here has larger pages, but a plan that says so gets its offsets within them.
+begin "pages of 16 KiB" 3 "-fuse-ld=bfd -Wl,-z,now"
+copy_example
+plan
+sed -i 's/costing 132 KiB/costing 528 KiB/' plan
+apply_script
+expect_savings
+grep -q ' 16384)' layout.ld || fail "the script is for other pages"

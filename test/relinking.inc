@@ -45,7 +45,7 @@ load() {
 # Prints what the last helper may do with each function and variable, and with the loader's tables.
 protections() {
   {
-    nm -S "$1" | awk 'NF == 4 { print $1, $4 }'
+    nm -S "$1" 2> notes | awk 'NF == 4 { print $1, $4 }'
     objdump -h "$1" | awk '$2 ~ /^\.(got|dynamic|init_array)$/ { print $4, $2 }'
   } | awk -v library="/$1" '
     function hex(text,    n, i) {
@@ -90,6 +90,7 @@ relink() {
 apply_script() {
   awk -f "$example/linker-script.awk" plan > layout.ld 2> warnings
   relink -Wl,-T,layout.ld
+  nm libnew.so 2>> warnings | awk -f "$example/check-layout.awk" plan - 2>> warnings
 }
 
 apply_order() {

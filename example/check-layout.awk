@@ -1,0 +1,47 @@
+# Reads a plan, and then what `nm` prints for the relinked library. It warns of each variable that
+# isn't where the plan has it. The linker itself says nothing if it doesn't find one.
+function hex(text,    n, i) {
+  for (i = 1; i <= length(text); i++) n = n * 16 + index("123456789abcdef", substr(text, i, 1))
+  return n
+}
+
+# The plan gives the size of a page only as what each copy costs.
+$1 == "Measured" && $4 != 0 {
+  gsub(/,/, "")
+  page = $(NF - 1) * 1024 / $4
+}
+
+$1 ~ /^0x/ && $NF != "(unnamed)" {
+  new[++rows] = hex(substr($1, 3))
+  size[rows] = $3
+
+  # The first of a variable's names is at its start.
+  sub(/^.*  (quiet|may change|written) +/, "")
+  sub(/, .*/, "")
+  label[rows] = $0
+}
+
+NR != FNR && rows && NF == 3 {
+  address = hex($1)
+  addresses[$3, address % page] = address
+}
+
+# A variable may be off by whole pages, so long as it's still with those that it was to share one with.
+END {
+  for (row = 1; row <= rows; row++) {
+    name = label[row]
+    sub(/.*:/, "", name)
+    is_placed = (name, new[row] % page) in addresses
+    if (is_placed) {
+      address = addresses[name, new[row] % page]
+      if (int(new[row] / page) == last_page && address - new[row] != last_shift) is_placed = 0
+      last_page = int((new[row] + size[row] - 1) / page)
+      last_shift = address - new[row]
+    }
+
+    if (!is_placed) {
+      problem = label[row] " isn't where the plan has it"
+      print "warning: " problem ", so the savings may not be reached" > "/dev/stderr"
+    }
+  }
+}
