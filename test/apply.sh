@@ -133,3 +133,20 @@ sed -i 's/costing 132 KiB/costing 528 KiB/' plan
 apply_script
 expect_savings
 grep -q ' 16384)' layout.ld || fail "the script is for other pages"
+
+# An order can't keep an alignment that only a hint states, so README.md has to say so beside it.
+begin "the example, by the order" 3 -fuse-ld=gold
+copy_example
+plan
+apply_order
+is_aligned action_sold 64 ||
+  sed -n '/^### By the order/,/^### By a script/p' "$example/../README.md" |
+  grep -q "doesn't keep an alignment that only a hint states" ||
+  fail "action_sold isn't aligned, and README.md doesn't warn of that"
+
+# This is what README.md says to do about it.
+echo "extern int action_sold __attribute__((aligned(64)));" | cat - "$example/store.c" > store.c
+plan
+apply_order
+expect_savings
+is_aligned action_sold 64 || fail "action_sold isn't aligned as its source says"
