@@ -53,6 +53,11 @@ function variable(kind, name,    size, start, places) {
     declare("const char *" (kind == "constants" ? "const " : "") name "[" size "] = {\"x\"};")
     run("if (*" name "[0] != 'x') abort();")
   }
+
+  if (!below(12)) {
+    hint("align " name " " 2 ^ (3 + below(14)))
+    if (kind == "constants") obstacle("an aligned constant")
+  }
 }
 
 # Declares a counter or a list that has no input section of its own.
