@@ -17,6 +17,8 @@ None.
    writable, and what was made read-only still is.
 9. If the hints are right, a library that's relinked by the script saves at least what the estimate
    says, or there's a warning that it may not.
+10. A way of applying a plan keeps the stated alignments, or README.md says beside it that it
+    doesn't, and what to do.
 
 ## Other rules
 - A symbol table states no alignment. So a hint can state one, and every variable also keeps the
@@ -46,3 +48,5 @@ None.
   with a note. If `--pid` named it, that's an error.
 - Names clash only within a section. Both ways of applying a plan then warn on standard error, even if
   the variables are all quiet, and still write the linker's input and exit with 0.
+- The script keeps a stated alignment even in what the loader makes read-only. If that moves the
+  variable, it warns that this may cost a page.

@@ -14,6 +14,7 @@ $1 == "Measured" && $4 != 0 {
 $1 ~ /^0x/ && $NF != "(unnamed)" {
   new[++rows] = hex(substr($1, 3))
   size[rows] = $3
+  alignment[rows] = $4
 
   # The first of a variable's names is at its start.
   sub(/^.*  (quiet|may change|written) +/, "")
@@ -34,6 +35,7 @@ END {
     is_placed = (name, new[row] % page) in addresses
     if (is_placed) {
       address = addresses[name, new[row] % page]
+      if (address % alignment[row]) is_placed = 0
       if (int(new[row] / page) == last_page && address - new[row] != last_shift) is_placed = 0
       last_page = int((new[row] + size[row] - 1) / page)
       last_shift = address - new[row]

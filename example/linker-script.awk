@@ -1,6 +1,6 @@
-# Turns a plan into a script for GNU ld's -T, which keeps the order and each variable's offset within
-# a page. It needs -fdata-sections, which puts each variable in an input section that's named after
-# it. It warns of whatever the plan shows that it can't place.
+# Turns a plan into a script for GNU ld's -T, which keeps the order, the alignments and each
+# variable's offset within a page. It needs -fdata-sections, which puts each variable in an input
+# section that's named after it. It warns of whatever the plan shows that it can't place.
 BEGIN {
   runtime = "*crtbegin*"  # the C runtime's object file, which wasn't compiled so
 
@@ -25,10 +25,11 @@ function hex(text,    n, i) {
   return n
 }
 
-# Returns a statement that skips to the next address that has a row's offset.
-function skip_to(row,    offset) {
+# Returns a statement that skips to the next address that has a row's offset and alignment.
+function skip_to(row,    offset, step) {
   offset = new[row] % page
-  return sprintf(". = ALIGN(ABSOLUTE(.) - 0x%x, %d) + 0x%x;", offset, page, offset)
+  step = alignment[row] > page ? alignment[row] : page
+  return sprintf(". = ALIGN(ABSOLUTE(.) - 0x%x, %.0f) + 0x%x;", offset, step, offset)
 }
 
 # Returns the input sections that may hold a row's variable. They may be named for any of its names.
@@ -65,14 +66,20 @@ function is_padding(row) {
   return section[row] == ".bss" && old[row] == highest[".bss"] && size[row] < 8
 }
 
-# The new .data keeps that name, so that ld still puts a library's own sections after it.
+# The new .data keeps that name, so that ld still puts a library's own sections after it. A
+# section's alignment tells the loader where it may put the library.
 function place(name, first, last,    opening, row, unnamed) {
   opening = name == ".bss" ? "PROVIDE(__bss_start = .); .bss.planned" : name
-  print "SECTIONS { " opening " : {"
+  printf "SECTIONS { %s : ALIGN(%.0f) {\n", opening, widest[name]
   for (row = first; row <= last; row++) {
     if (is_the_runtimes(row)) print "  " skip_to(row) " " runtime "(" prefixes[name] ")"
     else if (variable[row] != "(unnamed)") print "  " skip_to(row) " " inputs_of(row)
     else if (!is_padding(row)) unnamed += size[row]
+
+    # The read-only part has to end with a page, which the estimate doesn't allow for.
+    if (name == ".data.rel.ro" && old[row] % alignment[row]) {
+      warn("aligning " variable[row] " may add a page to what the loader makes read-only")
+    }
   }
 
   # A section that the script doesn't place starts wherever this one ends.
@@ -106,6 +113,7 @@ $1 ~ /^0x/ {
   size[rows] = $3
   alignment[rows] = $4
   if (shift(rows)) is_moved[name] = 1
+  if ($4 > widest[name]) widest[name] = $4
   if (old[rows] > highest[name]) highest[name] = old[rows]
 
   sub(/^.*  (quiet|may change|written) +/, "")
@@ -129,7 +137,7 @@ END {
     last = first
     while (section[last + 1] == name) last++
 
-    # A plan has no reason to rearrange what the loader makes read-only, so that's usually left to ld.
+    # Unless it's writable or has a stated alignment, a plan leaves this one as ld lays it out.
     if (name == ".data.rel.ro" && !is_moved[name] && !is_moved[section[last + 1]]) continue
     if (name in prefixes) place(name, first, last)
     else leave(name, first, last)
