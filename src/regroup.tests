@@ -218,6 +218,13 @@ test "a cache that's already aligned as stated keeps its offset" {
   expect outcome.estimated <= 240
 }
 
+test "tables that begin and end on the counters' pages may have been written there" {
+  counter = Variable { size: 4, writes: ten_write([0]) }
+  shelf: List<Variable> = [counter, Variable { ..cache(2), size: 65_576, is_zeros: false }]
+  outcome = plan(Workload { process_count: 10, variables: List.filled(20, shelf).join([]) })
+  expect outcome.measured == 620 and outcome.estimated >= 620
+}
+
 type Process = Int where 0 <= it <= 2
 type TableSize = Int where 4097 <= it <= 200_000
 type ListSize = Int where 1 <= it <= 20_000

@@ -46,6 +46,21 @@ for hardening in "" -Wl,-z,norelro; do
   [ "$left" -le 220 ] || fail "$left copies are left"
 done
 
+# Each table begins and ends on a counter's page, so there's no layout, and nothing to apply.
+begin "tables between counters" 10 -fuse-ld=bfd
+{
+  for i in $(seq 20); do echo "int counter$i = 1; char table$i[65576] = {1};"; done
+  echo "long browse(void) {"
+  for i in $(seq 20); do echo "counter$i++; table$i[16384]++; table$i[32768]++;"; done
+  echo "return 0; }"
+} > store.c
+printf 'changes counter*\nchanges table*\n' > hints
+plan
+expect_plan 620 620
+grep -q 'no layout is proposed' plan || fail "there's a layout"
+apply_script
+expect_savings
+
 # Each of twenty files has a private variable, which is a counter in ten and a table in the others.
 # Usage: write_states NAME. In the name, N stands for the file's number.
 write_states() {
