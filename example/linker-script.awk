@@ -57,7 +57,7 @@ function inputs_of(row,    labels, starts, i, j, name, key, input, inputs) {
 
 # The runtime has a flag in .bss, and one pointer with no name in .data.
 function is_the_runtimes(row) {
-  if (section[row] == ".bss") return variable[row] ~ /^crtstuff\.c:/
+  if (section[row] == ".bss") return variable[row] ~ /^crtstuff\.c:completed/
   return section[row] == ".data" && variable[row] == "(unnamed)" && !pointers++
 }
 

@@ -165,3 +165,15 @@ plan
 apply_order
 expect_savings
 is_aligned action_sold 64 || fail "action_sold isn't aligned as its source says"
+
+# gold lists hidden variables after the C runtime's file, so a plan labels them as if they were its.
+begin "hidden variables, measured as gold linked them" 3 -fuse-ld=gold
+copy_example
+sed -i 's/static long name/__attribute__((visibility("hidden"))) long name/' store.c
+sed -i 's/store\.c://' hints
+plan
+flags=-fuse-ld=bfd
+load libold.so
+protections libold.so > before  # The two linkers define different symbols of their own.
+apply_script
+[ "$left" -le "$estimate" ] || fail "$left copies are left, but $estimate were estimated"

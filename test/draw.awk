@@ -16,9 +16,9 @@ function run(statement) { body = body "  " statement "\n" }
 function hint(text) { print text > "hints" }
 function obstacle(what) { print what > "obstacles" }
 
-# Some names are also parts of the names of sections, or aren't plain ASCII.
+# Some names are also words in a plan or in the names of sections, or aren't plain ASCII.
 function new_name(    name) {
-  name = below(8) ? "v" (++names) : one_of("ro|rel|local|café|cost$")
+  name = below(8) ? "v" (++names) : one_of("ro|rel|local|written|café|cost$")
   return taken[name]++ ? new_name() : name
 }
 
