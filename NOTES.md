@@ -12,9 +12,9 @@ None.
    says. Where forked processes still share copies, the estimate is only a rough one.
 6. Only processes that loaded this very file are measured, and none of them is changed.
 7. A large variable that's written in a few places doesn't hide the savings from regrouping the
-   others, unless a stated alignment stands in the way, or it's hinted and begins or ends on a copied
-   page that also has a counter. The flags can't say which of those was written, so the estimate may
-   stay cautious there, even if that means no layout.
+   others, unless a stated alignment stands in the way, or it's hinted and begins or ends on a
+   copied page that also has a counter. The flags can't say which of those was written, so the
+   estimate may stay cautious there, even if that means no layout.
 8. A library that's relinked as README.md says runs as it did before. What was writable stays
    writable, and what was made read-only still is.
 9. If the hints are right, a library that's relinked by the script saves at least what the estimate
@@ -48,7 +48,7 @@ None.
 - A process that has loaded the library twice is charged for both.
 - A process that can't be inspected, ends midway or runs an older copy of the library is left out
   with a note. If `--pid` named it, that's an error.
-- Names clash only within a section. Both ways of applying a plan then warn on standard error, even if
-  the variables are all quiet, and still write the linker's input and exit with 0.
+- Names clash only within a section. Both ways of applying a plan then warn on standard error, even
+  if the variables are all quiet, and still write the linker's input and exit with 0.
 - The script keeps a stated alignment even in what the loader makes read-only. If that moves the
   variable, it warns that this may cost a page.

@@ -27,7 +27,7 @@ NR != FNR && rows && NF == 3 {
   addresses[$3, address % page] = address
 }
 
-# A variable may be off by whole pages, so long as it's still with those that it was to share one with.
+# A variable may be off by whole pages, so long as it keeps its neighbors on the page.
 END {
   for (row = 1; row <= rows; row++) {
     name = label[row]
