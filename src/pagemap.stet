@@ -34,6 +34,22 @@ type PageState =
 
 fn PageState.is_copy(self) -> Bool { self is :own_copy | :forked_copy }
 
+// These say what an entry means, without the code's `Flags`. Its top three bits are for a page
+// that's in RAM, in swap and the file's.
+pub spec fn has_bit(entry: u64, bit: Int) -> Bool { (entry >> bit) % 2 == 1 }
+
+// The page isn't the file's, and it's in swap (62) but no guard (58), or in RAM (63) and only this
+// process's (56).
+pub spec fn shows_own_copy(entry: u64) -> Bool {
+  not has_bit(entry, 61)
+    and (has_bit(entry, 62) and not has_bit(entry, 58) or has_bit(entry, 63) and has_bit(entry, 56))
+}
+
+// The page is in RAM and isn't the file's, but others may have it too.
+pub spec fn shows_common_memory(entry: u64) -> Bool {
+  has_bit(entry, 63) and not has_bit(entry, 61) and not shows_own_copy(entry)
+}
+
 fn classify(entry: u64, is_from_file: Bool) -> PageState {
   // A page of the file (bit 61) is never a copy, and nor is one that's neither in memory (bit 63)
   // nor in swap (bit 62).
@@ -41,6 +57,15 @@ fn classify(entry: u64, is_from_file: Bool) -> PageState {
 
   // Memory that's in RAM, isn't the file's, and is only this process's (bit 56) is always a copy.
   claim if entry >> 61 == 0b100 and (entry & (1 << 56)) != 0 { result == :own_copy }
+
+  // The kernel's page of zeros is in RAM, and is neither the file's nor any one process's.
+  claim if not is_from_file and entry >> 61 == 0b100 and (entry & (1 << 56)) == 0 {
+    not result.is_copy()
+  }
+
+  claim (result == :own_copy) == shows_own_copy(entry)
+  claim (result == :forked_copy) == (shows_common_memory(entry) and is_from_file)
+  claim (result == :zeros_or_forked) == (shows_common_memory(entry) and not is_from_file)
 
   flags = Flags.of(entry)
   if flags.is_file { return :shared }
@@ -57,12 +82,48 @@ pub data Load {
   unclear_count: Int = 0,
 }
 
+// Returns the entry for a page of the segment. Any other page is taken to have no memory.
+pub spec fn entry_for(page: Int, segment: Segment, entries: [u8], page_size: PageSize) -> u64 {
+  at = page - segment.span.start / page_size
+  if 0 <= at < entries.size / 8 { entries.le64(8 * at) else 0 } else { 0 }
+}
+
 // Takes the pagemap's entries for the pages of a segment.
 pub fn Load.add_segment(edit self, segment: Segment, entries: [u8], page_size: PageSize) {
   require entries.size == segment.span.page_count(page_size) * entry_size
 
+  // Just the pages whose own entries show a copy are added. Past the file's bytes, common memory
+  // may be the page of zeros, so it's never added.
+  claim every page: Address {
+    @own_copies.has(page)
+      == ((old @own_copies).has(page)
+        or shows_own_copy(entry_for(page, segment, entries, page_size)))
+  }
+
+  claim every page: Address {
+    @forked_copies.has(page)
+      == ((old @forked_copies).has(page)
+        or shows_common_memory(entry_for(page, segment, entries, page_size))
+          and page * page_size < segment.span.start + segment.file_size)
+  }
+
   first_page = segment.span.first_page(page_size)
   for at in 0..entries.size / entry_size {
+    invariant every page: Address {
+      @own_copies.has(page)
+        == ((old @own_copies).has(page)
+          or page < first_page + at
+            and shows_own_copy(entry_for(page, segment, entries, page_size)))
+    }
+
+    invariant every page: Address {
+      @forked_copies.has(page)
+        == ((old @forked_copies).has(page)
+          or page < first_page + at
+            and shows_common_memory(entry_for(page, segment, entries, page_size))
+            and page * page_size < segment.file_end())
+    }
+
     page = first_page + at
     entry = entries.le64(at * entry_size) else panic("there's an entry for each page")
     match classify(entry, is_from_file: page * page_size < segment.file_end()) {
@@ -77,7 +138,28 @@ pub fn Load.add_segment(edit self, segment: Segment, entries: [u8], page_size: P
 // Returns the pages that each owner has copied. The flags don't say which relatives share a forked
 // copy, so all of those count as one owner's, which is the least that they can cost.
 pub fn copies_by_owner(loads: [Load]) -> List<List<Address>> {
+  // Each load owns its own copies, the last owner has all the forked ones, and none has a page
+  // twice.
+  claim result.size == loads.size + 1
+  claim every at, load in loads {
+    every page: Address {
+      result[at].count_of(page) == if load.own_copies.has(page) { 1 } else { 0 }
+    }
+  }
+
+  claim every page: Address {
+    result[loads.size].count_of(page)
+      == if loads.any(load => load.forked_copies.has(page)) { 1 } else { 0 }
+  }
+
   var forked = Set<Address>()
-  for load in loads { forked.add_all(load.forked_copies) }
+  for at, load in loads {
+    invariant every page: Address {
+      forked.has(page) == loads[..at].any(done => done.forked_copies.has(page))
+    }
+
+    forked.add_all(load.forked_copies)
+  }
+
   loads.map(load => load.own_copies.keys()) + [forked.keys()]
 }
