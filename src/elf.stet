@@ -223,9 +223,10 @@ fn writable_sections(headers: [SectionHeader], names: [u8], segments: [Segment])
     span = span_of(header.address, header.size) else fail Problem.bad_section
 
     // The format writes "no alignment" as either 0 or 1.
-    alignment = max(address_of(header.alignment) else fail Problem.bad_section, 1)
+    stated = address_of(header.alignment) else fail Problem.bad_section
+    alignment = Alignment.of(max(stated, 1)) else fail Problem.bad_section
     is_mapped = segments.any(segment => segment.is_writable and segment.span.covers(span))
-    if not alignment.is_power_of_two() or not is_mapped { fail Problem.bad_section }
+    if not is_mapped { fail Problem.bad_section }
 
     name = name_at(names, header.name_offset)
     sections.push(Section { name, span, alignment, is_zero_filled: header.kind == sht_nobits })

@@ -59,10 +59,7 @@ fn Index.find(self, pattern: Str) -> List<Name> {
   found
 }
 
-fn parse_alignment(digits: Str) -> Alignment? {
-  alignment = try Alignment.of(try digits.parse_digits(10))
-  if alignment.is_power_of_two() { alignment } else { none }
-}
+fn parse_alignment(digits: Str) -> Alignment? { Alignment.of(try digits.parse_digits(10)) }
 
 fn Hints.add_line(edit self, line: Str, index: Index) {
   match line.cut('#').0.words().list() {

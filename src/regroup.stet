@@ -9,7 +9,7 @@ import ./elf { Library, Section }
 import ./estimate
 import ./hints { Hints }
 import ./layout { Layout, Need, are_apart }
-import ./spans { Address, Alignment, PageSize, Span }
+import ./spans { Address, Alignment, PageSize, Span, larger_alignment_serves }
 import ./suspects { CopiedPage }
 
 // The groups, from the farthest from that meeting point to the nearest.
@@ -241,6 +241,14 @@ pub fn propose(
     }
   }
 
+  // So it's a multiple of each of those.
+  claim if succeeds {
+    every at, place in result.places {
+      place.start % blocks.all[at].alignment == 0
+        and place.start % (hints.alignments.get(at) else 1) == 0
+    }
+  }
+
   groups = groups_of(blocks, hints, pages, library, page_size)
   needs = List.filled_by(blocks.all.size, at => Need {
     size: blocks.all[at].span.size(),
@@ -260,5 +268,15 @@ pub fn propose(
   })
 
   // The first wins a tie, so nothing is pinned unless that saves something.
-  proposals.min_by(proposal => proposal.copies_after) else panic("there's always an arrangement")
+  best =
+    proposals.min_by(proposal => proposal.copies_after) else panic("there's always an arrangement")
+  prove every at, place in best.places {
+    place.start % blocks.all[at].alignment == 0
+      and place.start % (hints.alignments.get(at) else 1) == 0
+  } by {
+    larger_alignment_serves(place.start, blocks.all[at].alignment, best.alignments[at])
+    larger_alignment_serves(place.start, hints.alignments.get(at) else 1, best.alignments[at])
+  }
+
+  best
 }
