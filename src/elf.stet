@@ -48,18 +48,30 @@ pub fn Symbol.label(self) -> Text {
   if @source_file is some(file) { "{file}:{@name}" } else { @name }
 }
 
+pub type Relocations = List<Address> where it.is_sorted()
+
 pub data Library {
   segments: List<Segment>,  // in order of address
   relro: Span?,             // what the loader makes read-only once it has relocated it
   sections: List<Section>,  // in order of address, and each inside a writable segment
   symbols: List<Symbol>,
-  is_stripped: Bool,           // if so, `symbols` has only the exported ones
-  relocations: List<Address>,  // where the loader writes a word, in order
+  is_stripped: Bool,         // if so, `symbols` has only the exported ones
+  relocations: Relocations,  // where the loader writes a word
   word_size: Size,
+}
+
+// A symbol outside the sections would be in no block, and so on no page and in no layout.
+pub spec fn Library.has_symbols_in_sections(self) -> Bool {
+  every symbol in @symbols {
+    any section in @sections { section.span.covers(symbol.span) }
+  }
 }
 
 // Returns whether the loader writes to any of these bytes.
 pub fn Library.relocates(self, span: Span) -> Bool {
+  claim result
+    == any address in @relocations { address < span.end and span.start < address + @word_size }
+
   next = @relocations.partition_point(address => address + @word_size <= span.start)
   @relocations.get(next) is some(address) and address < span.end
 }
@@ -215,9 +227,31 @@ fn SectionHeader.is_writable_data(self) -> Bool {
   (@flags & shf_alloc) != 0 and (@flags & shf_write) != 0 and @size > 0 and not is_tbss
 }
 
+spec fn SectionHeader.has_span(self, span: Span) -> Bool {
+  span.start == @address and span.end == @address + @size
+}
+
+spec fn SectionHeader.has_room_for(self, symbol: Symbol) -> Bool {
+  @is_writable_data() and @address <= symbol.span.start and symbol.span.end <= @address + @size
+}
+
 fn writable_sections(headers: [SectionHeader], names: [u8], segments: [Segment]) -> List<Section> {
+  claim if succeeds {
+    every header in headers {
+      if header.is_writable_data() {
+        any section in result { header.has_span(section.span) }
+      }
+    }
+  }
+
   var sections = List<Section>()
-  for header in headers {
+  for at, header in headers {
+    invariant every done in headers[..at] {
+      if done.is_writable_data() {
+        any section in sections { done.has_span(section.span) }
+      }
+    }
+
     if not header.is_writable_data() { continue }
 
     span = span_of(header.address, header.size) else fail Problem.bad_section
@@ -254,8 +288,18 @@ fn parse_symbol_entry(entry: [u8], class: Class) -> SymbolEntry {
 }
 
 fn parse_symbols(bytes: [u8], names: [u8], headers: [SectionHeader], class: Class) -> List<Symbol> {
+  claim if succeeds {
+    every symbol in result {
+      any header in headers { header.has_room_for(symbol) }
+    }
+  }
+
   var symbols = List<Symbol>(), current_file = ""
   for entry_bytes in bytes.chunks(class.symbol_size) {
+    invariant every symbol in symbols {
+      any header in headers { header.has_room_for(symbol) }
+    }
+
     entry = parse_symbol_entry(entry_bytes, class)
     kind = entry.info & 0xf
 
@@ -316,6 +360,8 @@ fn parse_packed_relocations(bytes: [u8], class: Class) -> List<Address> {
 // Reads a file of `file_size` bytes. `read_at(offset, size)` is only asked for the tables, since a
 // library with its debugging information can be gigabytes long.
 pub fn parse<E>(file_size: Size, read_at: fn(Int, Int) -> List<u8> fails E) -> Library {
+  claim if succeeds { result.has_symbols_in_sections() }
+
   parse_tables(file_size, (offset, size) => {
     if size > file_size - offset { fail Problem.truncated }
     read_at(offset, size)
@@ -352,6 +398,8 @@ fn read_relocations<E>(
 }
 
 fn parse_tables<E>(file_size: Size, read_at: fn(Int, Int) -> List<u8> fails E) -> Library {
+  claim if succeeds { result.has_symbols_in_sections() }
+
   file = parse_file_header(read_at(0, min(file_size, 64)))
   class = file.class
   segment_table = read_at(file.segments_offset, file.segment_count * class.segment_header_size)
