@@ -36,6 +36,36 @@ pub fn CopiedPage.possible_writes(self, blocks: Blocks) -> List<Suspect> {
   @suspects.filter(suspect => suspect.clue != :no_clue or blocks.all[suspect.block].is_unnamed())
 }
 
+pub spec fn touches(span: Span, page: Int, page_size: PageSize) -> Bool {
+  span.start < (page + 1) * page_size and page * page_size < span.end
+}
+
+// The suspects are the blocks that touch the page, each once, and with just its bytes that are
+// there.
+pub spec fn are_suspects_of(
+  suspects: [Suspect],
+  page: Int,
+  page_size: PageSize,
+  blocks: Blocks,
+) -> Bool {
+  (every at, block in blocks.all {
+    suspects.any(suspect => suspect.block == at) == touches(block.span, page, page_size)
+  })
+    and suspects.all_distinct(suspect => suspect.block)
+    and every suspect in suspects {
+      suspect.block < blocks.all.size
+        and suspect.part.start == max(blocks.all[suspect.block].span.start, page * page_size)
+        and suspect.part.end == min(blocks.all[suspect.block].span.end, (page + 1) * page_size)
+    }
+}
+
+// A clue is given just where a hint or a relocation backs it.
+pub spec fn has_its_clue(suspect: Suspect, library: Library, hints: Hints) -> Bool {
+  (suspect.clue == :hinted) == hints.changing.has(suspect.block)
+    and (suspect.clue == :no_clue)
+      == not (hints.changing.has(suspect.block) or library.relocates(suspect.part))
+}
+
 fn clue_for(block: Size, part: Span, library: Library, hints: Hints) -> Clue {
   if hints.changing.has(block) { return :hinted }
   if library.relocates(part) { :relocated } else { :no_clue }
@@ -54,6 +84,9 @@ fn suspects_on(
       == (block.span.start < (page + 1) * page_size and page * page_size < block.span.end)
   }
 
+  claim are_suspects_of(result, page, page_size, blocks)
+  claim every suspect in result { has_its_clue(suspect, library, hints) }
+
   (first, end) = blocks.on_page(page, page_size)
   List.filled_by(end - first, offset => {
     span = blocks.all[first + offset].span
@@ -66,6 +99,39 @@ fn suspects_on(
   })
 }
 
+pub spec fn has_no_repeats(owners: [List<Address>]) -> Bool {
+  every pages in owners { pages.all_distinct(page => page) }
+}
+
+fn count_owners(owners: [List<Address>]) -> Map<Address, Int> {
+  proved require has_no_repeats(owners)
+  claim every page: Address {
+    (result.get(page) else 0) == owners.count(pages => pages.has(page))
+  }
+
+  claim every _, count in result { count > 0 }
+
+  var counts = Map<Address, Int>()
+  for owner, pages in owners {
+    invariant every _, count in counts { count > 0 }
+    invariant every page: Address {
+      (counts.get(page) else 0) == owners[..owner].count(done => done.has(page))
+    }
+
+    for at, page in pages {
+      invariant every _, count in counts { count > 0 }
+      invariant every each: Address {
+        (counts.get(each) else 0)
+          == owners[..owner].count(done => done.has(each)) + Int(pages[..at].has(each))
+      }
+
+      counts.increment(page)
+    }
+  }
+
+  counts
+}
+
 // Returns each page that any owner has copied, with the costliest first.
 pub fn copied_pages(
   owners: [List<Address>],
@@ -74,12 +140,23 @@ pub fn copied_pages(
   library: Library,
   hints: Hints,
 ) -> List<CopiedPage> {
-  var copy_counts = Map<Address, Int>()
-  for pages in owners {
-    for page in pages { copy_counts.increment(page) }
+  proved require has_no_repeats(owners)
+
+  // A page is listed once if anyone copied it, and otherwise not at all.
+  claim result.all_distinct(each => each.page)
+  claim every page: Address {
+    result.any(each => each.page == page) == owners.any(pages => pages.has(page))
   }
 
-  var copied = copy_counts.map((page, copies) => CopiedPage {
+  claim every each in result { each.copies == owners.count(pages => pages.has(each.page)) }
+  claim every each in result { are_suspects_of(each.suspects, each.page, page_size, blocks) }
+  claim every each in result {
+    every suspect in each.suspects { has_its_clue(suspect, library, hints) }
+  }
+
+  claim every at in 1..result.size { result[at - 1].copies >= result[at].copies }
+
+  var copied = count_owners(owners).map((page, copies) => CopiedPage {
     page,
     copies,
     suspects: suspects_on(page, page_size, blocks, library, hints),
