@@ -13,6 +13,11 @@ pub data Block {
 
 pub fn Block.is_unnamed(self) -> Bool { @symbols.is_empty() }
 
+// Returns the symbols that name any of these bytes.
+pub fn Block.symbols_in(self, part: Span) -> List<Symbol> {
+  @symbols.filter(symbol => symbol.span.overlaps(part))
+}
+
 // The block has this name, and every byte that it stands for.
 pub spec fn holds(block: Block, symbol: Symbol) -> Bool {
   block.symbols.has(symbol)
@@ -59,6 +64,12 @@ pub type Blocks { pub readonly all: List<Block> = [] }
   claim every i in 0..@all.size {
     every j in i + 1..@all.size { @all[i].span.end <= @all[j].span.start }
   }
+
+pub spec fn Blocks.hold_all(self, symbols: [Symbol]) -> Bool {
+  every symbol in symbols {
+    any block in @all { holds(block, symbol) }
+  }
+}
 
 fn Blocks.push(edit self, take block: Block) {
   require @all.is_empty() or @all[@all.size - 1].span.end <= block.span.start

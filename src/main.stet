@@ -43,6 +43,8 @@ data Failure { trouble: Trouble, message: Text }
 
 // Both come from one open file, so that a rebuild can't give one file's symbols to another's pages.
 fn read_library(named: cli.File) -> (Library, FileIdentity) {
+  claim if succeeds { result.0.has_symbols_in_sections() }
+
   file = io.open(named.path())
   stat = file.stat()
   path = match FileInfo.real_path_of(file.handle) {
@@ -59,6 +61,8 @@ fn read_library(named: cli.File) -> (Library, FileIdentity) {
 }
 
 fn open_library(named: cli.File) -> (Library, FileIdentity) {
+  claim if succeeds { result.0.has_symbols_in_sections() }
+
   read_library(named) catch e {
     message = match e {
       io.Error(error) => error.unquoted()

@@ -135,6 +135,12 @@ pub fn Load.add_segment(edit self, segment: Segment, entries: [u8], page_size: P
   }
 }
 
+// Each load pays for its own copy of a page, and the forked copies of it are charged once in all.
+pub spec fn copies_of(page: Address, loads: [Load]) -> Int {
+  loads.count(load => load.own_copies.has(page))
+    + Int(loads.any(load => load.forked_copies.has(page)))
+}
+
 // Returns the pages that each owner has copied. The flags don't say which relatives share a forked
 // copy, so all of those count as one owner's, which is the least that they can cost.
 pub fn copies_by_owner(loads: [Load]) -> List<List<Address>> {
@@ -150,6 +156,10 @@ pub fn copies_by_owner(loads: [Load]) -> List<List<Address>> {
   claim every page: Address {
     result[loads.size].count_of(page)
       == if loads.any(load => load.forked_copies.has(page)) { 1 } else { 0 }
+  }
+
+  claim every page: Address {
+    result.count(pages => pages.has(page)) == copies_of(page, loads)
   }
 
   var forked = Set<Address>()

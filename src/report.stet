@@ -1,11 +1,34 @@
-// Words the results.
+// Words the results. Its callers have to prove that what they pass is true of the library and the
+// survey, so the rules hold of whatever is printed.
 import unicode
 import ./blocks { Block, Blocks }
 import ./elf { Library }
+import ./layout { are_apart }
+import ./pagemap { copies_of }
 import ./proc { Survey }
 import ./regroup { Proposal }
-import ./spans { PageSize, Span }
-import ./suspects { CopiedPage, Suspect }
+import ./spans { Address, PageSize, Span }
+import ./suspects { CopiedPage, Suspect, names_just_what_touches }
+
+pub spec fn counts_each_copy_once(pages: [CopiedPage], survey: Survey) -> Bool {
+  pages.all_distinct(each => each.page)
+    and (every each in pages { each.copies == copies_of(each.page, survey.loads) })
+    and every page: Address {
+      pages.any(each => each.page == page) == (copies_of(page, survey.loads) > 0)
+    }
+}
+
+// Every symbol has a place, which is its block's size and suits its alignment, and none overlap.
+pub spec fn places_every_symbol(places: [Span], blocks: Blocks, library: Library) -> Bool {
+  places.size == blocks.all.size
+    and blocks.hold_all(library.symbols)
+    and (every at, block in blocks.all {
+      places[at].size() == block.span.size() and places[at].start % block.alignment == 0
+    })
+    and every i in 0..places.size {
+      every j in 0..i { are_apart(places[i], places[j]) }
+    }
+}
 
 fn memory(page_count: Int, page_size: PageSize) -> Text {
   "{(page_count * page_size / 1024).with_commas()} KiB"
@@ -20,10 +43,7 @@ fn indented(rows: [List<Text>], alignments: [unicode.Align]) -> Text {
 // Gives the names that the block has for these of its bytes.
 fn names(block: Block, part: Span) -> Text {
   if block.is_unnamed() { return "(unnamed)" }
-  block.symbols
-    .filter(symbol => symbol.span.overlaps(part))
-    .map(symbol => symbol.label())
-    .join(", ")
+  block.symbols_in(part).map(symbol => symbol.label()).join(", ")
 }
 
 fn summary(survey: Survey, pages: [CopiedPage]) -> Text {
@@ -63,6 +83,11 @@ fn page_listing(page: CopiedPage, page_size: PageSize, blocks: Blocks, library: 
 }
 
 pub fn costly_pages(survey: Survey, pages: [CopiedPage], blocks: Blocks, library: Library) -> Text {
+  proved require counts_each_copy_once(pages, survey)
+  proved require every page in pages {
+    names_just_what_touches(page, survey.page_size, blocks, library)
+  }
+
   var text = summary(survey, pages)
   if pages.is_empty() { return text }
 
@@ -74,9 +99,16 @@ pub fn costly_pages(survey: Survey, pages: [CopiedPage], blocks: Blocks, library
   text
 }
 
+// Returns the places' positions, in order of address.
+fn by_address(places: [Span]) -> List<Int> {
+  claim is_permutation(result, range_list(0, places.size))
+
+  List.filled_by(places.size, at => at).sorted_by(at => places[at].start)
+}
+
 fn layout_table(proposal: Proposal, blocks: Blocks, library: Library) -> Text {
   var rows: List<List<Text>> = [["NEW", "OLD", "BYTES", "ALIGN", "SECTION", "GROUP", "VARIABLE"]]
-  for at in List.filled_by(blocks.all.size, at => at).sorted_by(at => proposal.places[at].start) {
+  for at in by_address(proposal.places) {
     block = blocks.all[at]
     rows.push([
       address(proposal.places[at].start),
@@ -99,6 +131,9 @@ pub fn plan(
   blocks: Blocks,
   library: Library,
 ) -> Text {
+  proved require counts_each_copy_once(pages, survey)
+  proved require places_every_symbol(proposal.places, blocks, library)
+
   copies = pages.sum(page => page.copies)
   saved = copies - proposal.copies_after
   var text = summary(survey, pages)

@@ -1,6 +1,6 @@
 // Matches copied pages to the blocks on them. The flags only say that something on a page was
 // written, so a block is never more than a suspect, even if there's a clue against it.
-import ./blocks { Blocks }
+import ./blocks { Blocks, holds }
 import ./elf { Library }
 import ./hints { Hints }
 import ./spans { Address, PageSize, Span }
@@ -57,6 +57,48 @@ pub spec fn are_suspects_of(
         and suspect.part.start == max(blocks.all[suspect.block].span.start, page * page_size)
         and suspect.part.end == min(blocks.all[suspect.block].span.end, (page + 1) * page_size)
     }
+}
+
+// A symbol is named on the page if it has a byte there, and not otherwise.
+pub spec fn names_just_what_touches(
+  page: CopiedPage,
+  page_size: PageSize,
+  blocks: Blocks,
+  library: Library,
+) -> Bool {
+  (every suspect in page.suspects { suspect.block < blocks.all.size })
+    and every symbol in library.symbols {
+      touches(symbol.span, page.page, page_size) == any suspect in page.suspects {
+        blocks.all[suspect.block].symbols_in(suspect.part).has(symbol)
+      }
+    }
+}
+
+// A symbol that touches the page is inside a block that does, and so in that block's part.
+proof fn suspects_give_the_names(
+  page: CopiedPage,
+  page_size: PageSize,
+  blocks: Blocks,
+  library: Library,
+) {
+  require are_suspects_of(page.suspects, page.page, page_size, blocks),
+    blocks.hold_all(library.symbols)
+  claim names_just_what_touches(page, page_size, blocks, library)
+
+  prove every symbol in library.symbols {
+    if touches(symbol.span, page.page, page_size) {
+      any suspect in page.suspects {
+        blocks.all[suspect.block].symbols_in(suspect.part).has(symbol)
+      }
+    }
+  } by {
+    if blocks.all.find_where(block => holds(block, symbol)) is some(at) {
+      prove touches(blocks.all[at].span, page.page, page_size)
+      if page.suspects.first_where(suspect => suspect.block == at) is some(suspect) {
+        prove blocks.all[at].symbols_in(suspect.part).has(symbol)
+      }
+    }
+  }
 }
 
 // A clue is given just where a hint or a relocation backs it.
@@ -152,6 +194,14 @@ pub fn copied_pages(
   claim every each in result { are_suspects_of(each.suspects, each.page, page_size, blocks) }
   claim every each in result {
     every suspect in each.suspects { has_its_clue(suspect, library, hints) }
+  }
+
+  claim every each in result {
+    if blocks.hold_all(library.symbols) {
+      names_just_what_touches(each, page_size, blocks, library)
+    }
+  } by {
+    suspects_give_the_names(each, page_size, blocks, library)
   }
 
   claim every at in 1..result.size { result[at - 1].copies >= result[at].copies }
