@@ -221,3 +221,117 @@ test "refuses a library, a hint or an option that's wrong" with scenarios {
     expect run_command("pages store.so -p 0").exit_code == 2
   })
 }
+
+type Length = Int where 1 <= it <= 6000
+type Power = Int where 0 <= it <= 13
+data Drawn { gap: u8, size: Length, is_hinted: Bool, stated: Power? }
+type DrawnList = List<Drawn> where it.size <= 20
+
+table State | letter: Str {
+  copied    | "c"
+  shared    | "s"
+  forked    | "f"
+  untouched | "."
+}
+
+// Each has the states of pages 1 to 6.
+type Helpers = List<[State; 6]> where 1 <= it.size <= 3
+
+// Writes a library that has as many of these variables as fit, and its hints. Returns those.
+fn write_drawn(drawn: [Drawn]) -> List<(Text, Int, Int)> {
+  var variables = List<(Text, Int, Int)>(), hint_text = "", start = 0x2000
+  for at, each in drawn {
+    start += each.gap
+    if start < 0x4800 < start + each.size { start = 0x4800 }
+    if start + each.size > 0x7000 { break }
+    variables.push(("v{at}", start, each.size))
+    start += each.size
+    if each.is_hinted { hint_text.add("changes v{at}\n") }
+    if each.stated is some(power) { hint_text.add("align v{at} {1 << power}\n") }
+  }
+
+  write_file("store.so", Sample { variables }.bytes())
+  write_file("hints", hint_text)
+  variables
+}
+
+// Pages 5 and 6 aren't from the file, so there a forked copy can't be told from the page of zeros.
+fn model_copies(helpers: [[State; 6]], page: Int) -> Int {
+  is_forked = page <= 4 and helpers.any(states => states[page - 1] == :forked)
+  helpers.count(states => states[page - 1] == :copied) + Int(is_forked)
+}
+
+fn single_spaced(line: Str) -> Text { line.words().list().join(" ") }
+
+test "each copied page is printed with its copies, and with just the variables that touch it" (
+  drawn: DrawnList,
+  helpers: Helpers,
+) with scenarios {
+  with_machine(() => {
+    variables = write_drawn(drawn)
+    for at, states in helpers {
+      start_helper(20 + at, states.map(state => state.letter).join(""))
+    }
+
+    var expected = List<Text>()
+    for page in [1, 2, 3, 4, 5, 6].sorted_by(page => -model_copies(helpers, page)) {
+      copies = model_copies(helpers, page)
+      if copies == 0 { continue }
+
+      expected.push("Page 0x{page}000: {copies.with_noun("copy", "copies")}, {4 * copies} KiB")
+      for at, (name, start, size) in variables {
+        there = min(start + size, (page + 1) * 4096) - max(start, page * 4096)
+        if there <= 0 { continue }
+
+        bytes = if there == size { "{size}" } else { "{there} of {size}" }
+        section = if start < 0x4800 { ".data" } else { ".bss" }
+        clue = if drawn[at].is_hinted { "changes" } else { "" }
+        expected.push(single_spaced("0x{start.hex(1)} {bytes} {section} {clue} {name}"))
+      }
+    }
+
+    output = run_command("pages store.so --hints hints").stdout
+    printed = output.lines().map(line => single_spaced(line)).filter(line => {
+      line.starts_with("Page") or line.starts_with("0x") and not line.ends_with("(unnamed)")
+    })
+
+    expect printed == expected
+    expect expected.is_empty() or output.contains("each variable below is only a suspect")
+    total = [1, 2, 3, 4, 5, 6].sum(page => model_copies(helpers, page))
+    expect output.contains(": {total} private cop") and output.contains("costing {4 * total} KiB.")
+  })
+}
+
+fn number(word: Str) -> Int {
+  digits = word.trim_prefix("0x")
+  digits.parse_digits(if digits == word { 10 } else { 16 }) else panic("it's a number")
+}
+
+test "a printed layout has each variable once, with its size and alignments, and none overlap" (
+  drawn: DrawnList,
+) with scenarios {
+  with_machine(() => {
+    // A counter on each of pages 2, 3 and 4 makes sure that there's something to save.
+    counter = Drawn { gap: 0, size: 32, is_hinted: true, stated: none }
+    spacer = Drawn { ..counter, size: 4064, is_hinted: false }
+    shelves: List<Drawn> = [counter, spacer, counter, spacer, counter]
+    all = shelves + drawn
+    variables = write_drawn(all)
+    start_helper(20, "sccc..")
+    output = run_command("plan store.so --hints hints").stdout
+    if output.contains("no layout is proposed") { return }
+
+    var end = 0, found = List<(Text, Int, Int)>()
+    for line in output.lines().filter(line => line.starts_with("  0x")) {
+      words = line.words().list()
+      (place, start, size) = (number(words[0]), number(words[1]), number(words[2]))
+      expect place >= end and place % number(words[3]) == 0
+      end = place + size
+      at = variables.find_where(((name, _, _)) => line.ends_with(" {name}")) else continue
+      found.push((variables[at].0, start, size))
+      expect number(words[3]) == max(start.gcd(32), 1 << (all[at].stated else 0))
+    }
+
+    expect found.sorted() == variables.sorted()
+  })
+}
