@@ -1,4 +1,5 @@
 import ./hints
+import ./linked { DrawnLibrary }
 import ./samples { Sample }
 import ./suspects
 import ./workloads { Variable, Workload, Write }
@@ -107,6 +108,35 @@ test "replaying the writes on the new layout copies no more than was estimated" 
 
   replayed = [0, 1, 2].sum(process => written_pages(drawn, process, starts, data_end).size)
   expect replayed <= estimate.copies_after(places, owners, pages, blocks, library, 4096)
+}
+
+fn check_plan(drawn: DrawnLibrary) {
+  linked = drawn.link()
+  library = linked.sample.library()
+  blocks = Blocks.of(library)
+  spans = blocks.all.map(block => block.span)
+  given = hints.parse(linked.hint_text, blocks)
+  owners = linked.replay(spans, spans)
+  pages = suspects.copied_pages(owners, 4096, blocks, library, given)
+  proposal = propose(blocks, given, owners, pages, library, 4096)
+  places = proposal.places
+  expect linked.replay(spans, places).sum(copied => copied.size) <= proposal.copies_after
+
+  // The sections stay whole and in order, and so does all that the loader makes read-only.
+  (relro_start, relro_size) = linked.sample.relro
+  for i, first in blocks.all {
+    for j in i + 1..blocks.all.size {
+      if first.section != blocks.all[j].section or first.span.start < relro_start + relro_size {
+        expect places[i].end <= places[j].start
+      }
+    }
+  }
+}
+
+test "however it was linked, the loader's writes and the processes' cost no more than estimated" (
+  drawn: DrawnLibrary,
+) {
+  check_plan(drawn)
 }
 
 data Outcome { measured: Int, estimated: Int, starts: List<Int> }

@@ -1,9 +1,20 @@
-// Writes small ELF files for the tests. Each has code on page 0, .data.rel.ro on page 1, .data from
-// 0x2000 to 0x4800, and .bss from there to 0x7000. The data is a page lower in the file.
+// Writes small ELF files for the tests. Each has code on page 0. By default it has .data.rel.ro on
+// page 1, .data from 0x2000 to 0x4800, and .bss from there to 0x7000. The data is a page lower in
+// the file.
 import ./elf
+
+// A writable section or segment. What's past its first `file_size` bytes is zeros.
+pub data Area { name: Text = "", start: Int, size: Int, file_size: Int, alignment: Int = 32 }
 
 pub data Sample {
   word_size: Int = 8,
+  segments: List<Area> = [Area { start: 0x1f00, size: 0x5100, file_size: 0x2900 }],
+  relro: (Int, Int) = (0x1f00, 0x100),  // its address and its size, which is 0 if there's none
+  sections: List<Area> = [
+    Area { name: ".data.rel.ro", start: 0x1f00, size: 0x100, file_size: 0x100 },
+    Area { name: ".data", start: 0x2000, size: 0x2800, file_size: 0x2800 },
+    Area { name: ".bss", start: 0x4800, size: 0x2800, file_size: 0 },
+  ],
   // Each has a name, an address and a size. One that's named "a.c:count" is static in a.c.
   variables: List<(Text, Int, Int)> = [],
   relocations: List<Int> = [],
@@ -18,6 +29,7 @@ data Part {
   flags: Int = 0,
   address: Int = 0,
   size: Int = 0,
+  alignment: Int = 32,
   bytes: List<u8> = [],
 }
 
@@ -54,7 +66,7 @@ fn Sample.symbol_tables(self) -> (List<u8>, List<u8>) {
       names += concat([before, [0]])
     }
 
-    section = if at < 0x2000 { 3 } else if at < 0x4800 { 4 } else { 5 }
+    section = 2 + @sections.count(area => area.start <= at)
     symbols += @symbol(names.size, if after is none { 0x11 } else { 1 }, section, at, size)
     names += concat([after else before, [0]])
   }
@@ -81,13 +93,22 @@ fn Sample.parts(self) -> List<Part> {
     }
   }
 
-  [
+  writable = @sections.map(area => Part {
+    name: area.name,
+    kind: if area.file_size == 0 { 8 } else { 1 },
+    flags: 3,
+    address: area.start,
+    size: area.size,
+    alignment: area.alignment,
+  })
+
+  before: List<Part> = [
     Part { name: "", kind: 0 },
     Part { name: ".text", kind: 1, flags: 6, address: 0x400, size: 0x100 },
     Part { name: ".tbss", kind: 8, flags: 0x403, address: 0x1f00, size: 0x40 },
-    Part { name: ".data.rel.ro", kind: 1, flags: 3, address: 0x1f00, size: 0x100 },
-    Part { name: ".data", kind: 1, flags: 3, address: 0x2000, size: 0x2800 },
-    Part { name: ".bss", kind: 8, flags: 3, address: 0x4800, size: 0x2800 },
+  ]
+
+  after: List<Part> = [
     relocations,
     Part {
       name: ".relr.dyn",
@@ -98,14 +119,17 @@ fn Sample.parts(self) -> List<Part> {
     Part { name: ".symtab", kind: if @is_stripped { 11 } else { 2 }, bytes: symbols },
     Part { name: ".strtab", kind: 3, bytes: names },
   ]
+
+  before + writable + after
 }
 
 pub fn Sample.bytes(self) -> List<u8> {
   word = @word_size
   header_size = 40 + 3 * word
   segments = @segment(1, 5, 0, 0x500, 0x500)
-    + @segment(1, 6, 0x1f00, 0x2900, 0x5100)
-    + @segment(0x6474_e552, 4, 0x1f00, 0x100, 0x100)
+    + @segments.flat_map(area => @segment(1, 6, area.start, area.file_size, area.size))
+    + @segment(0x6474_e552, 4, @relro.0, @relro.1, @relro.1)
+  count = @segments.size + 2
 
   var parts = @parts()
   names = parts.flat_map(part => concat([part.name, [0]])) + concat([".shstrtab", [0]])
@@ -115,14 +139,19 @@ pub fn Sample.bytes(self) -> List<u8> {
   for part in parts {
     headers += packed([(4, name_offset), (4, part.kind), (word, part.flags), (word, part.address)])
     headers += packed([(word, header_size + body.size), (word, max(part.size, part.bytes.size))])
-    headers += packed([(4, parts.size - 2), (4, 0), (word, 32), (word, 0)])
+    headers += packed([(4, parts.size - 2), (4, 0), (word, part.alignment), (word, 0)])
     body += part.bytes
     name_offset += part.name.size + 1
   }
 
   packed([(4, 0x464c_457f), (1, word / 4), (1, 1), (2, 1), (8, 0), (2, 3), (2, 62), (4, 1)])
     + packed([(word, 0), (word, header_size), (word, header_size + body.size), (4, 0)])
-    + packed([(2, header_size), (2, segments.size / 3), (2, 3), (2, headers.size / parts.size)])
+    + packed([
+      (2, header_size),
+      (2, segments.size / count),
+      (2, count),
+      (2, headers.size / parts.size),
+    ])
     + packed([(2, parts.size), (2, parts.size - 1)])
     + body
     + headers

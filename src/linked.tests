@@ -1,0 +1,207 @@
+// Models how the common linkers lay out a drawn library, and every write that the loader and three
+// processes make to it. The result is an ELF file, so a test sees just what the program would.
+import ./samples { Area, Sample }
+import ./spans { Address, Span }
+
+type Length = Int where 1 <= it <= 6000
+type Power = Int where 0 <= it <= 13
+type SlotCount = Int where 0 <= it <= 3
+
+pub data DrawnVariable {
+  size: Length,
+  compiled: u8,  // chooses an alignment from 1 to 32
+  stated: Power?,
+  is_named: Bool,
+  pointer: u16?,      // chooses where the loader writes an address
+  writes: [u16?; 3],  // chooses a byte for each process to write
+}
+
+pub type DrawnVariables = List<DrawnVariable> where it.size <= 8
+
+pub type Linker = bfd | gold | lld
+pub type Hardening = no_relro | relro | bind_now
+
+pub data DrawnLibrary {
+  linker: Linker,
+  hardening: Hardening,
+  is_32_bits: Bool,
+  is_stripped: Bool,
+  offset: u16,            // chooses where in a page the data begins
+  slot_count: SlotCount,  // the functions that it calls through .got.plt
+  constants: DrawnVariables,
+  initialized: DrawnVariables,
+  own_section: DrawnVariables,
+  zeros: DrawnVariables,
+  large_zeros: DrawnVariables,
+}
+
+// One byte that's written. The loader's have no process, as it writes them in all.
+pub data Write { address: Int, process: Int? = none }
+
+// The hints are right: they name just the variables that are written, of those that have names.
+pub data Linked { sample: Sample, hint_text: Text = "", writes: List<Write> = [], end: Int }
+
+// Small numbers are drawn most, so this spreads them out.
+fn choose(drawn: Int, count: Int) -> Int { drawn * 1021 % count }
+
+fn Linked.loader_writes(edit self, word: Int) {
+  @writes += [Write { address: word }, Write { address: word + @sample.word_size - 1 }]
+}
+
+fn Linked.relocate(edit self, word: Int) {
+  @sample.relocations.push(word)
+  @loader_writes(word)
+}
+
+fn Linked.end_section(edit self, name: Str, start: Int, alignment: Int) {
+  if @end == start { return }
+
+  size = @end - start
+  file_size = if name.ends_with("bss") { 0 } else { size }
+  @sample.sections.push(Area { name, start, size, file_size, alignment })
+}
+
+// Adds one of the linker's own tables, and relocates its words from `first_relocated` on.
+fn Linked.add_table(edit self, name: Str, words: Int, first_relocated: Int = 0) -> Int {
+  word = @sample.word_size
+  start = @end.round_up(word)
+  for at in first_relocated..words { @relocate(start + at * word) }
+  @end = start + words * word
+  @end_section(name, start, word)
+  start
+}
+
+fn Linked.add_variable(edit self, drawn: DrawnVariable, section: Str) {
+  start = @end.round_up(1 << choose(drawn.compiled, 6))
+  @end = start + drawn.size
+  name = "v{start}"
+  if drawn.is_named {
+    @sample.variables.push((name, start, drawn.size))
+    if drawn.stated is some(power) { @hint_text.add("align {name} {1 << power}\n") }
+  }
+
+  room = drawn.size - @sample.word_size
+  if drawn.pointer is some(at) and room >= 0 and not section.ends_with("bss") {
+    @relocate(start + choose(at, room + 1))
+  }
+
+  // A few bytes with no name are padding, by NOTES.md, unless the library is stripped.
+  may_be_padding = not drawn.is_named and drawn.size < 32 and not @sample.is_stripped
+  if section == ".data.rel.ro" or may_be_padding { return }
+
+  for process, write in drawn.writes {
+    byte = write else continue
+    @writes.push(Write { address: start + choose(byte, drawn.size), process })
+    if drawn.is_named { @hint_text.add("changes {name}\n") }
+  }
+}
+
+fn Linked.add_section(edit self, name: Str, variables: [DrawnVariable]) {
+  alignment = variables.map(drawn => 1 << choose(drawn.compiled, 6)).max() else 1
+  start = @end.round_up(alignment)
+  @end = start
+  for drawn in variables { @add_variable(drawn, name) }
+  @end_section(name, start, alignment)
+}
+
+fn Linked.end_segment(edit self, start: Int) {
+  file_end =
+    @sample.sections.map(area => if area.file_size > 0 { area.start + area.size } else { 0 })
+  file_size = max((file_end.max() else 0) - start, 0)
+  if @end > start {
+    @sample.segments.push(Area { start, size: @end - start, file_size })
+  }
+}
+
+// Only gold gives its tables names that have a size.
+fn Linked.name_table(edit self, linker: Linker, name: Str, start: Int) {
+  if linker == :gold { @sample.variables.push((name, start, @end - start)) }
+}
+
+fn Linked.add_slots(edit self, drawn: DrawnLibrary) {
+  start = @add_table(".got.plt", 3 + drawn.slot_count, first_relocated: 3)
+  @name_table(drawn.linker, "_GLOBAL_OFFSET_TABLE_", start)
+}
+
+fn Linked.add_dynamic(edit self, drawn: DrawnLibrary) {
+  start = @add_table(".dynamic", 60, first_relocated: 60)
+  @name_table(drawn.linker, "_DYNAMIC", start)
+}
+
+pub fn DrawnLibrary.link(self) -> Linked {
+  word = if @is_32_bits { 4 } else { 8 }
+  first = 0x1000 + 32 * choose(@offset, 128)
+  var linked = Linked {
+    sample: Sample {
+      word_size: word,
+      segments: [],
+      relro: (0, 0),
+      sections: [],
+      is_stripped: @is_stripped,
+    },
+    end: first,
+  }
+
+  has_late_arrays = @linker == :gold and @hardening == :no_relro
+  if not has_late_arrays { _ = linked.add_table(".init_array", 2) }
+  linked.add_section(".data.rel.ro", @constants)
+  linked.add_dynamic(self)
+  _ = linked.add_table(".got", 4)
+  if @hardening == :bind_now { linked.add_slots(self) }
+
+  var segment_start = first
+  if @hardening != :no_relro and @linker == :lld {
+    // lld starts another segment, a page further on.
+    linked.sample.relro = (first, linked.end - first)
+    linked.end_segment(first)
+    linked.end = linked.end.round_up(32) + 4096
+    segment_start = linked.end
+  } else if @hardening != :no_relro {
+    // The read-only part ends with a page, and takes in the words at the start of .got.plt.
+    reserved = if @hardening == :relro { 3 * word } else { 0 }
+    relro_end = (linked.end + reserved).round_up(4096)
+    linked.sample.relro = (first, relro_end - first)
+    linked.end = relro_end - reserved
+  }
+
+  has_late_slots = @linker == :lld
+  if @hardening != :bind_now and not has_late_slots { linked.add_slots(self) }
+  linked.add_section(".data", @initialized)
+  linked.add_section("its_own", @own_section)
+  if @hardening != :bind_now and has_late_slots { linked.add_slots(self) }
+  if has_late_arrays { _ = linked.add_table(".init_array", 2) }
+  linked.add_section(".bss", @zeros)
+  linked.add_section(".lbss", @large_zeros)
+  linked.end_segment(segment_start)
+  linked
+}
+
+// Returns the pages that each process copies, once each block has moved to its place. That includes
+// the page where a segment's zeros begin, since the loader clears the rest of it.
+pub fn Linked.replay(self, blocks: [Span], places: [Span]) -> List<List<Address>> {
+  var cleared = Set<Address>()
+  for segment in @sample.segments {
+    if segment.file_size == segment.size { continue }
+
+    var file_end = segment.start
+    for at, block in blocks {
+      if 0 <= block.start - segment.start < segment.file_size {
+        file_end = max(file_end, places[at].end)
+      }
+    }
+
+    if file_end % 4096 != 0 { _ = cleared.add(file_end / 4096) }
+  }
+
+  List.filled_by(3, process => {
+    var pages = copy cleared
+    for write in @writes {
+      if (write.process else process) != process { continue }
+
+      at = blocks.find_where(block => block.has(write.address)) else panic("it isn't padding")
+      _ = pages.add((write.address - blocks[at].start + places[at].start) / 4096)
+    }
+
+    pages.keys()
+  })
+}
