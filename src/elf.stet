@@ -85,6 +85,7 @@ const pf_x = 1
 const pf_w = 2
 const sht_symtab = 2
 const sht_rela = 4
+const sht_dynamic = 6
 const sht_nobits = 8
 const sht_rel = 9
 const sht_dynsym = 11
@@ -92,6 +93,9 @@ const sht_relr = 19
 const shf_write = 1
 const shf_alloc = 2
 const shf_tls = 0x400
+const dt_null = 0
+const dt_pltgot = 3
+const dt_jmprel = 23
 const stb_local = 0
 const stt_file = 4
 const stt_tls = 6
@@ -357,6 +361,32 @@ fn parse_packed_relocations(bytes: [u8], class: Class) -> List<Address> {
   addresses
 }
 
+// Returns the words that the loader writes with no relocation. It adds the base to some values in
+// .dynamic, and loaders differ in which. If there are slots for functions, it also puts addresses
+// of its own among the first three words of their table.
+fn parse_dynamic(bytes: [u8], start: u64, class: Class) -> List<Address> {
+  var addresses = List<Address>(), slots: u64? = none, has_slots = false
+  for entry in bytes.chunks(2 * class.word_size) {
+    var fields = cursor.new(entry)
+    tag = word(edit fields, class)
+    if tag == dt_null { break }
+    if tag == dt_pltgot { slots = word(edit fields, class) }
+    if tag == dt_jmprel { has_slots = true }
+    addresses.push(word_address(start, 2 * addresses.size + 1, class))
+  }
+
+  if has_slots and slots is some(first) {
+    for at in 0..3 { addresses.push(word_address(first, at, class)) }
+  }
+
+  addresses
+}
+
+fn word_address(start: u64, position: Int, class: Class) -> Address {
+  first = address_of(start) else fail Problem.truncated
+  Address.of(first + position * class.word_size) else fail Problem.truncated
+}
+
 // Reads a file of `file_size` bytes. `read_at(offset, size)` is only asked for the tables, since a
 // library with its debugging information can be gigabytes long.
 pub fn parse<E>(file_size: Size, read_at: fn(Int, Int) -> List<u8> fails E) -> Library {
@@ -389,6 +419,9 @@ fn read_relocations<E>(
       elf.sht_rel => addresses += parse_relocations(contents(header, read_at), 2, class)
       elf.sht_rela => addresses += parse_relocations(contents(header, read_at), 3, class)
       elf.sht_relr => addresses += parse_packed_relocations(contents(header, read_at), class)
+      elf.sht_dynamic if header.is_writable_data() => {
+        addresses += parse_dynamic(contents(header, read_at), header.address, class)
+      }
       else => {}
     }
   }

@@ -1,4 +1,4 @@
-import ./samples { Sample }
+import ./samples { Area, Sample }
 
 fn parse_bytes(bytes: [u8]) -> Library {
   parse(bytes.size, (offset, size) => copy bytes[offset..offset + size])
@@ -59,6 +59,21 @@ test "reads plain and packed relocations" {
     == [0x1f00, 0x2100, 0x2108, 0x2118, 0x2300, 0x3000]
   expect parse_bytes(full_sample(4).bytes()).relocations
     == [0x1f00, 0x2100, 0x2104, 0x210c, 0x2180, 0x3000]
+}
+
+test "the loader also writes to .dynamic, and to the start of .got.plt if that has slots" {
+  word = each(4, 8)
+  sample = Sample {
+    word_size: word,
+    sections: [Area { name: ".dynamic", start: 0x2000, size: 8 * word, file_size: 8 * word }],
+    dynamic: [3, 0x3000, 23, 0x500, 0, 0, 6, 0],
+  }
+
+  expect parse_bytes(sample.bytes()).relocations
+    == [0x2000 + word, 0x2000 + 3 * word, 0x3000, 0x3000 + word, 0x3000 + 2 * word]
+  expect parse_bytes(
+    Sample { ..sample, dynamic: [3, 0x3000, 0, 0, 23, 0, 0, 0] }.bytes()
+  ).relocations == [0x2000 + word]
 }
 
 test "says what's wrong with a file that it can't use" {

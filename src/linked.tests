@@ -121,11 +121,27 @@ fn Linked.name_table(edit self, linker: Linker, name: Str, start: Int) {
 fn Linked.add_slots(edit self, drawn: DrawnLibrary) {
   start = @add_table(".got.plt", 3 + drawn.slot_count, first_relocated: 3)
   @name_table(drawn.linker, "_GLOBAL_OFFSET_TABLE_", start)
+  @sample.dynamic[1] = start
+
+  // The loader puts two addresses of its own there, to find a function when it's first called.
+  if drawn.slot_count > 0 and drawn.hardening != :bind_now {
+    for at in 1..3 { @loader_writes(start + at * @sample.word_size) }
+  }
 }
 
+// Each entry is a tag and a value. glibc adds the library's base to those that are addresses, such
+// as that of .got.plt (3), the slots' relocations (23), the symbols (6) and their versions.
 fn Linked.add_dynamic(edit self, drawn: DrawnLibrary) {
-  start = @add_table(".dynamic", 60, first_relocated: 60)
+  (needed, versions) = (1, 0x6fff_fff0)
+  tags = [3, if drawn.slot_count > 0 { 23 } else { needed }, 6][..]
+    + List.filled(22, needed)
+    + [versions, 0, 0, 0, 0]
+  @sample.dynamic = tags.flat_map(tag => [tag, 0])
+  start = @add_table(".dynamic", 2 * tags.size, first_relocated: 2 * tags.size)
   @name_table(drawn.linker, "_DYNAMIC", start)
+  for at, tag in tags {
+    if tag > needed { @loader_writes(start + (2 * at + 1) * @sample.word_size) }
+  }
 }
 
 pub fn DrawnLibrary.link(self) -> Linked {

@@ -1,5 +1,5 @@
 import ./hints
-import ./linked { DrawnLibrary }
+import ./linked { DrawnLibrary, DrawnVariable, Hardening, Linker }
 import ./samples { Sample }
 import ./suspects
 import ./workloads { Variable, Workload, Write }
@@ -137,6 +137,36 @@ test "however it was linked, the loader's writes and the processes' cost no more
   drawn: DrawnLibrary,
 ) {
   check_plan(drawn)
+}
+
+// The loader's tables are small, so a drawn library seldom has one on the edge of a page.
+test "the loader's own tables are written, wherever a page ends among them" {
+  quiet = DrawnVariable {
+    size: 1,
+    compiled: 0,
+    stated: 6,
+    is_named: true,
+    pointer: none,
+    writes: [none; 3],
+  }
+
+  check_plan(DrawnLibrary {
+    linker: each(Linker.all),
+    hardening: each(Hardening.all),
+    is_32_bits: false,
+    is_stripped: false,
+    offset: u16(each(0..128)),
+    slot_count: each(0, 1),
+    constants: [
+      quiet,
+      DrawnVariable { ..quiet, size: 5949, compiled: 2, stated: none },
+      DrawnVariable { ..quiet, size: 1689 },
+    ],
+    initialized: [],
+    own_section: [],
+    zeros: [],
+    large_zeros: [],
+  })
 }
 
 data Outcome { measured: Int, estimated: Int, starts: List<Int> }

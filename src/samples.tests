@@ -19,6 +19,7 @@ pub data Sample {
   variables: List<(Text, Int, Int)> = [],
   relocations: List<Int> = [],
   packed_relocations: List<Int> = [],  // the words of a RELR table
+  dynamic: List<Int> = [],             // the words of the section named .dynamic, if there is one
   is_stripped: Bool = false,
 }
 
@@ -95,11 +96,12 @@ fn Sample.parts(self) -> List<Part> {
 
   writable = @sections.map(area => Part {
     name: area.name,
-    kind: if area.file_size == 0 { 8 } else { 1 },
+    kind: if area.name == ".dynamic" { 6 } else if area.file_size == 0 { 8 } else { 1 },
     flags: 3,
     address: area.start,
     size: area.size,
     alignment: area.alignment,
+    bytes: if area.name == ".dynamic" { packed(@dynamic.map(entry => (word, entry))) } else { [] },
   })
 
   before: List<Part> = [
