@@ -1,6 +1,7 @@
 # Draws a library from the number `seed`. It writes the C files and `hints`, which are right, and
 # prints the flags to link with. The library aborts if a variable doesn't start as it should. If it
 # has anything that README.md says a script can't place, the file `obstacles` says what.
+# If there are several `processes`, each write is made by just some of them.
 function below(n) {
   state = state * 48271 % 2147483647
   return state % n
@@ -29,8 +30,14 @@ function array(qualifiers, name, size,    first) {
   if (!first && uses_bounds) run("if (" name " < __bss_start || " name " >= _end) abort();")
 }
 
+# Returns the start of a statement that only some processes run. Each has its number in $ROLE.
+function in_some() {
+  if (processes < 2) return ""
+  return "if (" below(2 ^ processes) " >> (atoi(getenv(\"ROLE\")) - 1) & 1) "
+}
+
 function write(name, start, end) {
-  run("for (int i = " start "; i < " end "; i++) " name "[i]++;")
+  run(in_some() "for (int i = " start "; i < " end "; i++) " name "[i]++;")
   hint("changes " name)
 }
 

@@ -1,5 +1,6 @@
 # What the scripts that apply plans to real libraries share. A library is built from every C file in
 # the current folder, with $flags, and is loaded by $processes helpers. Its hints are in `hints`.
+tests=$(cd "$(dirname "$0")" && pwd)
 example=$(cd "$(dirname "$0")/../example" && pwd)
 if ! command -v cc > /dev/null || ! command -v ld.bfd > /dev/null ||
   ! command -v ld.gold > /dev/null || [ "$(getconf PAGESIZE)" != 4096 ]; then
@@ -8,6 +9,7 @@ if ! command -v cc > /dev/null || ! command -v ld.bfd > /dev/null ||
 fi
 
 cc -o helper "$example/helper.c" -ldl
+cc -o written "$tests/written.c" -ldl
 mkfifo ready
 started=
 trap stop EXIT
@@ -34,8 +36,8 @@ load() {
   stop
   cc -shared -fPIC -fdata-sections $flags ./*.c -o "$@" 2>> warnings || fail "$(cat warnings)"
   chosen=
-  for _ in $(seq "$processes"); do
-    ./helper "./$1" 60 > ready &
+  for role in $(seq "$processes"); do
+    ROLE=$role ./helper "./$1" 60 > ready &
     started="$started $!"
     read -r pid < ready || fail "a helper died with $1"
     chosen="$chosen --pid $pid"
@@ -98,6 +100,21 @@ apply_order() {
   relink -Wl,--section-ordering-file=order
 }
 
+# Every byte that the loader or a process really changed has to be in a row that's called written.
+expect_all_writes_known() {
+  grep -q '^  0x' plan || return 0
+  for role in $(seq "$processes"); do
+    ROLE=$role ./written ./libold.so || fail "its memory couldn't be compared with its file" >&2
+  done > addresses
+
+  awk '/^  0x.*  written  / { print $2, $3 }' plan | while read -r old size; do
+    echo $((old)) $((old + size))
+  done | awk 'NR == FNR { start[NR] = $1; end[rows = NR] = $2; next }
+    { for (row = 1; row <= rows && ($1 < start[row] || $1 >= end[row]); row++); }
+    row > rows { printf "0x%x", $1; exit 1 }' - addresses > missed ||
+    fail "$(cat missed) was written, but the plan doesn't count on that"
+}
+
 expect_plan() {
   [ "$measured $estimate" = "$1 $2" ] || fail "$measured were measured, and $estimate estimated"
 }
@@ -117,4 +134,27 @@ is_aligned() {
   base=$(awk -F- '/\/libnew\.so$/ { print $1; exit }' "/proc/$pid/maps")
   address=$(nm libnew.so | awk -v name="$1" '$3 == name { print $1 }')
   [ $(((0x$base + 0x$address) % $2)) = 0 ]
+}
+
+# Draws the library for $seed, with any other options for draw.awk, and plans its layout.
+draw() {
+  flags="$flags $(awk -v seed="$seed" -v processes="$processes" "$@" -f "$tests/draw.awk")"
+  plan
+  expect_all_writes_known
+}
+
+expect_stated_alignments() {
+  while read -r kind name bytes; do
+    [ "$kind" != align ] || is_aligned "$name" "$bytes" || fail "$name isn't aligned to $bytes"
+  done < hints
+}
+
+# Applies a drawn library's plan by the script. Whatever the plan says, the library has to run, and
+# all that's in it has to be just as writable as it was. It also has to give the savings, unless
+# there's an obstacle that README.md names, and a warning of it. And each variable that a script can
+# place has to get the alignment that a hint states.
+check_script() {
+  apply_script
+  if [ -s obstacles ] && [ -s warnings ]; then expect_warning ""; else expect_savings; fi
+  [ "$estimate" -ge "$measured" ] || expect_stated_alignments
 }
