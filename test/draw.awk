@@ -1,7 +1,8 @@
 # Draws a library from the number `seed`. It writes the C files and `hints`, which are right, and
 # prints the flags to link with. The library aborts if a variable doesn't start as it should. If it
 # has anything that README.md says a script can't place, the file `obstacles` says what.
-# If there are several `processes`, each write is made by just some of them.
+# If there are several `processes`, each write is made by just some of them. With `objects`, it
+# also has a file of C++.
 function below(n) {
   state = state * 48271 % 2147483647
   return state % n
@@ -84,6 +85,68 @@ function hard_variable(kind, name,    size) {
   if (size == 4) write(name, 0, 4)
 }
 
+function declare_cxx(text) { print text > "objects.cc" }
+function run_cxx(statement) { cxx_body = cxx_body "  " statement "\n" }
+
+# A hint gives a C++ variable's name as the symbol table does.
+function mangled(name) { return length(name) name }
+
+# Declares one of the kinds of variable that C lacks, which may be a counter or a list.
+function cxx_variable(kind, name,    size, first, declaration, symbol, is_written) {
+  is_written = below(2)
+  size = is_written ? 4 : 1 + below(20000)
+  first = below(2)
+  declaration = "volatile char " name "[" size "] = {" first "};"
+  if (kind == "private") {
+    declare_cxx("namespace { " declaration " }")
+    symbol = "_ZN12_GLOBAL__N_1" mangled(name) "E"
+  } else if (kind == "inline") {
+    declare_cxx("namespace shop { inline " declaration " }")
+    symbol = "_ZN4shop" mangled(name) "E"
+    name = "shop::" name
+  } else if (kind == "template") {
+    declare_cxx("template <int> struct Of_" name " { static inline " declaration " };")
+    symbol = "_ZN" mangled("Of_" name) "ILi7EE" mangled(name) "E"
+    name = "Of_" name "<7>::" name
+  } else if (kind == "constructed") {
+    # Its constructor writes it in every process, and so does the loader, for its virtual table.
+    declare_cxx("struct Of_" name " { virtual ~Of_" name "() {} " declaration)
+    declare_cxx("  Of_" name "() { " name "[0] = " first " + !getenv(\"ROLE\"); } } " name ";")
+    hint("changes " (symbol = name))
+    name = name "." name
+  } else {
+    # It's made by the first call, and a guard variable records that.
+    declare_cxx("inline volatile char *get_" name "() {")
+    declare_cxx("  static volatile char " name "[" size "] = {char(" first " + !getenv(\"ROLE\"))};")
+    declare_cxx("  return " name ";\n}")
+    symbol = "_ZZ" mangled("get_" name) "vE" mangled(name)
+    hint("changes " symbol "\nchanges _ZGV" substr(symbol, 3))
+    name = "get_" name "()"
+  }
+
+  run_cxx("if (" name "[0] != " first ") abort();")
+  if (is_written) {
+    run_cxx(in_some() name "[3] = 1;")
+    hint("changes " symbol)
+  }
+
+  if (!below(12)) hint("align " symbol " " 2 ^ (3 + below(14)))
+}
+
+function draw_objects(    count) {
+  declare_cxx("#include <stdlib.h>")
+  if (!below(8)) declare_cxx("#include <iostream>")
+  for (count = 2 + below(20); count > 0; count--) {
+    cxx_variable(one_of("private|inline|template|constructed|guarded"), "o" count)
+  }
+
+  # An exception is caught by way of pointers that the compiler adds to .data.
+  if (below(2)) run_cxx("struct Closed {}; try { throw Closed(); } catch (Closed &) {}")
+  declare_cxx("extern \"C\" void use_objects() {\n" cxx_body "}")
+  declare("void use_objects(void);")
+  run("use_objects();")
+}
+
 BEGIN {
   state = seed
   for (i = 0; i < 3; i++) below(2)  # Small seeds all start with small numbers.
@@ -109,6 +172,7 @@ BEGIN {
     if (hardening ~ /norelro/) obstacle(".data.rel.ro")
   }
 
+  if (objects) draw_objects()
   declare("long browse(void) {\n" body "  return 0;\n}")
   print hardening,
     one_of("|-O2|-fno-plt|-Wl,--gc-sections|-Wl,-z,noseparate-code|-Wl,-z,max-page-size=65536")

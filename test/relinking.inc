@@ -1,5 +1,6 @@
 # What the scripts that apply plans to real libraries share. A library is built from every C file in
-# the current folder, with $flags, and is loaded by $processes helpers. Its hints are in `hints`.
+# the current folder and any objects.cc, with $flags, and is loaded by $processes helpers. Its hints
+# are in `hints`.
 tests=$(cd "$(dirname "$0")" && pwd)
 example=$(cd "$(dirname "$0")/../example" && pwd)
 if ! command -v cc > /dev/null || ! command -v ld.bfd > /dev/null ||
@@ -23,7 +24,7 @@ stop() {
 # Usage: begin TITLE PROCESSES FLAGS
 begin() {
   title=$1 processes=$2 flags=$3
-  rm -f ./*.c
+  rm -f ./*.c ./*.cc
 }
 
 fail() {
@@ -34,7 +35,8 @@ fail() {
 # Builds a library, with any other flags that follow its name, and starts its helpers.
 load() {
   stop
-  cc -shared -fPIC -fdata-sections $flags ./*.c -o "$@" 2>> warnings || fail "$(cat warnings)"
+  [ -e objects.cc ] && cxx="objects.cc -lstdc++" || cxx=
+  cc -shared -fPIC -fdata-sections $flags ./*.c $cxx -o "$@" 2>> warnings || fail "$(cat warnings)"
   chosen=
   for role in $(seq "$processes"); do
     ROLE=$role ./helper "./$1" 60 > ready &

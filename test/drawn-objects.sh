@@ -1,0 +1,11 @@
+#!/bin/sh
+# Does what drawn.sh does, with three processes, and libraries that are partly in C++.
+set -eu
+. "$(dirname "$0")/relinking.inc"
+command -v c++ > /dev/null || { echo "it needs a C++ compiler" > "$SKIP_FILE"; exit 0; }
+
+for seed in ${SEEDS:-$(seq 2001 2050)}; do
+  begin "seed $seed" 3 -fuse-ld=bfd
+  draw -v objects=1
+  check_script
+done
