@@ -1,8 +1,17 @@
 # Turns a plan into a file for gold's --section-ordering-file. With -fdata-sections, each variable is
-# in a section that's named after it. The C runtime's unnamed pointer is in .data.rel.local.
-function list(suffix) {
+# in a section that's named after it. The C runtime wasn't compiled so: its flag is in .bss, and its
+# unnamed pointer is in .data.rel.local.
+#
+# gold goes by the last line that names a section. So a variable that's called `rel` mustn't lose
+# its own to what has no name, and one that's called `local` mustn't take the runtime's.
+function list(suffix,    is_taken) {
   print section suffix
-  if (section == ".data") print ".data.rel" suffix "\n.data.rel.local" suffix
+  if (section != ".data") return
+
+  is_taken = (suffix == "" && (".rel" in listed)) || (suffix == ".local" && ("" in listed))
+  listed[suffix] = 1
+  if (!is_taken) print ".data.rel" suffix
+  print ".data.rel.local" suffix
 }
 
 $1 ~ /^0x/ && ($5 == ".data" || $5 == ".bss") {
@@ -12,6 +21,8 @@ $1 ~ /^0x/ && ($5 == ".data" || $5 == ".bss") {
     list("")
     next
   }
+
+  if ($0 ~ /^crtstuff\.c:completed/) list("")
 
   # The section may be named for any of a variable's names.
   for (i = split($0, labels, ", "); i > 0; i--) {

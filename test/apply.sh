@@ -108,6 +108,17 @@ plan
 apply_order
 expect_savings
 
+# These names make sections that are also where a compiler puts pointers.
+for name in rel local; do
+  begin "a price list called $name, by the order" 10 -fuse-ld=gold
+  write_store
+  sed -i "s/prices7\[6000\]/$name[60000]/" store.c
+  plan
+  apply_order
+  expect_order
+  expect_savings
+done
+
 # A stripped library's private variables have no names.
 begin "stripped" 10 "-fuse-ld=bfd -s"
 write_store

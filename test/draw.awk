@@ -2,7 +2,7 @@
 # prints the flags to link with. The library aborts if a variable doesn't start as it should. If it
 # has anything that README.md says a script can't place, the file `obstacles` says what.
 # If there are several `processes`, each write is made by just some of them. With `objects`, it
-# also has a file of C++.
+# also has a file of C++. With `by_order`, it's for gold, and its alignments are in the source too.
 function below(n) {
   state = state * 48271 % 2147483647
   return state % n
@@ -17,6 +17,7 @@ function declare(text) { print text > "drawn.c" }
 function run(statement) { body = body "  " statement "\n" }
 function hint(text) { print text > "hints" }
 function obstacle(what) { print what > "obstacles" }
+function aligned(bytes) { return " __attribute__((aligned(" bytes ")))" }
 
 # Some names are also words in a plan or in the names of sections, or aren't plain ASCII.
 function new_name(    name) {
@@ -42,7 +43,7 @@ function write(name, start, end) {
   hint("changes " name)
 }
 
-function variable(kind, name,    size, start, places) {
+function variable(kind, name,    size, start, places, alignment) {
   if (kind == "counter") {
     array(one_of("|static "), name, 4)
     write(name, 0, 4)
@@ -63,7 +64,9 @@ function variable(kind, name,    size, start, places) {
   }
 
   if (!below(12)) {
-    hint("align " name " " 2 ^ (3 + below(14)))
+    alignment = 2 ^ (3 + below(14))
+    hint("align " name " " alignment)
+    if (by_order) declare("extern typeof(" name ") " name aligned(alignment) ";")
     if (kind == "constants") obstacle("an aligned constant")
   }
 }
@@ -92,11 +95,14 @@ function run_cxx(statement) { cxx_body = cxx_body "  " statement "\n" }
 function mangled(name) { return length(name) name }
 
 # Declares one of the kinds of variable that C lacks, which may be a counter or a list.
-function cxx_variable(kind, name,    size, first, declaration, symbol, is_written) {
+function cxx_variable(kind, name,    size, first, alignment, array_of, declaration, symbol,
+    is_written) {
   is_written = below(2)
   size = is_written ? 4 : 1 + below(20000)
   first = below(2)
-  declaration = "volatile char " name "[" size "] = {" first "};"
+  alignment = below(12) ? 0 : 2 ^ (3 + below(14))
+  array_of = "volatile char " name "[" size "]" (alignment && by_order ? aligned(alignment) : "")
+  declaration = array_of " = {" first "};"
   if (kind == "private") {
     declare_cxx("namespace { " declaration " }")
     symbol = "_ZN12_GLOBAL__N_1" mangled(name) "E"
@@ -117,7 +123,7 @@ function cxx_variable(kind, name,    size, first, declaration, symbol, is_writte
   } else {
     # It's made by the first call, and a guard variable records that.
     declare_cxx("inline volatile char *get_" name "() {")
-    declare_cxx("  static volatile char " name "[" size "] = {char(" first " + !getenv(\"ROLE\"))};")
+    declare_cxx("  static " array_of " = {char(" first " + !getenv(\"ROLE\"))};")
     declare_cxx("  return " name ";\n}")
     symbol = "_ZZ" mangled("get_" name) "vE" mangled(name)
     hint("changes " symbol "\nchanges _ZGV" substr(symbol, 3))
@@ -130,7 +136,7 @@ function cxx_variable(kind, name,    size, first, declaration, symbol, is_writte
     hint("changes " symbol)
   }
 
-  if (!below(12)) hint("align " symbol " " 2 ^ (3 + below(14)))
+  if (alignment) hint("align " symbol " " alignment)
 }
 
 function draw_objects(    count) {
@@ -174,6 +180,6 @@ BEGIN {
 
   if (objects) draw_objects()
   declare("long browse(void) {\n" body "  return 0;\n}")
-  print hardening,
-    one_of("|-O2|-fno-plt|-Wl,--gc-sections|-Wl,-z,noseparate-code|-Wl,-z,max-page-size=65536")
+  packing = by_order ? "-Wl,--rosegment" : "-Wl,-z,noseparate-code"
+  print hardening, one_of("|-O2|-fno-plt|-Wl,--gc-sections|" packing "|-Wl,-z,max-page-size=65536")
 }

@@ -126,6 +126,18 @@ expect_savings() {
   [ ! -s warnings ] || fail "there was a warning: $(cat warnings)"
 }
 
+# The named variables of .data and .bss have to be in the plan's order.
+expect_order() {
+  nm -n -f sysv libnew.so | tr '|' ' ' | awk 'NR == FNR { rank[$NF, $1] = NR; next }
+    $1 ~ /^0x/ && ($5 == ".data" || $5 == ".bss") && $NF != "(unnamed)" {
+      name = $NF
+      sub(/.*:/, "", name)
+      if (!(($5, name) in rank) || rank[$5, name] < previous) print name
+      previous = rank[$5, name]
+    }' - plan > misplaced
+  [ ! -s misplaced ] || fail "these came too early:" $(cat misplaced)
+}
+
 expect_warning() {
   grep -q -- "$1.*the savings may not be reached" warnings ||
     fail "$left copies are left of $estimate estimated, with no warning of $1: $(cat warnings)"
