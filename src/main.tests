@@ -27,6 +27,11 @@ fn operand(name: Str) -> Text {
 
 // If the file /exit exists, the process ends just as its flags are read.
 fn fake_dd(_name: Str) -> u8 {
+  // With any other operand, such as of=, dd could write to the process.
+  if Env.args().map(argument => "{argument.cut('=').0}") != ["bs", "iflag", "if", "skip", "count"] {
+    panic("dd is only asked to read")
+  }
+
   path = operand("if")
   skip = operand("skip").to_int() else panic("skip is a number")
   count = operand("count").to_int() else panic("count is a number")

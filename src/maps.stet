@@ -80,6 +80,29 @@ fn mapping_at(mappings: [Mapping], address: Int) -> read Mapping? {
   if mapping.span.has(address) { mapping } else { none }
 }
 
+// The byte at this address is private, and comes from that offset of this very file.
+pub spec fn maps_byte(mappings: [Mapping], address: Int, file: FileIdentity, offset: Int) -> Bool {
+  any mapping in mappings {
+    mapping.span.start <= address < mapping.span.end
+      and mapping.is_private
+      and mapping.inode == file.inode
+      and (mapping.device == file.device or mapping.path == file.path)
+      and mapping.file_offset is some(first)
+      and first + address - mapping.span.start == offset
+  }
+}
+
+pub spec fn maps_segment(
+  mappings: [Mapping],
+  base: Int,
+  file: FileIdentity,
+  segment: Segment,
+) -> Bool {
+  every at in 0..min(segment.file_size, segment.span.size()) {
+    maps_byte(mappings, base + segment.span.start + at, file, segment.file_offset + at)
+  }
+}
+
 // A process can map the file without loading it, as a debugger does. So this checks that every byte
 // of a writable segment is where the loader would put it. The mappings may be split or merged.
 fn has_data(
@@ -89,9 +112,15 @@ fn has_data(
   segment: Segment,
   base: Int,
 ) -> Bool {
+  claim if result { maps_segment(mappings, base, file, segment) }
+
   start = base + segment.span.start
   var address = start, is_any_writable = false
   while address < base + segment.span.end {
+    invariant every at in 0..min(segment.file_size, address - start) {
+      maps_byte(mappings, start + at, file, segment.file_offset + at)
+    }
+
     mapping = mapping_at(mappings, address) else return false
     if not mapping.is_private { return false }
 
@@ -124,6 +153,14 @@ pub fn find_loads(
   library: Library,
   page_size: PageSize,
 ) -> List<Address> {
+  // No load is counted twice, and none has another file's data, or this one's in another place.
+  claim result.all_distinct(base => base)
+  claim every base in result {
+    every segment in library.segments {
+      if segment.is_writable { maps_segment(mappings, base, file, segment) }
+    }
+  }
+
   var bases = List<Address>()
   for mapping in mappings {
     if not mapping.is_of(file) { continue }

@@ -39,6 +39,11 @@ start() {
 build_library() { cc -shared -fPIC -fdata-sections "$example/store.c" "$@"; }
 copies() { sed -n 's/^Measured .*: \([0-9]*\) private cop.*/\1/p' out; }
 
+# Measuring mustn't bring in or copy any page of the library.
+resident() {
+  awk '/^[0-9a-f]+-/ { ours = /\/lib-.*\.so$/ } ours && /^(Rss|Anonymous):/' "/proc/$pid/smaps"
+}
+
 cc -o helper "$example/helper.c" -ldl
 hints=$example/store.hints
 
@@ -48,7 +53,9 @@ hints=$example/store.hints
 for flags in -fuse-ld=bfd -fuse-ld=gold -Wl,-z,norelro -Wl,-z,now -Wl,-z,max-page-size=65536; do
   build_library $flags -o "lib$flags.so"
   start ./helper "./lib$flags.so" 60
+  resident > before
   expect_exit 0 "$PROGRAM" pages "lib$flags.so" --hints "$hints"
+  resident | diff before -
   kernel_kib=$(awk '/^[0-9a-f]+-/ { ours = /\/lib-.*\.so$/ } ours && /^Anonymous:/ { n += $2 }
     END { print n }' "/proc/$pid/smaps")
   expect_text out "costing $((kernel_kib + 4 * 4)) KiB"
