@@ -55,6 +55,12 @@ test "a relocated variable is written, even if it's not said to change" {
   expect packed.library().relocates(Span { start: 0x3000, end: 0x3004 })
 }
 
+test "a relocation in .bss stands for a copy of the whole variable" {
+  variables: List<(Text, Int, Int)> = [("copied", 0x4800, 0x1000), ("counter", 0x5800, 4)]
+  program = Sample { variables: variables + [("rest", 0x5804, 0x17fc)], relocations: [0x4800] }
+  expect copies(program, "changes counter", [[4, 5]], [("counter", 0x4000)]) == 2
+}
+
 test "data that has no name can't be hinted, so it may have been written" {
   expect copies(Sample { variables: [("a", 0x2000, 8)] }, "changes a", [[2]], [("a", 0x3000)]) == 2
 }

@@ -53,6 +53,14 @@ fn Linked.relocate(edit self, word: Int) {
   @loader_writes(word)
 }
 
+// A program has one relocation for each library's variable that it uses, and the loader copies it
+// in.
+fn Linked.copy_into(edit self, start: Int, end: Int) {
+  @relocate(start)
+  for address in start..end by 4096 { @writes.push(Write { address }) }
+  @writes.push(Write { address: end - 1 })
+}
+
 fn Linked.end_section(edit self, name: Str, start: Int, alignment: Int) {
   if @end == start { return }
 
@@ -81,8 +89,12 @@ fn Linked.add_variable(edit self, drawn: DrawnVariable, section: Str) {
   }
 
   room = drawn.size - @sample.word_size
-  if drawn.pointer is some(at) and room >= 0 and not section.ends_with("bss") {
-    @relocate(start + choose(at, room + 1))
+  if drawn.pointer is some(at) and room >= 0 {
+    if section.ends_with("bss") {
+      @copy_into(start, @end)
+    } else {
+      @relocate(start + choose(at, room + 1))
+    }
   }
 
   // A few bytes with no name are padding, by NOTES.md, unless the library is stripped.

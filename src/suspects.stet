@@ -7,7 +7,7 @@ import ./spans { Address, PageSize, Span }
 
 pub table Clue | label: Str {
   hinted       | "changes"    // the developer says that it changes
-  relocated    | "relocated"  // the loader writes an address into this part of it
+  relocated    | "relocated"  // the loader writes to this part of it
   no_clue      | ""
 }
 
@@ -102,15 +102,21 @@ proof fn suspects_give_the_names(
 }
 
 // A clue is given just where a hint or a relocation backs it.
-pub spec fn has_its_clue(suspect: Suspect, library: Library, hints: Hints) -> Bool {
+pub spec fn has_its_clue(suspect: Suspect, blocks: Blocks, library: Library, hints: Hints) -> Bool {
+  block = blocks.all.get(suspect.block) else return false
+  is_zeros = library.sections.get(block.section) is some(section) and section.is_zero_filled
+  is_relocated = library.relocates(suspect.part) or is_zeros and library.relocates(block.span)
   (suspect.clue == :hinted) == hints.changing.has(suspect.block)
-    and (suspect.clue == :no_clue)
-      == not (hints.changing.has(suspect.block) or library.relocates(suspect.part))
+    and (suspect.clue == :no_clue) == not (hints.changing.has(suspect.block) or is_relocated)
 }
 
-fn clue_for(block: Size, part: Span, library: Library, hints: Hints) -> Clue {
-  if hints.changing.has(block) { return :hinted }
-  if library.relocates(part) { :relocated } else { :no_clue }
+fn clue_for(at: Size, part: Span, blocks: Blocks, library: Library, hints: Hints) -> Clue {
+  if hints.changing.has(at) { return :hinted }
+
+  // Only a program has a relocation in .bss, to have all of a library's variable copied there.
+  block = blocks.all[at]
+  written = if library.sections[block.section].is_zero_filled { block.span } else { part }
+  if library.relocates(written) { :relocated } else { :no_clue }
 }
 
 fn suspects_on(
@@ -127,7 +133,7 @@ fn suspects_on(
   }
 
   claim are_suspects_of(result, page, page_size, blocks)
-  claim every suspect in result { has_its_clue(suspect, library, hints) }
+  claim every suspect in result { has_its_clue(suspect, blocks, library, hints) }
 
   (first, end) = blocks.on_page(page, page_size)
   List.filled_by(end - first, offset => {
@@ -137,7 +143,11 @@ fn suspects_on(
       end: min(span.end, (page + 1) * page_size),
     }
 
-    Suspect { block: first + offset, part, clue: clue_for(first + offset, part, library, hints) }
+    Suspect {
+      block: first + offset,
+      part,
+      clue: clue_for(first + offset, part, blocks, library, hints),
+    }
   })
 }
 
@@ -193,7 +203,7 @@ pub fn copied_pages(
   claim every each in result { each.copies == owners.count(pages => pages.has(each.page)) }
   claim every each in result { are_suspects_of(each.suspects, each.page, page_size, blocks) }
   claim every each in result {
-    every suspect in each.suspects { has_its_clue(suspect, library, hints) }
+    every suspect in each.suspects { has_its_clue(suspect, blocks, library, hints) }
   }
 
   claim every each in result {
