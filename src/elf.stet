@@ -55,7 +55,7 @@ pub data Library {
   relro: Span?,             // what the loader makes read-only once it has relocated it
   sections: List<Section>,  // in order of address, and each inside a writable segment
   symbols: List<Symbol>,
-  is_stripped: Bool,         // if so, `symbols` has only the exported ones
+  is_stripped: Bool,         // if so, `symbols` lacks the static ones
   relocations: Relocations,  // where the loader writes a word
   word_size: Size,
 }
@@ -97,6 +97,8 @@ const dt_null = 0
 const dt_pltgot = 3
 const dt_jmprel = 23
 const stb_local = 0
+const stv_default = 0
+const stt_object = 1
 const stt_file = 4
 const stt_tls = 6
 
@@ -126,7 +128,14 @@ data SectionHeader {
   alignment: u64,
 }
 
-data SymbolEntry { name_offset: Int, info: u8, section_index: Int, address: u64, size: u64 }
+data SymbolEntry {
+  name_offset: Int,
+  info: u8,
+  visibility: u8,
+  section_index: Int,
+  address: u64,
+  size: u64,
+}
 
 fn word(edit fields: Cursor, class: Class) -> u64 {
   match class {
@@ -285,10 +294,10 @@ fn parse_symbol_entry(entry: [u8], class: Class) -> SymbolEntry {
   name_offset = fields.le32()
   early_place: (u64, u64)? = if class == :elf32 { (fields.le32(), fields.le32()) } else { none }
   info = fields.u8()
-  _ = fields.u8()  // the visibility
+  visibility = fields.u8() & 3
   section_index = fields.le16()
   (address, size) = early_place else (fields.le64(), fields.le64())
-  SymbolEntry { name_offset, info, section_index, address, size }
+  SymbolEntry { name_offset, info, visibility, section_index, address, size }
 }
 
 fn parse_symbols(bytes: [u8], names: [u8], headers: [SectionHeader], class: Class) -> List<Symbol> {
@@ -324,6 +333,16 @@ fn parse_symbols(bytes: [u8], names: [u8], headers: [SectionHeader], class: Clas
   }
 
   symbols
+}
+
+// `strip -x` leaves the table, but takes the static variables out of it. Otherwise there's one at
+// least, as the C runtime has a flag.
+fn names_a_static_variable(bytes: [u8], class: Class) -> Bool {
+  bytes.chunks(class.symbol_size).any(entry_bytes => {
+    entry = parse_symbol_entry(entry_bytes, class)
+    is_static = (entry.info >> 4) == stb_local and entry.visibility == stv_default
+    is_static and (entry.info & 0xf) == stt_object and entry.size > 0
+  })
 }
 
 // An entry of a REL or RELA table starts with its address and its type, which is 0 if it's unused.
@@ -445,10 +464,12 @@ fn parse_tables<E>(file_size: Size, read_at: fn(Int, Int) -> List<u8> fails E) -
   sections = writable_sections(headers, names, segments)
 
   full_table = headers.first_where(header => header.kind == sht_symtab)
-  var symbols = List<Symbol>()
+  var symbols = List<Symbol>(), is_stripped = true
   if (full_table else headers.first_where(header => header.kind == sht_dynsym)) is some(header) {
     symbol_names = contents(headers.get(header.link) else fail Problem.truncated, read_at)
-    symbols = parse_symbols(contents(header, read_at), symbol_names, headers, class)
+    entries = contents(header, read_at)
+    symbols = parse_symbols(entries, symbol_names, headers, class)
+    is_stripped = full_table is none or not names_a_static_variable(entries, class)
   }
 
   relocations = read_relocations(headers, class, read_at)
@@ -457,7 +478,7 @@ fn parse_tables<E>(file_size: Size, read_at: fn(Int, Int) -> List<u8> fails E) -
     relro,
     sections,
     symbols,
-    is_stripped: full_table is none,
+    is_stripped,
     relocations,
     word_size: class.word_size,
   }

@@ -54,6 +54,12 @@ test "a stripped library still has its exported variables" {
   expect library.is_stripped and library.symbols.map(symbol => symbol.name) == ["ring"]
 }
 
+test "a table that has lost its static variables counts as stripped" {
+  sample = Sample { variables: [("ring", 0x4800, 8)], has_static_constant: false }
+  expect parse_bytes(sample.bytes()).is_stripped
+  expect not parse_bytes(Sample { ..sample, variables: [("a.c:n", 0x2000, 4)] }.bytes()).is_stripped
+}
+
 test "reads plain and packed relocations" {
   expect parse_bytes(full_sample(8).bytes()).relocations
     == [0x1f00, 0x2100, 0x2108, 0x2118, 0x2300, 0x3000]

@@ -21,6 +21,7 @@ pub data Sample {
   packed_relocations: List<Int> = [],  // the words of a RELR table
   dynamic: List<Int> = [],             // the words of the section named .dynamic, if there is one
   is_stripped: Bool = false,
+  has_static_constant: Bool = true,
 }
 
 // A section's header and its bytes. Only a table has any bytes in the file.
@@ -56,9 +57,11 @@ fn Sample.symbol(self, name: Int, info: Int, section: Int, at: Int, size: Int) -
   }
 }
 
-// Returns the symbols and their names. The first three aren't variables in writable sections.
+// Returns the symbols and their names. The first few aren't variables in writable sections.
 fn Sample.symbol_tables(self) -> (List<u8>, List<u8>) {
   var symbols = @symbol(0, 0, 0, 0, 0) + @symbol(0, 0x12, 1, 0x400, 16) + @symbol(0, 0x16, 2, 0, 4)
+  if @has_static_constant { symbols += @symbol(0, 1, 1, 0x410, 4) }
+
   var names: List<u8> = [0]
   for (label, at, size) in @variables {
     (before, after) = label.cut(':')

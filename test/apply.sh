@@ -128,6 +128,18 @@ plan
 apply_script
 expect_warning "bytes of .data have no name"
 
+# With -x it keeps its symbol table, and a private counter mustn't be taken for padding.
+for linker in bfd gold; do
+  begin "without its private names" 10 "-fuse-ld=$linker -Wl,-x"
+  write_store
+  sed -i 's/^int counter/static &/' store.c
+  echo "changes cache" > hints
+  plan
+  grep -q 'is stripped' notes || fail "there's no note that names are missing"
+  "$PROGRAM" pages libold.so $chosen > pages 2> notes
+  [ "$(grep -c ' \.data  .*(unnamed)$' pages)" = 20 ] || fail "a counter isn't listed"
+done
+
 begin "a section of its own" 10 -fuse-ld=bfd
 write_store
 sed -i 's/\(int counter\|char prices\)/__attribute__((section("shelves"))) &/g' store.c
