@@ -174,9 +174,8 @@ fn Blocks.add_section(edit self, library: Library, position: Size, symbols: [Sym
     @all[at].section == position and is_faithful(@all[at], library.sections[position], symbols)
   }
 
-  claim every address in library.sections[position].span.start..library.sections[position].span.end {
-    accounts_for(@all, address, library)
-  }
+  spec whole = library.sections[position].span
+  claim every address in whole.start..whole.end { accounts_for(@all, address, library) }
 
   section = library.sections[position]
   variables = variables_in(section, position, symbols)
@@ -244,12 +243,6 @@ pub fn Blocks.of(library: Library) -> Blocks {
 
     invariant every block in blocks.all {
       block.section < position and is_faithful(block, library.sections[block.section], symbols)
-    }
-
-    invariant every section in library.sections[..position] {
-      every address in section.span.start..section.span.end {
-        accounts_for(blocks.all, address, library)
-      }
     }
 
     blocks.add_section(library, position, symbols)

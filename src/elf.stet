@@ -309,10 +309,6 @@ fn parse_symbols(bytes: [u8], names: [u8], headers: [SectionHeader], class: Clas
 
   var symbols = List<Symbol>(), current_file = ""
   for entry_bytes in bytes.chunks(class.symbol_size) {
-    invariant every symbol in symbols {
-      any header in headers { header.has_room_for(symbol) }
-    }
-
     entry = parse_symbol_entry(entry_bytes, class)
     kind = entry.info & 0xf
 

@@ -117,10 +117,6 @@ fn has_data(
   start = base + segment.span.start
   var address = start, is_any_writable = false
   while address < base + segment.span.end {
-    invariant every at in 0..min(segment.file_size, address - start) {
-      maps_byte(mappings, start + at, file, segment.file_offset + at)
-    }
-
     mapping = mapping_at(mappings, address) else return false
     if not mapping.is_private { return false }
 

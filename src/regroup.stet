@@ -9,7 +9,7 @@ import ./elf { Library, Section }
 import ./estimate
 import ./hints { Hints }
 import ./layout { Layout, Need, are_apart }
-import ./spans { Address, Alignment, PageSize, Span, larger_alignment_serves }
+import ./spans { Address, Alignment, PageSize, Span }
 import ./suspects { CopiedPage }
 
 // The groups, from the farthest from that meeting point to the nearest.
@@ -58,6 +58,12 @@ fn groups_of(
 
 // Both are powers of two, so the larger is a multiple of the other.
 fn alignment_of(block: Block, stated: Alignment?) -> Alignment {
+  claim every address: Address {
+    if address % result == 0 {
+      address % block.alignment == 0 and address % (stated else 1) == 0
+    }
+  }
+
   if stated is some(alignment) { max(block.alignment, alignment) } else { block.alignment }
 }
 
@@ -268,15 +274,5 @@ pub fn propose(
   })
 
   // The first wins a tie, so nothing is pinned unless that saves something.
-  best =
-    proposals.min_by(proposal => proposal.copies_after) else panic("there's always an arrangement")
-  prove every at, place in best.places {
-    place.start % blocks.all[at].alignment == 0
-      and place.start % (hints.alignments.get(at) else 1) == 0
-  } by {
-    larger_alignment_serves(place.start, blocks.all[at].alignment, best.alignments[at])
-    larger_alignment_serves(place.start, hints.alignments.get(at) else 1, best.alignments[at])
-  }
-
-  best
+  proposals.min_by(proposal => proposal.copies_after) else panic("there's always an arrangement")
 }

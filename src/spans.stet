@@ -7,12 +7,6 @@ pub type Address = Int where 0 <= it <= address_limit
 pub type Alignment = Int where 1 <= it <= address_limit and it.is_power_of_two()
 pub type PageSize = Int where 1 <= it <= address_limit
 
-// An address that has the larger of two alignments has the smaller one too.
-pub proof fn larger_alignment_serves(address: Address, smaller: Alignment, larger: Alignment) {
-  require smaller <= larger, address % larger == 0
-  claim address % smaller == 0
-}
-
 // The bytes from `start` up to `end`, which is the first one that's left out. It's never empty.
 pub data Span { start: Address, end: Address } where start < end
 

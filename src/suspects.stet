@@ -84,21 +84,6 @@ proof fn suspects_give_the_names(
   require are_suspects_of(page.suspects, page.page, page_size, blocks),
     blocks.hold_all(library.symbols)
   claim names_just_what_touches(page, page_size, blocks, library)
-
-  prove every symbol in library.symbols {
-    if touches(symbol.span, page.page, page_size) {
-      any suspect in page.suspects {
-        blocks.all[suspect.block].symbols_in(suspect.part).has(symbol)
-      }
-    }
-  } by {
-    if blocks.all.find_where(block => holds(block, symbol)) is some(at) {
-      prove touches(blocks.all[at].span, page.page, page_size)
-      if page.suspects.first_where(suspect => suspect.block == at) is some(suspect) {
-        prove blocks.all[at].symbols_in(suspect.part).has(symbol)
-      }
-    }
-  }
 }
 
 // A clue is given just where a hint or a relocation backs it.
@@ -165,13 +150,7 @@ fn count_owners(owners: [List<Address>]) -> Map<Address, Int> {
 
   var counts = Map<Address, Int>()
   for owner, pages in owners {
-    invariant every _, count in counts { count > 0 }
-    invariant every page: Address {
-      (counts.get(page) else 0) == owners[..owner].count(done => done.has(page))
-    }
-
     for at, page in pages {
-      invariant every _, count in counts { count > 0 }
       invariant every each: Address {
         (counts.get(each) else 0)
           == owners[..owner].count(done => done.has(each)) + Int(pages[..at].has(each))
