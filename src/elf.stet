@@ -332,13 +332,23 @@ fn parse_symbols(bytes: [u8], names: [u8], headers: [SectionHeader], class: Clas
 }
 
 // `strip -x` leaves the table, but takes the static variables out of it. Otherwise there's one at
-// least, as the C runtime has a flag.
-fn names_a_static_variable(bytes: [u8], class: Class) -> Bool {
-  bytes.chunks(class.symbol_size).any(entry_bytes => {
+// least, as the C runtime has a flag. GNU ld lists a hidden variable like a static one, but under
+// no file. `strip -g` takes out the files, and then only that flag shows that the rest are there.
+fn names_a_static_variable(bytes: [u8], names: [u8], class: Class) -> Bool {
+  var is_in_file = false
+  for entry_bytes in bytes.chunks(class.symbol_size) {
     entry = parse_symbol_entry(entry_bytes, class)
-    is_static = (entry.info >> 4) == stb_local and entry.visibility == stv_default
-    is_static and (entry.info & 0xf) == stt_object and entry.size > 0
-  })
+    kind = entry.info & 0xf
+    if kind == stt_file {
+      is_in_file = not name_at(names, entry.name_offset).is_empty()
+    }
+
+    is_local = (entry.info >> 4) == stb_local and entry.visibility == stv_default
+    if not is_local or kind != stt_object or entry.size == 0 { continue }
+    if is_in_file or name_at(names, entry.name_offset).starts_with("completed.") { return true }
+  }
+
+  false
 }
 
 // An entry of a REL or RELA table starts with its address and its type, which is 0 if it's unused.
@@ -465,7 +475,7 @@ fn parse_tables<E>(file_size: Size, read_at: fn(Int, Int) -> List<u8> fails E) -
     symbol_names = contents(headers.get(header.link) else fail Problem.truncated, read_at)
     entries = contents(header, read_at)
     symbols = parse_symbols(entries, symbol_names, headers, class)
-    is_stripped = full_table is none or not names_a_static_variable(entries, class)
+    is_stripped = full_table is none or not names_a_static_variable(entries, symbol_names, class)
   }
 
   relocations = read_relocations(headers, class, read_at)

@@ -55,7 +55,7 @@ test "a stripped library still has its exported variables" {
 }
 
 test "a table that has lost its static variables counts as stripped" {
-  sample = Sample { variables: [("ring", 0x4800, 8)], has_static_constant: false }
+  sample = Sample { variables: [("ring", 0x4800, 8)], has_runtime_flag: false }
   expect parse_bytes(sample.bytes()).is_stripped
   expect not parse_bytes(Sample { ..sample, variables: [("a.c:n", 0x2000, 4)] }.bytes()).is_stripped
 }

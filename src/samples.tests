@@ -21,7 +21,7 @@ pub data Sample {
   packed_relocations: List<Int> = [],  // the words of a RELR table
   dynamic: List<Int> = [],             // the words of the section named .dynamic, if there is one
   is_stripped: Bool = false,
-  has_static_constant: Bool = true,
+  has_runtime_flag: Bool = true,  // it's put in .text, to keep it out of the way
 }
 
 // A section's header and its bytes. Only a table has any bytes in the file.
@@ -60,9 +60,9 @@ fn Sample.symbol(self, name: Int, info: Int, section: Int, at: Int, size: Int) -
 // Returns the symbols and their names. The first few aren't variables in writable sections.
 fn Sample.symbol_tables(self) -> (List<u8>, List<u8>) {
   var symbols = @symbol(0, 0, 0, 0, 0) + @symbol(0, 0x12, 1, 0x400, 16) + @symbol(0, 0x16, 2, 0, 4)
-  if @has_static_constant { symbols += @symbol(0, 1, 1, 0x410, 4) }
+  if @has_runtime_flag { symbols += @symbol(1, 1, 1, 0x410, 1) }
 
-  var names: List<u8> = [0]
+  var names = concat([[0], "completed.0", [0]])
   for (label, at, size) in @variables {
     (before, after) = label.cut(':')
     if after is not none {

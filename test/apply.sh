@@ -132,8 +132,8 @@ expect_warning "bytes of .data have no name"
 for linker in bfd gold; do
   begin "without its private names" 10 "-fuse-ld=$linker -Wl,-x"
   write_store
-  sed -i 's/^int counter/static &/' store.c
-  echo "changes cache" > hints
+  sed -i 's/^int counter/static &/; s/^char cache/__attribute__((visibility("hidden"))) &/' store.c
+  : > hints
   plan
   grep -q 'is stripped' notes || fail "there's no note that names are missing"
   "$PROGRAM" pages libold.so $chosen > pages 2> notes

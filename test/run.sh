@@ -92,6 +92,14 @@ expect_exit 0 "$PROGRAM" pages libstripped.so
 expect_text err 'is stripped'
 expect_text out racing_sold
 
+# One that has only lost its debugging information still has them.
+build_library -o libplain.so
+strip -g libplain.so
+start ./helper ./libplain.so 60
+expect_exit 0 "$PROGRAM" pages libplain.so
+expect_text out racing_views
+if grep 'is stripped' err; then exit 1; fi
+
 # A parent and its child share what was copied before the fork, and pages that are only read are free.
 cat > forker.c <<'C'
 #include <stdio.h>
