@@ -38,6 +38,11 @@ None.
 - Bytes with no symbol are listed as `(unnamed)` and keep their room in a layout. On a copied page,
   they count as written. A gap that the next variable's alignment explains is padding, and is
   dropped, unless it's relocated or the library is stripped.
+- A library counts as stripped if it has no symbol table, or if that names no static variable. If
+  it has lost its source files' names, only the C runtime's `completed` flag shows that it isn't.
+- What the loader writes with no relocation of its own counts as relocated too: the values in
+  .dynamic, the first three words of .got.plt if it has slots, and all of a variable that's copied
+  into a program's .bss.
 - A variable stays in its section. The sections that the loader makes read-only keep their order.
 - The estimate takes a process to write only the parts of a variable on pages that it had copied.
   That includes the end of a hinted table on a page that a neighbor may have had copied.
