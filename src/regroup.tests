@@ -42,6 +42,17 @@ test "small variables aren't spread out by the alignments that they happened to 
   expect places.all((_, place) => place.end <= 0x4800)
 }
 
+test "a table that has lost its name is still aligned, though a flag ends just before it" {
+  variables: List<(Text, Int, Int)> = [("flag", 0x2000, 1), ("pair", 0x3000, 2)]
+  library = Sample { variables, is_stripped: true }.library()
+  blocks = Blocks.of(library)
+  places = propose(blocks, hints.parse("changes flag", blocks), [], [], library, 4096).places
+  for table_start in [0x2020, 0x3020] {
+    at = blocks.all.find_where(block => block.span.has(table_start)) else panic("it's kept")
+    expect (table_start - blocks.all[at].span.start + places[at].start) % 32 == 0
+  }
+}
+
 type Length = Int where 1 <= it <= 5000
 type Power = Int where 0 <= it <= 13
 
