@@ -39,7 +39,13 @@ pub data DrawnLibrary {
 pub data Write { address: Int, process: Int? = none }
 
 // The hints are right: they name just the variables that are written, of those that have names.
-pub data Linked { sample: Sample, hint_text: Text = "", writes: List<Write> = [], end: Int }
+pub data Linked {
+  sample: Sample,
+  hint_text: Text = "",
+  writes: List<Write> = [],
+  compiled: List<(Int, Int)> = [],  // each variable's address and alignment, even if it has no name
+  end: Int,
+}
 
 // Small numbers are drawn most, so this spreads them out.
 fn choose(drawn: Int, count: Int) -> Int { drawn * 1021 % count }
@@ -80,7 +86,9 @@ fn Linked.add_table(edit self, name: Str, words: Int, first_relocated: Int = 0) 
 }
 
 fn Linked.add_variable(edit self, drawn: DrawnVariable, section: Str) {
-  start = @end.round_up(1 << choose(drawn.compiled, 6))
+  alignment = 1 << choose(drawn.compiled, 6)
+  start = @end.round_up(alignment)
+  @compiled.push((start, alignment))
   @end = start + drawn.size
   name = "v{start}"
   if drawn.is_named {

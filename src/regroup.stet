@@ -56,6 +56,16 @@ fn groups_of(
   })
 }
 
+// Wherever a variable starts among these bytes, and whichever alignment it was compiled with, it
+// still has that once they've moved by `shift`.
+pub spec fn keeps_all_aligned(span: Span, shift: Int, section: Section) -> Bool {
+  every address in span.start..span.end {
+    every compiled: Alignment {
+      if address % compiled == 0 and section.alignment % compiled == 0 { shift % compiled == 0 }
+    }
+  }
+}
+
 // Both are powers of two, so the larger is a multiple of the other.
 fn alignment_of(block: Block, stated: Alignment?) -> Alignment {
   claim every address: Address {
@@ -252,6 +262,17 @@ pub fn propose(
     every at, place in result.places {
       place.start % blocks.all[at].alignment == 0
         and place.start % (hints.alignments.get(at) else 1) == 0
+    }
+  }
+
+  // Bytes that have no name may be several variables, and each of those stays aligned too. No hint
+  // can name such a block.
+  claim if succeeds {
+    every at, block in blocks.all {
+      if block.is_unnamed() and not hints.alignments.has(at) {
+        shift = result.places[at].start - block.span.start
+        keeps_all_aligned(block.span, shift, library.sections[block.section])
+      }
     }
   }
 

@@ -133,6 +133,12 @@ fn check_plan(drawn: DrawnLibrary) {
   places = proposal.places
   expect linked.replay(spans, places).sum(copied => copied.size) <= proposal.copies_after
 
+  // Every variable is still aligned as it was compiled, unless it was taken for padding.
+  for (start, alignment) in linked.compiled {
+    at = spans.find_where(span => span.has(start)) else continue
+    expect (start - spans[at].start + places[at].start) % alignment == 0
+  }
+
   // The sections stay whole and in order, and so does all that the loader makes read-only.
   (relro_start, relro_size) = linked.sample.relro
   for i, first in blocks.all {
