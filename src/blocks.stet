@@ -9,7 +9,7 @@ pub data Block {
   alignment: Alignment,
   section: Size,  // its position in the library's sections
   symbols: List<Symbol>,
-}
+} where span.start % alignment == 0
 
 pub fn Block.is_unnamed(self) -> Bool { @symbols.is_empty() }
 

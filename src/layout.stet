@@ -1,13 +1,21 @@
 // Gives blocks new addresses. In whatever order they're placed, the layout is a valid one.
 import ./spans { Address, Alignment, Span, address_limit }
 
-// What a block asks of its place.
-pub data Need { size: Size, alignment: Alignment } where size > 0
+// What a block asks of its place. It has to start `offset` bytes past a multiple of `alignment`.
+pub data Need { size: Size, alignment: Alignment, offset: Size = 0 }
+  where size > 0 and offset < alignment
+
+// Returns the first address that suits the block, from `lowest` on.
+fn Need.first_start(self, lowest: Address) -> Int {
+  claim lowest <= result < lowest + @alignment and result % @alignment == @offset
+
+  lowest + (@offset - lowest).floor_mod(@alignment)
+}
 
 pub data TooLarge {}
 
 pub spec fn fits(span: Span, need: Need) -> Bool {
-  span.end - span.start == need.size and span.start % need.alignment == 0
+  span.end - span.start == need.size and span.start % need.alignment == need.offset
 }
 
 pub spec fn are_apart(a: Span, b: Span) -> Bool { a.end <= b.start or b.end <= a.start }
@@ -34,13 +42,13 @@ pub fn Layout.skip_to(edit self, address: Int) {
   if address > @end { @end = Address.of(address) else fail TooLarge {} }
 }
 
-// Puts the block at the first aligned address after all the others.
+// Puts the block at the first address after all the others that suits it.
 pub fn Layout.place(edit self, block: Size) {
   require block < @needs.size
-  claim fails == (old @end.round_up(@needs[block].alignment) + @needs[block].size > address_limit)
+  claim fails == (@needs[block].first_start(old @end) + @needs[block].size > address_limit)
 
   need = @needs[block]
-  span = Span.sized(@end.round_up(need.alignment), need.size) else fail TooLarge {}
+  span = Span.sized(need.first_start(@end), need.size) else fail TooLarge {}
   @places[block] = span
   @end = span.end
 }
@@ -65,6 +73,13 @@ test "each block goes at the next address that suits it" {
   layout.skip_to(0)
   layout.place(0)
   expect layout.finish() == [Span { start: 32, end: 35 }, Span { start: 24, end: 32 }]
+}
+
+test "a block can ask to start partway between two multiples" {
+  var layout = Layout.new([Need { size: 1, alignment: 8, offset: 3 }])
+  layout.skip_to(each(4..=11))
+  layout.place(0)
+  expect layout.finish() == [Span { start: 11, end: 12 }]
 }
 
 test "a layout can't run past the last address" {

@@ -77,6 +77,61 @@ fn alignment_of(block: Block, stated: Alignment?) -> Alignment {
   if stated is some(alignment) { max(block.alignment, alignment) } else { block.alignment }
 }
 
+proof fn smaller_is_at_most_half(smaller: Alignment, larger: Alignment) {
+  claim if smaller < larger { smaller <= larger / 2 }
+}
+
+// Returns the largest alignment that a variable among these bytes could have been compiled with.
+fn alignment_within(span: Span, section: Section) -> Alignment {
+  claim every address in span.start..span.end {
+    every compiled: Alignment {
+      if address % compiled == 0 and section.alignment % compiled == 0 { compiled <= result }
+    }
+  }
+
+  var alignment = section.alignment
+  while span.start.round_up(alignment) >= span.end {
+    invariant every address in span.start..span.end {
+      every compiled: Alignment {
+        if address % compiled == 0 and section.alignment % compiled == 0 { compiled <= alignment }
+      }
+    }
+
+    prove every address in span.start..span.end { address % alignment != 0 }
+    prove every smaller: Alignment {
+      if smaller < alignment { smaller <= alignment / 2 }
+    } by {
+      smaller_is_at_most_half(smaller, alignment)
+    }
+
+    alignment /= 2
+  }
+
+  alignment
+}
+
+// Bytes with no name may start anywhere, and have a more demanding variable further in. So they
+// move by a multiple of its alignment.
+fn need_of(block: Block, stated: Alignment?, section: Section) -> Need {
+  claim result.size == block.span.size()
+  claim every start: Address {
+    if start % result.alignment == result.offset { start % alignment_of(block, stated) == 0 }
+  }
+
+  claim every start: Address {
+    if start % result.alignment == result.offset and block.is_unnamed() and stated is none {
+      keeps_all_aligned(block.span, start - block.span.start, section)
+    }
+  }
+
+  size = block.span.size()
+  at_start = alignment_of(block, stated)
+  if not block.is_unnamed() or stated is not none { return Need { size, alignment: at_start } }
+
+  alignment = max(at_start, alignment_within(block.span, section))
+  Need { size, alignment, offset: block.span.start % alignment }
+}
+
 // Returns whether a block is likely to cost less pinned than packed. Packing adds a page to each
 // run of copied pages, while pinning may add one for an owner that copied all of the block.
 // Each owner's pages have to be in order.
@@ -114,7 +169,8 @@ fn arrangements(
   in_order = owners.map(copied => copied.sorted())
   var sparse = Set<Size>(), all_but_small = Set<Size>()
   for at, block in blocks.all {
-    is_offset_allowed = block.span.start % min(needs[at].alignment, page_size) == 0
+    need = needs[at]
+    is_offset_allowed = (block.span.start - need.offset) % min(need.alignment, page_size) == 0
     if groups[at] == :written or not is_offset_allowed { continue }
 
     _ = all_but_small.add(at)
@@ -277,12 +333,13 @@ pub fn propose(
   }
 
   groups = groups_of(blocks, hints, pages, library, page_size)
-  needs = List.filled_by(blocks.all.size, at => Need {
-    size: blocks.all[at].span.size(),
-    alignment: alignment_of(blocks.all[at], hints.alignments.get(at)),
+  needs = List.filled_by(blocks.all.size, at => {
+    block = blocks.all[at]
+    need_of(block, hints.alignments.get(at), library.sections[block.section])
   })
 
-  alignments = needs.map(need => need.alignment)
+  alignments =
+    List.filled_by(blocks.all.size, at => alignment_of(blocks.all[at], hints.alignments.get(at)))
   proposals = arrangements(blocks, groups, needs, owners, page_size).map(arrangement => {
     var layout = Layout.new(needs)
     for position in 0..library.sections.size {
