@@ -140,6 +140,19 @@ for linker in bfd gold; do
   [ "$(grep -c ' \.data  .*(unnamed)$' pages)" = 20 ] || fail "a counter isn't listed"
 done
 
+# In assembly, a variable has no size unless it's given one.
+begin "a counter with no size" 10 -fuse-ld=bfd
+write_store
+cat >> store.c <<'C'
+__asm__(".data; .balign 32; .size first, 4; first: .long 1; hits: .long 1; .balign 32; .text");
+__attribute__((constructor)) static void hit(void) {
+  extern __attribute__((visibility("hidden"))) int hits;
+  hits++;
+}
+C
+plan
+expect_all_writes_known
+
 begin "a section of its own" 10 -fuse-ld=bfd
 write_store
 sed -i 's/\(int counter\|char prices\)/__attribute__((section("shelves"))) &/g' store.c
