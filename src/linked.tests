@@ -12,6 +12,7 @@ pub data DrawnVariable {
   compiled: u8,  // chooses an alignment from 1 to 32
   stated: Power?,
   is_named: Bool,
+  is_marked: Bool,    // if it isn't named, it still has a symbol, with no size
   pointer: u16?,      // chooses where the loader writes an address
   writes: [u16?; 3],  // chooses a byte for each process to write
 }
@@ -94,6 +95,8 @@ fn Linked.add_variable(edit self, drawn: DrawnVariable, section: Str) {
   if drawn.is_named {
     @sample.variables.push((name, start, drawn.size))
     if drawn.stated is some(power) { @hint_text.add("align {name} {1 << power}\n") }
+  } else if drawn.is_marked {
+    @sample.variables.push((name, start, 0))
   }
 
   room = drawn.size - @sample.word_size
@@ -105,8 +108,9 @@ fn Linked.add_variable(edit self, drawn: DrawnVariable, section: Str) {
     }
   }
 
-  // A few bytes with no name are padding, by NOTES.md, unless the library is stripped.
-  may_be_padding = not drawn.is_named and drawn.size < 32 and not @sample.is_stripped
+  // A few bytes with no symbol are padding, by NOTES.md, unless the library is stripped.
+  has_symbol = drawn.is_named or drawn.is_marked
+  may_be_padding = not has_symbol and drawn.size < 32 and not @sample.is_stripped
   if section == ".data.rel.ro" or may_be_padding { return }
 
   for process, write in drawn.writes {

@@ -163,6 +163,7 @@ test "the loader's own tables are written, wherever a page ends among them" {
     compiled: 0,
     stated: 6,
     is_named: true,
+    is_marked: false,
     pointer: none,
     writes: [none; 3],
   }
