@@ -37,7 +37,8 @@ None.
   its names applies to all of it.
 - Bytes with no symbol are listed as `(unnamed)` and keep their room in a layout. On a copied page,
   they count as written. A gap that the next variable's alignment explains is padding, and is
-  dropped, unless it's relocated or the library is stripped.
+  dropped, unless it's relocated, a symbol points into it, or the library is stripped.
+- A symbol with no size, as assembly can have, doesn't name any bytes, so no hint can name it.
 - A library counts as stripped if it has no symbol table, or if that names no static variable. If
   it has lost its source files' names, only the C runtime's `completed` flag shows that it isn't.
 - What the loader writes with no relocation of its own counts as relocated too: the values in

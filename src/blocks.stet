@@ -49,13 +49,14 @@ pub spec fn is_safe_alignment(alignment: Alignment, address: Address, section: S
   }
 }
 
-// The byte is in a block, or it's padding: the loader doesn't write to it, it can't be a variable
-// that was stripped, and it's only there to align the next one.
+// The byte is in a block, or it's padding: the loader doesn't write to it, no symbol points at it,
+// it can't be a variable that was stripped, and it's only there to align the next one.
 pub spec fn accounts_for(blocks: [Block], address: Int, library: Library) -> Bool {
   any block in blocks {
     block.span.start <= address < block.span.end
       or block.span.start - block.alignment < address < block.span.start
         and not library.is_stripped
+        and (every mark in library.marks { mark != address })
         and every word in library.relocations { not (word <= address < word + library.word_size) }
   }
 }
@@ -150,7 +151,10 @@ fn variables_in(section: Section, position: Size, symbols: [Symbol]) -> List<Blo
 
 // In a stripped library, even a small gap may be a static variable.
 fn is_padding(gap: Span, next: Block, library: Library) -> Bool {
-  gap.size() < next.alignment and not library.is_stripped and not library.relocates(gap)
+  gap.size() < next.alignment
+    and not library.is_stripped
+    and not library.has_mark_in(gap)
+    and not library.relocates(gap)
 }
 
 fn unnamed(span: Span, section: Section, position: Size) -> Block {

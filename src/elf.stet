@@ -48,15 +48,16 @@ pub fn Symbol.label(self) -> Text {
   if @source_file is some(file) { "{file}:{@name}" } else { @name }
 }
 
-pub type Relocations = List<Address> where it.is_sorted()
+pub type SortedAddresses = List<Address> where it.is_sorted()
 
 pub data Library {
   segments: List<Segment>,  // in order of address
   relro: Span?,             // what the loader makes read-only once it has relocated it
   sections: List<Section>,  // in order of address, and each inside a writable segment
   symbols: List<Symbol>,
-  is_stripped: Bool,         // if so, `symbols` lacks the static ones
-  relocations: Relocations,  // where the loader writes a word
+  is_stripped: Bool,             // if so, `symbols` lacks the static ones
+  marks: SortedAddresses,        // where a symbol has no size, as a variable in assembly may not
+  relocations: SortedAddresses,  // where the loader writes a word
   word_size: Size,
 }
 
@@ -74,6 +75,13 @@ pub fn Library.relocates(self, span: Span) -> Bool {
 
   next = @relocations.partition_point(address => address + @word_size <= span.start)
   @relocations.get(next) is some(address) and address < span.end
+}
+
+// Returns whether a symbol with no size points at any of these bytes.
+pub fn Library.has_mark_in(self, span: Span) -> Bool {
+  claim result == any mark in @marks { span.start <= mark < span.end }
+
+  @marks.get(@marks.partition_point(mark => mark < span.start)) is some(next) and next < span.end
 }
 
 // The values that the ELF specification gives to the fields that are read here.
@@ -331,6 +339,20 @@ fn parse_symbols(bytes: [u8], names: [u8], headers: [SectionHeader], class: Clas
   symbols
 }
 
+fn parse_marks(bytes: [u8], headers: [SectionHeader], class: Class) -> List<Address> {
+  var marks = List<Address>()
+  for entry_bytes in bytes.chunks(class.symbol_size) {
+    entry = parse_symbol_entry(entry_bytes, class)
+    header = headers.get(entry.section_index) else continue
+    if header.is_writable_data() and entry.size == 0 and (entry.info & 0xf) != stt_tls {
+      marks.push(address_of(entry.address) else fail Problem.bad_symbol)
+    }
+  }
+
+  marks.sort()
+  marks
+}
+
 // `strip -x` leaves the table, but takes the static variables out of it. Otherwise there's one at
 // least, as the C runtime has a flag. GNU ld lists a hidden variable like a static one, but under
 // no file. `strip -g` takes out the files, and then only that flag shows that the rest are there.
@@ -470,11 +492,12 @@ fn parse_tables<E>(file_size: Size, read_at: fn(Int, Int) -> List<u8> fails E) -
   sections = writable_sections(headers, names, segments)
 
   full_table = headers.first_where(header => header.kind == sht_symtab)
-  var symbols = List<Symbol>(), is_stripped = true
+  var symbols = List<Symbol>(), marks = List<Address>(), is_stripped = true
   if (full_table else headers.first_where(header => header.kind == sht_dynsym)) is some(header) {
     symbol_names = contents(headers.get(header.link) else fail Problem.truncated, read_at)
     entries = contents(header, read_at)
     symbols = parse_symbols(entries, symbol_names, headers, class)
+    marks = parse_marks(entries, headers, class)
     is_stripped = full_table is none or not names_a_static_variable(entries, symbol_names, class)
   }
 
@@ -485,6 +508,7 @@ fn parse_tables<E>(file_size: Size, read_at: fn(Int, Int) -> List<u8> fails E) -
     sections,
     symbols,
     is_stripped,
+    marks,
     relocations,
     word_size: class.word_size,
   }

@@ -42,7 +42,7 @@ test "reads the segments and the writable sections, of 32 or 64 bits" {
 
 test "reads the variables, and leaves out functions, thread-locals and names with no bytes" {
   library = parse_bytes(full_sample(each(4, 8)).bytes())
-  expect not library.is_stripped
+  expect not library.is_stripped and library.marks == [0x2004]
   expect library.symbols == [
     Symbol { name: "count", source_file: "a.c", span: Span { start: 0x2000, end: 0x2004 } },
     Symbol { name: "ring", source_file: none, span: Span { start: 0x4800, end: 0x7000 } },

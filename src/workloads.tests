@@ -80,6 +80,7 @@ pub fn Workload.library(self) -> Library {
     sections,
     symbols,
     is_stripped: false,
+    marks: [],
     relocations: [0x3f00, 0x4000],
     word_size: 8,
   }
