@@ -126,6 +126,34 @@ expect_exit 0 "$PROGRAM" pages forker
 awk '/^Page/ { copies = $3 } $2 == 4096 && $NF ~ /_/ { print $NF, copies }' out | sort > found
 printf 'after_fork 2\nbefore_fork 1\nzeros_set 2\n' | diff - found
 
+# A process counts once, whichever of its threads are named, and even if its first has ended.
+cat > threads.c <<'C'
+#include <pthread.h>
+#include <stdio.h>
+#include <unistd.h>
+static void *work(void *first) {
+  if (first) pthread_join((pthread_t)first, NULL);
+  usleep(200000);  // The kernel wakes a joiner just before it takes the thread's memory away.
+  printf("%d\n", getpid());
+  fflush(stdout);
+  sleep(60);
+  return NULL;
+}
+int main(int argc, char **argv) {
+  pthread_t second;
+  pthread_create(&second, NULL, work, argc > 1 ? (void *)pthread_self() : NULL);
+  if (argc > 1) pthread_exit(NULL);
+  sleep(60);
+}
+C
+cc -pthread -o threads threads.c
+start ./threads
+expect_exit 0 "$PROGRAM" pages threads $(ls "/proc/$pid/task" | sed 's/^/--pid /')
+expect_text out 'Measured 1 process:'
+start ./threads first-ends
+expect_exit 0 "$PROGRAM" pages threads
+expect_text out 'Measured 2 processes:'
+
 expect_exit 2 "$PROGRAM" pages missing
 expect_text err 'no such file or folder'
 
