@@ -53,7 +53,13 @@ fn with_machine(scene: fn()) {
   scenarios.run(
     main,
     autostart: false,
-    files: [("store.so", store.bytes()), ("/proc/self/auxv", auxv), ("/proc/1/maps", "")],
+    files: [
+      ("store.so", store.bytes()),
+      ("/proc/self/auxv", auxv),
+      ("/proc/1/status", "Tgid:\t1\n"),
+      ("/proc/1/maps", ""),
+      ("/proc/1/task/1/maps", ""),
+    ],
     other_programs: fake_dd,
     scene,
   )
@@ -65,9 +71,18 @@ fn store_maps(base: Int) -> Text {
 }
 
 // `states` has a letter for each of the pages from 1 to 6, as `entries` takes them.
+fn write_memory(folder: Str, pid: Int, states: Str) {
+  write_file("{folder}/maps", store_maps(pid * 4096))
+  write_file("{folder}/pagemap", entries("c".repeat(pid + 1) + states + "cc"))
+}
+
+fn write_status(id: Int, pid: Int) {
+  write_file("/proc/{id}/status", "Name:\tTgid: 7\nTgid:\t{pid}\nPid:\t{id}\n")
+}
+
 fn start_helper(pid: Int, states: Str) {
-  write_file("/proc/{pid}/maps", store_maps(pid * 4096))
-  write_file("/proc/{pid}/pagemap", entries("c".repeat(pid + 1) + states + "cc"))
+  write_status(pid, pid)
+  write_memory("/proc/{pid}", pid, states)
 }
 
 fn failure(exit_code: u8, message: Str) -> CommandResult {
@@ -224,6 +239,51 @@ test "refuses a library, a hint or an option that's wrong" with scenarios {
     expect run_command("pages store.so --hints notes")
       == failure(2, "notes:1: expected `changes NAME` or `align NAME BYTES`")
     expect run_command("pages store.so -p 0").exit_code == 2
+  })
+}
+
+data Thread { has_ended: Bool, is_chosen: Bool }
+type Threads = List<Thread> where 1 <= it.size <= 4
+type Processes = List<Threads> where it.size <= 3
+
+test "a process counts once if any of its threads is alive, whichever of them are chosen" (
+  processes: Processes,
+) with scenarios {
+  with_machine(() => {
+    var options = ""
+    for at, threads in processes {
+      pid = 20 + 10 * at
+      is_alive = threads.any(thread => not thread.has_ended)
+      for number, thread in threads {
+        id = pid + number
+        folder = "/proc/{pid}/task/{id}"
+        if thread.has_ended {
+          write_file("{folder}/maps", "")
+        } else {
+          write_memory(folder, pid, "ccsc..")
+        }
+
+        // A thread's own folder isn't listed in a real /proc, so this has no maps to be found.
+        write_status(id, pid)
+        if thread.is_chosen and is_alive { options.add(" -p {id}") }
+      }
+
+      if threads[0].has_ended {
+        write_file("/proc/{pid}/maps", "")
+      } else {
+        start_helper(pid, "ccsc..")
+      }
+    }
+
+    count = processes.count(threads => {
+      threads.any(thread => not thread.has_ended)
+        and (options.is_empty() or threads.any(thread => thread.is_chosen))
+    })
+
+    run = run_command("pages store.so{options}")
+    expect run.exit_code == Int(count == 0)
+    expect count == 0
+      or run.stdout.starts_with("Measured {count.with_noun("process", "processes")}: {3 * count} ")
   })
 }
 
