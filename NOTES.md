@@ -52,6 +52,7 @@ None.
 - If the estimate shows no savings, no layout is proposed, and the exit code is still 0. Applying
   such a plan changes nothing.
 - A process that has loaded the library twice is charged for both.
+- `--pid` takes a thread's ID for its process, which counts once however often it's named.
 - A process that can't be inspected, ends midway or runs an older copy of the library is left out
   with a note. If `--pid` named it, that's an error.
 - Names clash only within a section. Both ways of applying a plan then warn on standard error, even

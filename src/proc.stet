@@ -47,24 +47,54 @@ fn other_processes() -> List<Pid> {
   pids.filter(pid => pid != Process.pid()).sorted()
 }
 
-fn read_maps(pid: Pid) -> List<maps.Mapping> {
-  bytes = io.read("/proc/{pid}/maps") catch e {
-    if e.reason is :denied { fail Omission.denied }
+// Says why a file in the folder of a process, or of one of its threads, couldn't be read.
+fn omission_for(error: io.Error, folder: Path) -> Omission {
+  if error.reason is :denied { return :denied }
 
-    // The kernel gives several errors for a process that ends during the read.
-    if e.reason is :missing or not io.exists("/proc/{pid}") { fail Omission.gone }
-    fail e
+  // The kernel gives several errors for a process that ends during the read.
+  if error.reason is :missing or not io.exists(folder) { return :gone }
+  fail error
+}
+
+// A thread's ID also has a folder in /proc, which shows the same memory as its process's.
+fn process_of(id: Pid) -> Pid {
+  folder: Path = "/proc/{id}"
+  status = io.read("{folder}/status") catch e { fail omission_for(e, folder) }
+  for line in status.split('\n') {
+    digits = line.strip_prefix("Tgid:\t") else continue
+    return Pid.of(digits.parse_digits(10) else break) else break
   }
 
+  fail Unreadable { message: "/proc/{id}/status doesn't say which process it is" }
+}
+
+fn read_maps(folder: Path) -> List<maps.Mapping> {
+  bytes = io.read("{folder}/maps") catch e { fail omission_for(e, folder) }
   maps.parse(system.decode_file_name(bytes)) catch e {
-    fail Unreadable { message: "/proc/{pid}/maps has a line in an unknown form: {e.line}" }
+    fail Unreadable { message: "{folder}/maps has a line in an unknown form: {e.line}" }
   }
+}
+
+// Returns a folder that shows the process's memory, and the mappings there. Once the first thread
+// has ended, only the others' folders do.
+fn find_memory(pid: Pid) -> (Path, List<maps.Mapping>) {
+  folder: Path = "/proc/{pid}"
+  mappings = read_maps(folder)
+  if not mappings.is_empty() { return (folder, mappings) }
+
+  for id in io.list_names("{folder}/task") catch e { fail omission_for(e, folder) } {
+    thread: Path = "{folder}/task/{id}"
+    shown = read_maps(thread) catch Omission(:gone) { continue }
+    if not shown.is_empty() { return (thread, shown) }
+  }
+
+  fail Omission.not_loaded
 }
 
 // A pagemap is hundreds of gigabytes long. The standard library only reads a file like it from
 // start to end, so dd reads the part that's needed.
-fn read_pagemap(pid: Pid, first_page: Int, page_count: Int) -> List<u8> {
-  path: Path = "/proc/{pid}/pagemap"
+fn read_pagemap(folder: Path, first_page: Int, page_count: Int) -> List<u8> {
+  path: Path = "{folder}/pagemap"
   skip = first_page * entry_size
   count = page_count * entry_size
   run = exec.run(
@@ -74,20 +104,18 @@ fn read_pagemap(pid: Pid, first_page: Int, page_count: Int) -> List<u8> {
   }
 
   entries = run.output_if_ok() else fail Unreadable { message: run.error.utf8_lossy().trim() }
-  if entries.size != count {
-    fail Unreadable { message: "/proc/{pid}/pagemap ended early" }
-  }
+  if entries.size != count { fail Unreadable { message: "{path} ended early" } }
 
   copy entries
 }
 
-fn read_load(pid: Pid, base: Address, library: Library, page_size: PageSize) -> Load {
+fn read_load(folder: Path, base: Address, library: Library, page_size: PageSize) -> Load {
   var load = Load {}
   for segment in library.segments {
     if not segment.is_writable { continue }
 
     first_page = (base + segment.span.start) / page_size
-    entries = read_pagemap(pid, first_page, segment.span.page_count(page_size))
+    entries = read_pagemap(folder, first_page, segment.span.page_count(page_size))
     load.add_segment(segment, entries, page_size)
   }
 
@@ -95,7 +123,7 @@ fn read_load(pid: Pid, base: Address, library: Library, page_size: PageSize) -> 
 }
 
 fn measure(pid: Pid, file: FileIdentity, library: Library, page_size: PageSize) -> List<Load> {
-  mappings = read_maps(pid)
+  (folder, mappings) = find_memory(pid)
   bases = maps.find_loads(mappings, file, library, page_size)
   if bases.is_empty() {
     fail if maps.has_older_copy(mappings, file) { Omission.older_copy } else { Omission.not_loaded }
@@ -103,14 +131,14 @@ fn measure(pid: Pid, file: FileIdentity, library: Library, page_size: PageSize) 
 
   var loads = List<Load>(), failure: Unreadable? = none
   for base in bases {
-    loads.push(read_load(pid, base, library, page_size) catch e {
+    loads.push(read_load(folder, base, library, page_size) catch e {
       failure = e
       break
     })
   }
 
   // After an exit, an exec or a dlclose, the flags are missing, or they describe other memory.
-  later_mappings = read_maps(pid) catch Omission(_) { fail Omission.changed }
+  later_mappings = read_maps(folder) catch Omission(_) { fail Omission.changed }
   if maps.find_loads(later_mappings, file, library, page_size) != bases { fail Omission.changed }
   if failure is some(reason) { fail reason }
   loads
@@ -119,10 +147,14 @@ fn measure(pid: Pid, file: FileIdentity, library: Library, page_size: PageSize) 
 // Measures these processes, or every process if there are none.
 pub fn survey(chosen: [Pid], file: FileIdentity, library: Library) -> Survey {
   var found = Survey { page_size: read_page_size() }
-  pids = if chosen.is_empty() { other_processes() } else { Set.of(chosen).keys() }
-  for pid in pids {
-    found.loads += measure(pid, file, library, found.page_size) catch Omission(reason) {
-      found.omitted.push((pid, reason))
+  var seen = Set<Pid>()
+  for id in if chosen.is_empty() { other_processes() } else { copy chosen } {
+    found.loads += {
+      pid = if chosen.is_empty() { id } else { process_of(id) }
+      if not seen.add(pid) { continue }
+      measure(pid, file, library, found.page_size)
+    } catch Omission(reason) {
+      found.omitted.push((id, reason))
       continue
     }
 
