@@ -42,7 +42,12 @@ fn fake_dd(_name: Str) -> u8 {
 
     io.write_stdout(io.read(system.any_path(path))[skip..].first_items(count))
   } catch e {
-    return io.report(1, "dd: {e.reason}")
+    // The real one words its errors in the user's language.
+    is_plain = Env.get("LC_ALL") is some(locale) and locale == "C"
+    denied = if is_plain { "Permission denied" } else { "Keine Berechtigung" }
+    reason = if e.reason is :denied { denied } else { "{e.reason}" }
+    io.print_error("dd: failed to open '{path}': {reason}")
+    return 1
   }
 
   0
@@ -228,6 +233,19 @@ test "notes what it left out" with scenarios {
       "a copy that forked processes still share is counted once",
       "didn't count 1 mapping of a .bss page that was only read, or is shared since a fork",
     ]
+  })
+}
+
+// The kernel can let a user read the maps of a sandboxed helper, while root owns its pagemap.
+test "a process whose flags are denied is left out, and the others are still measured"
+    with scenarios {
+  with_machine(() => {
+    start_helper(20, "ccsc..")
+    start_helper(30, "cccccc")
+    scenarios.main_host().edit_disk(disk => disk.denied = ["/proc/30/pagemap"])
+    run = run_command("pages store.so")
+    expect run.stderr == "spoilers: note: left out 1 process that this user may not inspect\n"
+    expect run.stdout.starts_with("Measured 1 process: 3 private copies")
   })
 }
 
