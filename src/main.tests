@@ -249,6 +249,18 @@ test "a process whose flags are denied is left out, and the others are still mea
   })
 }
 
+test "whichever of a chosen process's files is denied, that's the reason given" with scenarios {
+  with_machine(() => {
+    write_status(30, 30)
+    write_file("/proc/30/maps", "")
+    write_memory("/proc/30/task/31", 30, "cccccc")
+    name = each("status", "maps", "task", "task/31/maps", "task/31/pagemap")
+    scenarios.main_host().edit_disk(disk => disk.denied = ["/proc/30/{name}"])
+    expect run_command("pages store.so -p 30")
+      == failure(1, "process 30 may not be inspected by this user")
+  })
+}
+
 test "refuses a library, a hint or an option that's wrong" with scenarios {
   with_machine(() => {
     write_file("notes", "hello")
