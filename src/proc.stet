@@ -98,7 +98,8 @@ fn read_pagemap(folder: Path, first_page: Int, page_count: Int) -> List<u8> {
   skip = first_page * entry_size
   count = page_count * entry_size
   run = exec.run(
-    "dd bs=65536 iflag=skip_bytes,count_bytes if={exec.any_argument(path)} skip={skip} count={count}"
+    "dd bs=65536 iflag=skip_bytes,count_bytes if={exec.any_argument(path)} skip={skip} count={count}",
+    exec.Start { settings: [exec.EnvVar { name: "LC_ALL", value: "C" }] },
   ) catch e {
     fail Unreadable { message: "{e}" }
   }
@@ -140,7 +141,12 @@ fn measure(pid: Pid, file: FileIdentity, library: Library, page_size: PageSize) 
   // After an exit, an exec or a dlclose, the flags are missing, or they describe other memory.
   later_mappings = read_maps(folder) catch Omission(_) { fail Omission.changed }
   if maps.find_loads(later_mappings, file, library, page_size) != bases { fail Omission.changed }
-  if failure is some(reason) { fail reason }
+  if failure is some(reason) {
+    // A user who may read a process's maps can be denied its pagemap, and only dd's words say so.
+    if reason.message.ends_with("Permission denied") { fail Omission.denied }
+    fail reason
+  }
+
   loads
 }
 
