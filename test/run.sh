@@ -154,6 +154,23 @@ start ./threads first-ends
 expect_exit 0 "$PROGRAM" pages threads
 expect_text out 'Measured 2 processes:'
 
+# A library is still loaded once it has made all of its data read-only.
+cat > sealed.c <<'C'
+#include <sys/mman.h>
+int setting = 1;
+long browse(void) { return setting++ + mprotect((void *)((long)&setting & -4096), 4096, PROT_READ); }
+C
+cc -shared -fPIC -o libsealed.so sealed.c
+start ./helper ./libsealed.so 60
+expect_exit 0 "$PROGRAM" pages libsealed.so
+expect_text out setting
+
+# And it may be loaded below the address that it was linked for.
+build_library -Wl,-Ttext-segment=0x7ffffffff000 -o libhigh.so
+start ./helper ./libhigh.so 60
+expect_exit 0 "$PROGRAM" pages libhigh.so
+expect_text out racing_views
+
 expect_exit 2 "$PROGRAM" pages missing
 expect_text err 'no such file or folder'
 
