@@ -54,3 +54,58 @@ test "a load has to be whole" {
   missing = each(0..4)
   expect loads((lines[..missing] + lines[missing + 1..]).join("\n")) == []
 }
+
+type PageNumber = Int where 0 <= it <= 100
+
+// A library has two pages of code, and then a segment of data for each of these. Each has two pages
+// from the file and one of zeros, and says which of them the library has since made read-only.
+type DataSegments = List<[Bool; 3]> where 1 <= it.size <= 3
+
+fn line(page: Int, rest: Str) -> Text {
+  "{(page * 4096).hex(1)}-{((page + 1) * 4096).hex(1)} {rest}\n"
+}
+
+test "a load is found wherever it was linked and loaded, and whatever it has made read-only" (
+  linked_at: PageNumber,
+  loaded_at: PageNumber,
+  drawn: DataSegments,
+) {
+  ours = "fe:01 77 /lib/my store.so"
+  code = Segment {
+    span: Span { start: linked_at * 4096, end: (linked_at + 2) * 4096 },
+    file_offset: 0,
+    file_size: 0x2000,
+    is_writable: false,
+    is_executable: true,
+  }
+
+  var library = Library { ..Sample {}.library(), segments: [code], relro: none }
+  var text = line(loaded_at, "r-xp 0 {ours}") + line(loaded_at + 1, "r-xp 1000 {ours}")
+  for at, sealed in drawn {
+    (first, offset) = (2 + 3 * at, (2 + 2 * at) * 4096)
+    library.segments.push(Segment {
+      span: Span { start: (linked_at + first) * 4096, end: (linked_at + first + 3) * 4096 },
+      file_offset: offset,
+      file_size: 0x2000,
+      is_writable: true,
+      is_executable: false,
+    })
+
+    for page, is_sealed in sealed {
+      permissions = if is_sealed { "r--p" } else { "rw-p" }
+      source = if page < 2 { "{(offset + page * 4096).hex(1)} {ours}" } else { "0 00:00 0" }
+      text.add(line(loaded_at + first + page, "{permissions} {source}"))
+    }
+  }
+
+  bases = find_loads(parse(text), file, library, 4096)
+  expect bases.map(base => Int(base)) == [(loaded_at - linked_at) * 4096]
+}
+
+test "a debugger's mapping of the file isn't a load, though other memory is all around it" {
+  // The first page stands where the loader would put the code, and the last two where .bss goes.
+  text = line(0xf, "r-xp 0 00:00 0")
+    + "10000-14000 {each("r--p", "r-xp", "r--s")} 0 fe:01 77 /lib/my store.so\n"
+    + "14000-16000 r--p 0 00:00 0\n"
+  expect loads(text) == []
+}
