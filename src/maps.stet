@@ -1,6 +1,6 @@
 // Reads /proc/PID/maps, and finds where the process has loaded a library.
 import ./elf { Library, Segment }
-import ./spans { Address, PageSize, Span }
+import ./spans { PageSize, Span }
 
 pub data Mapping {
   span: Span,
@@ -103,38 +103,55 @@ pub spec fn maps_segment(
   }
 }
 
+// Returns whether this maps the file at the addresses that the loader would give the segment.
+fn Mapping.lines_up_with(self, file: FileIdentity, segment: Segment, base: Int) -> Bool {
+  @is_of(file) and @file_offset == segment.file_offset + @span.start - base - segment.span.start
+}
+
 // A process can map the file without loading it, as a debugger does. So this checks that every byte
 // of a writable segment is where the loader would put it. The mappings may be split or merged.
-fn has_data(
-  mappings: [Mapping],
-  file: FileIdentity,
-  library: Library,
-  segment: Segment,
-  base: Int,
-) -> Bool {
+fn has_data(mappings: [Mapping], file: FileIdentity, segment: Segment, base: Int) -> Bool {
   claim if result { maps_segment(mappings, base, file, segment) }
 
-  start = base + segment.span.start
-  var address = start, is_any_writable = false
+  var address = base + segment.span.start
   while address < base + segment.span.end {
     mapping = mapping_at(mappings, address) else return false
     if not mapping.is_private { return false }
 
-    if address < base + segment.file_end() {
-      expected_offset = segment.file_offset + mapping.span.start - start
-      if not mapping.is_of(file) or mapping.file_offset != expected_offset { return false }
-    }
+    is_from_file = address < base + segment.file_end()
+    if is_from_file and not mapping.lines_up_with(file, segment, base) { return false }
 
-    if mapping.is_writable { is_any_writable = true }
     address = mapping.span.end
   }
 
-  is_any_writable or library.relro is some(relro) and relro.covers(segment.span)
+  true
+}
+
+fn Mapping.overlaps(self, segment: Segment, base: Int) -> Bool {
+  @span.start < base + segment.span.end and base + segment.span.start < @span.end
+}
+
+// One plain mapping of the whole file can have the data in the right place too. But it isn't
+// writable, and it doesn't have the code in a mapping of its own. A load has at least one of those,
+// even if the library has since made its data read-only, or moved its code.
+fn is_by_loader(mappings: [Mapping], file: FileIdentity, library: Library, base: Int) -> Bool {
+  writable = library.segments.filter(segment => segment.is_writable)
+  is_still_writable = writable.all(segment => {
+    library.relro is some(relro) and relro.covers(segment.span)
+      or mappings.any(mapping => mapping.is_writable and mapping.overlaps(segment, base))
+  })
+
+  is_still_writable or library.segments.any(code => {
+    mapping = mapping_at(mappings, base + code.span.start) else return false
+    code.is_executable
+      and mapping.lines_up_with(file, code, base)
+      and not writable.any(segment => mapping.overlaps(segment, base))
+  })
 }
 
 fn is_loaded_at(mappings: [Mapping], file: FileIdentity, library: Library, base: Int) -> Bool {
   library.segments.all(segment => {
-    if segment.is_writable { return has_data(mappings, file, library, segment, base) }
+    if segment.is_writable { return has_data(mappings, file, segment, base) }
 
     // Code needn't come from the file, since some programs move it to huge pages.
     mapping = mapping_at(mappings, base + segment.span.start) else return false
@@ -142,13 +159,14 @@ fn is_loaded_at(mappings: [Mapping], file: FileIdentity, library: Library, base:
   })
 }
 
-// Returns the base address of each load of the library. With dlmopen there can be several.
+// Returns the base address of each load of the library. With dlmopen there can be several. It's
+// negative if the library was loaded below the address that it was linked for.
 pub fn find_loads(
   mappings: [Mapping],
   file: FileIdentity,
   library: Library,
   page_size: PageSize,
-) -> List<Address> {
+) -> List<Int> {
   // No load is counted twice, and none has another file's data, or this one's in another place.
   claim result.all_distinct(base => base)
   claim every base in result {
@@ -157,15 +175,18 @@ pub fn find_loads(
     }
   }
 
-  var bases = List<Address>()
+  var bases = List<Int>()
   for mapping in mappings {
     if not mapping.is_of(file) { continue }
 
     for segment in library.segments {
       if mapping.file_offset != segment.file_offset.round_down(page_size) { continue }
 
-      base = Address.of(mapping.span.start - segment.span.start.round_down(page_size)) else continue
-      if is_loaded_at(mappings, file, library, base) { bases.push_unique(base) }
+      base = mapping.span.start - segment.span.start.round_down(page_size)
+      if is_loaded_at(mappings, file, library, base)
+          and is_by_loader(mappings, file, library, base) {
+        bases.push_unique(base)
+      }
     }
   }
 

@@ -2,7 +2,7 @@ import ./samples { Sample, loaded_maps }
 
 const file = FileIdentity { device: 0xfe01, inode: 77, path: "/lib/my store.so" }
 
-fn loads(text: Str) -> List<Address> { find_loads(parse(text), file, Sample {}.library(), 4096) }
+fn loads(text: Str) -> List<Int> { find_loads(parse(text), file, Sample {}.library(), 4096) }
 
 fn loaded(base: Int) -> Text { loaded_maps(base, "fe:01 77    /lib/my store.so") }
 
@@ -98,8 +98,7 @@ test "a load is found wherever it was linked and loaded, and whatever it has mad
     }
   }
 
-  bases = find_loads(parse(text), file, library, 4096)
-  expect bases.map(base => Int(base)) == [(loaded_at - linked_at) * 4096]
+  expect find_loads(parse(text), file, library, 4096) == [(loaded_at - linked_at) * 4096]
 }
 
 test "a debugger's mapping of the file isn't a load, though other memory is all around it" {

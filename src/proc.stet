@@ -6,7 +6,7 @@ import unix { Process }
 import ./elf { Library }
 import ./maps { FileIdentity }
 import ./pagemap { Load, entry_size }
-import ./spans { Address, PageSize }
+import ./spans { PageSize }
 
 pub type Pid = Int where 1 <= it <= 0x7fff_ffff
 
@@ -110,7 +110,7 @@ fn read_pagemap(folder: Path, first_page: Int, page_count: Int) -> List<u8> {
   copy entries
 }
 
-fn read_load(folder: Path, base: Address, library: Library, page_size: PageSize) -> Load {
+fn read_load(folder: Path, base: Int, library: Library, page_size: PageSize) -> Load {
   var load = Load {}
   for segment in library.segments {
     if not segment.is_writable { continue }
