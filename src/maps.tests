@@ -38,6 +38,10 @@ test "knows the file by its inode, and by either its device or its path" {
   expect loads(loaded_maps(0x10000, "fe:01 78 /lib/my store.so")) == []
 }
 
+test "a file on another disk is another file, though a container has it at the same path" {
+  expect loads(loaded_maps(0x10000, "07:02 77 /lib/my store.so")) == []
+}
+
 test "notices a copy that has been replaced" {
   older = loaded_maps(0x10000, "fe:01 78 /lib/my store.so (deleted)")
   expect loads(older) == [] and has_older_copy(parse(older), file)
