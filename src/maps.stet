@@ -28,6 +28,9 @@ fn device_number(major: u32, minor: u32) -> u64 {
     | u64(minor & 0xff)
 }
 
+// The kernel makes up a device for btrfs, overlayfs and the like. Its major number is 0.
+fn is_disk(device: u64) -> Bool { (device & device_number(0xffff_ffff, 0)) != 0 }
+
 // A line looks like "7f00-7f80 rw-p 00002000 fe:00 3262      /usr/lib/libc.so.6".
 fn parse_line(line: Str) -> Mapping? {
   var fields = List<Str>(), rest = line
@@ -86,7 +89,8 @@ pub spec fn maps_byte(mappings: [Mapping], address: Int, file: FileIdentity, off
     mapping.span.start <= address < mapping.span.end
       and mapping.is_private
       and mapping.inode == file.inode
-      and (mapping.device == file.device or mapping.path == file.path)
+      and (mapping.device == file.device
+        or mapping.path == file.path and not (is_disk(mapping.device) and is_disk(file.device)))
       and mapping.file_offset is some(first)
       and first + address - mapping.span.start == offset
   }
