@@ -68,8 +68,10 @@ pub fn parse(text: Str) -> List<Mapping> {
 }
 
 // On btrfs and overlayfs, maps can show another device than stat does, so the path will do instead.
+// But two disks never have the same file.
 fn Mapping.is_of(self, file: FileIdentity) -> Bool {
-  @inode == file.inode and (@device == file.device or @path == file.path)
+  may_be_same_device = not is_disk(@device) or not is_disk(file.device)
+  @inode == file.inode and (@device == file.device or may_be_same_device and @path == file.path)
 }
 
 // Returns whether the process has a file that was at the library's path until it was replaced.
