@@ -100,6 +100,12 @@ expect_exit 0 "$PROGRAM" pages libplain.so
 expect_text out racing_views
 if grep 'is stripped' err; then exit 1; fi
 
+# A hidden variable isn't the C runtime's, though gold lists it after that file.
+build_library -fuse-ld=gold -Dstatic='__attribute__((visibility("hidden")))' -o libhidden.so
+start ./helper ./libhidden.so 60
+expect_exit 0 "$PROGRAM" pages libhidden.so
+expect_text out '  racing_views'
+
 # A parent and its child share what was copied before the fork, and pages that are only read are free.
 cat > forker.c <<'C'
 #include <stdio.h>
