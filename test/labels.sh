@@ -1,0 +1,27 @@
+#!/bin/sh
+# However a library hides its variables, none is put down to a file that doesn't define it, and
+# each static one has its file.
+set -eu
+. "$(dirname "$0")/relinking.inc"
+
+echo '{ global: browse; local: *; };' > exports
+for linker in bfd gold; do
+  for hiding in "" -fvisibility=hidden -Wl,--version-script=exports \
+    "-fvisibility=hidden -nostartfiles"; do
+    begin "labels" 1 "-fuse-ld=$linker $hiding"
+    for file in a b; do
+      echo "static int ${file}_static = 1; int ${file}_global = 1, completed_by_$file;" > $file.c
+      echo "int use_$file(void) { return ${file}_static++ + ${file}_global++; }" >> $file.c
+    done
+
+    echo 'int use_a(void), use_b(void); __attribute__((visibility("default")))
+      long browse(void) { return use_a() + use_b(); }' >> b.c
+    load libold.so
+    "$PROGRAM" pages libold.so $chosen > pages 2> notes || fail "$(cat notes)"
+    awk '$1 ~ /^0x/ && $NF ~ /:/ { print $NF }' pages > labels
+    [ "$(grep -cxE 'a\.c:a_static|b\.c:b_static' labels)" = 2 ] || fail "a static one has no file"
+    if grep -vxE '([ab])\.c:(\1_.*|completed_by_\1)|crtstuff\.c:completed\.[0-9]+' labels > wrong; then
+      fail "these have the wrong file:" $(cat wrong)
+    fi
+  done
+done
