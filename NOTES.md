@@ -41,6 +41,9 @@ None.
 - A symbol with no size, as assembly can have, doesn't name any bytes, so no hint can name it.
 - A library counts as stripped if it has no symbol table, or if that names no static variable. If
   it has lost its source files' names, only the C runtime's `completed` flag shows that it isn't.
+- A variable that's hidden, and not static, only has its file's name if lld linked it. gold's table
+  can't tell one that a version script hid from a static of the last file, unless that's the C
+  runtime's, as it usually is.
 - What the loader writes with no relocation of its own counts as relocated too: the values in
   .dynamic, the first three words of .got.plt if it has slots, and all of a variable that's copied
   into a program's .bss.

@@ -145,6 +145,10 @@ data SymbolEntry {
   size: u64,
 }
 
+fn SymbolEntry.kind(self) -> u8 { @info & 0xf }
+
+fn SymbolEntry.is_local(self) -> Bool { (@info >> 4) == stb_local }
+
 fn word(edit fields: Cursor, class: Class) -> u64 {
   match class {
     :elf32 => fields.le32()
@@ -308,43 +312,52 @@ fn parse_symbol_entry(entry: [u8], class: Class) -> SymbolEntry {
   SymbolEntry { name_offset, info, visibility, section_index, address, size }
 }
 
-fn parse_symbols(bytes: [u8], names: [u8], headers: [SectionHeader], class: Class) -> List<Symbol> {
+// GCC's C runtime has one variable, a flag that's static in a function.
+fn is_runtime_flag(name: Str) -> Bool { name.starts_with("completed.") }
+
+// gold lists what it made local after the last file, which is usually the C runtime's. So a symbol
+// there isn't that file's if it's hidden, or if the runtime has no such variable.
+fn may_be_made_local(entry: SymbolEntry, name: Str, last_file: Str) -> Bool {
+  entry.visibility != stv_default or last_file == "crtstuff.c" and not is_runtime_flag(name)
+}
+
+fn parse_symbols(entries: [SymbolEntry], names: [u8], headers: [SectionHeader]) -> List<Symbol> {
   claim if succeeds {
     every symbol in result {
       any header in headers { header.has_room_for(symbol) }
     }
   }
 
+  last_file_at = entries.find_last_where(entry => entry.kind() == stt_file) else 0
   var symbols = List<Symbol>(), current_file = ""
-  for entry_bytes in bytes.chunks(class.symbol_size) {
-    entry = parse_symbol_entry(entry_bytes, class)
-    kind = entry.info & 0xf
-
+  for at, entry in entries {
     // Each source file's entry comes before its static variables.
-    if kind == stt_file { current_file = name_at(names, entry.name_offset) }
+    if entry.kind() == stt_file { current_file = name_at(names, entry.name_offset) }
 
     // An index that's past the headers has a special meaning, such as an absolute value.
     header = headers.get(entry.section_index) else continue
-    if not header.is_writable_data() or entry.size == 0 or kind == stt_tls { continue }
+    if not header.is_writable_data() or entry.size == 0 or entry.kind() == stt_tls { continue }
 
     span = span_of(entry.address, entry.size) else fail Problem.bad_symbol
     section = span_of(header.address, header.size) else fail Problem.bad_section
     if not section.covers(span) { fail Problem.bad_symbol }
 
-    is_static = (entry.info >> 4) == stb_local and not current_file.is_empty()
+    name = name_at(names, entry.name_offset)
+    is_static = entry.is_local()
+      and not current_file.is_empty()
+      and not (at > last_file_at and may_be_made_local(entry, name, current_file))
     source_file: Text? = if is_static { current_file } else { none }
-    symbols.push(Symbol { name: name_at(names, entry.name_offset), source_file, span })
+    symbols.push(Symbol { name, source_file, span })
   }
 
   symbols
 }
 
-fn parse_marks(bytes: [u8], headers: [SectionHeader], class: Class) -> List<Address> {
+fn parse_marks(entries: [SymbolEntry], headers: [SectionHeader]) -> List<Address> {
   var marks = List<Address>()
-  for entry_bytes in bytes.chunks(class.symbol_size) {
-    entry = parse_symbol_entry(entry_bytes, class)
+  for entry in entries {
     header = headers.get(entry.section_index) else continue
-    if header.is_writable_data() and entry.size == 0 and (entry.info & 0xf) != stt_tls {
+    if header.is_writable_data() and entry.size == 0 and entry.kind() != stt_tls {
       marks.push(address_of(entry.address) else fail Problem.bad_symbol)
     }
   }
@@ -356,18 +369,16 @@ fn parse_marks(bytes: [u8], headers: [SectionHeader], class: Class) -> List<Addr
 // `strip -x` leaves the table, but takes the static variables out of it. Otherwise there's one at
 // least, as the C runtime has a flag. GNU ld lists a hidden variable like a static one, but under
 // no file. `strip -g` takes out the files, and then only that flag shows that the rest are there.
-fn names_a_static_variable(bytes: [u8], names: [u8], class: Class) -> Bool {
+fn names_a_static_variable(entries: [SymbolEntry], names: [u8]) -> Bool {
   var is_in_file = false
-  for entry_bytes in bytes.chunks(class.symbol_size) {
-    entry = parse_symbol_entry(entry_bytes, class)
-    kind = entry.info & 0xf
-    if kind == stt_file {
+  for entry in entries {
+    if entry.kind() == stt_file {
       is_in_file = not name_at(names, entry.name_offset).is_empty()
     }
 
-    is_local = (entry.info >> 4) == stb_local and entry.visibility == stv_default
-    if not is_local or kind != stt_object or entry.size == 0 { continue }
-    if is_in_file or name_at(names, entry.name_offset).starts_with("completed.") { return true }
+    is_local = entry.is_local() and entry.visibility == stv_default
+    if not is_local or entry.kind() != stt_object or entry.size == 0 { continue }
+    if is_in_file or is_runtime_flag(name_at(names, entry.name_offset)) { return true }
   }
 
   false
@@ -495,10 +506,11 @@ fn parse_tables<E>(file_size: Size, read_at: fn(Int, Int) -> List<u8> fails E) -
   var symbols = List<Symbol>(), marks = List<Address>(), is_stripped = true
   if (full_table else headers.first_where(header => header.kind == sht_dynsym)) is some(header) {
     symbol_names = contents(headers.get(header.link) else fail Problem.truncated, read_at)
-    entries = contents(header, read_at)
-    symbols = parse_symbols(entries, symbol_names, headers, class)
-    marks = parse_marks(entries, headers, class)
-    is_stripped = full_table is none or not names_a_static_variable(entries, symbol_names, class)
+    symbol_table = contents(header, read_at)
+    entries = symbol_table.chunks(class.symbol_size).map(entry => parse_symbol_entry(entry, class))
+    symbols = parse_symbols(entries, symbol_names, headers)
+    marks = parse_marks(entries, headers)
+    is_stripped = full_table is none or not names_a_static_variable(entries, symbol_names)
   }
 
   relocations = read_relocations(headers, class, read_at)

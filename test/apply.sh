@@ -202,7 +202,7 @@ apply_order
 expect_savings
 is_aligned action_sold 64 || fail "action_sold isn't aligned as its source says"
 
-# gold lists hidden variables after the C runtime's file, so a plan labels them as if they were its.
+# gold lists hidden variables after the C runtime's file, but the script mustn't take them for its.
 begin "hidden variables, measured as gold linked them" 3 -fuse-ld=gold
 copy_example
 sed -i 's/static long name/__attribute__((visibility("hidden"))) long name/' store.c
