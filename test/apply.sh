@@ -140,6 +140,14 @@ for linker in bfd gold; do
   [ "$(grep -c ' \.data  .*(unnamed)$' pages)" = 20 ] || fail "a counter isn't listed"
 done
 
+# A prebuilt object may have lost its private names, though the rest of the library has them.
+begin "a counter in a stripped object" 10 "-fuse-ld=bfd -Wl,-z,now prebuilt.o"
+write_store
+write_prebuilt 'int hits = 1'
+plan
+apply_script
+expect_warning "in .data"
+
 # In assembly, a variable has no size unless it's given one.
 begin "a counter with no size" 10 -fuse-ld=bfd
 write_store

@@ -46,6 +46,13 @@ load() {
   done
 }
 
+# Usage: write_prebuilt DECLARATION. Makes prebuilt.o, which writes to a `hits` that has no symbol.
+write_prebuilt() {
+  echo "static $1; __attribute__((constructor)) static void hit(void) { hits++; }" |
+    cc -c -fPIC -x c -o prebuilt.o -
+  strip -x prebuilt.o
+}
+
 # Prints what the last helper may do with each function and variable, and with the loader's tables.
 protections() {
   {
