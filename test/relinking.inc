@@ -23,7 +23,7 @@ stop() {
 
 # Usage: begin TITLE PROCESSES FLAGS
 begin() {
-  title=$1 processes=$2 flags=$3
+  title=$1 processes=$2 flags=$3 last_object=
   rm -f ./*.c ./*.cc
 }
 
@@ -36,7 +36,8 @@ fail() {
 load() {
   stop
   [ -e objects.cc ] && cxx="objects.cc -lstdc++" || cxx=
-  cc -shared -fPIC -fdata-sections $flags ./*.c $cxx -o "$@" 2>> warnings || fail "$(cat warnings)"
+  cc -shared -fPIC -fdata-sections $flags ./*.c $cxx $last_object -o "$@" 2>> warnings ||
+    fail "$(cat warnings)"
   chosen=
   for role in $(seq "$processes"); do
     ROLE=$role ./helper "./$1" 60 > ready &

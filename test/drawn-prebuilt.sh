@@ -1,0 +1,17 @@
+#!/bin/sh
+# Draws libraries that also have a prebuilt object, whose one variable has no name. Wherever that
+# falls, and even if it's taken for padding, there have to be the savings or a warning.
+set -eu
+. "$(dirname "$0")/relinking.inc"
+
+for seed in ${SEEDS:-$(seq 4001 4040)}; do
+  begin "seed $seed" 1 -fuse-ld=bfd
+  flags="$flags $(awk -v seed="$seed" -v processes=1 -f "$tests/draw.awk")"
+  write_prebuilt "int hits = $((seed % 2))"
+
+  # The object is linked before the drawn file, or after it.
+  if [ $((seed / 2 % 2)) = 0 ]; then flags="$flags prebuilt.o"; else last_object=prebuilt.o; fi
+  plan
+  apply_script
+  if [ -s warnings ]; then expect_warning ""; else expect_savings; fi
+done
