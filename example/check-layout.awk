@@ -1,5 +1,10 @@
-# Reads a plan, and then what `nm` prints for the relinked library. It warns of each variable that
-# isn't where the plan has it. The linker itself says nothing if it doesn't find one.
+# Reads a plan, and then what `nm` and `size -A` print for the relinked library. It warns of each
+# variable that isn't where the plan has it, and of any data that the script didn't place. The linker
+# itself says nothing of either.
+function warn(problem) {
+  print "warning: " problem ", so the savings may not be reached" > "/dev/stderr"
+}
+
 function hex(text,    n, i) {
   for (i = 1; i <= length(text); i++) n = n * 16 + index("123456789abcdef", substr(text, i, 1))
   return n
@@ -22,6 +27,14 @@ $1 ~ /^0x/ && $NF != "(unnamed)" {
   label[rows] = $0
 }
 
+# What the script leaves, ld puts in its usual section, so there are then two of that name. This
+# finds even a variable that has no symbol.
+NR != FNR && rows && NF == 3 && $1 ~ /^\./ {
+  sub(/\.planned$/, "", $1)
+  if ($2 > 0 && sections[$1]++) warn("the script didn't place all that's in " $1)
+  next
+}
+
 NR != FNR && rows && NF == 3 {
   address = hex($1)
   addresses[$3, address % page] = address
@@ -41,9 +54,6 @@ END {
       last_shift = address - new[row]
     }
 
-    if (!is_placed) {
-      problem = label[row] " isn't where the plan has it"
-      print "warning: " problem ", so the savings may not be reached" > "/dev/stderr"
-    }
+    if (!is_placed) warn(label[row] " isn't where the plan has it")
   }
 }

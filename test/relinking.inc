@@ -102,7 +102,8 @@ relink() {
 apply_script() {
   awk -f "$example/linker-script.awk" plan > layout.ld 2> warnings
   relink -Wl,-T,layout.ld
-  nm libnew.so 2>> warnings | awk -f "$example/check-layout.awk" plan - 2>> warnings
+  { nm libnew.so; size -A libnew.so; } 2>> warnings |
+    awk -f "$example/check-layout.awk" plan - 2>> warnings
 }
 
 apply_order() {
