@@ -154,8 +154,10 @@ fn measure(pid: Pid, file: FileIdentity, library: Library, page_size: PageSize) 
 pub fn survey(chosen: [Pid], file: FileIdentity, library: Library) -> Survey {
   var found = Survey { page_size: read_page_size() }
   var seen = Set<Pid>()
-  for id in if chosen.is_empty() { other_processes() } else { copy chosen } {
+  ids = if chosen.is_empty() { other_processes() } else { copy chosen }
+  for id in ids {
     found.loads += {
+      // /proc lists only processes, but a user may name a thread.
       pid = if chosen.is_empty() { id } else { process_of(id) }
       if not seen.add(pid) { continue }
       measure(pid, file, library, found.page_size)
