@@ -23,7 +23,8 @@ pub spec fn places_every_symbol(places: [Span], blocks: Blocks, library: Library
   places.size == blocks.all.size
     and blocks.hold_all(library.symbols)
     and (every at, block in blocks.all {
-      places[at].size() == block.span.size() and places[at].start % block.alignment == 0
+      places[at].end - places[at].start == block.span.end - block.span.start
+        and places[at].start % block.alignment == 0
     })
     and every i in 0..places.size {
       every j in 0..i { are_apart(places[i], places[j]) }
