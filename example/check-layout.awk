@@ -1,6 +1,6 @@
 # Reads a plan, and then what `nm` and `size -A` print for the relinked library. It warns of each
-# variable that isn't where the plan has it, and of any data that the script didn't place. The linker
-# itself says nothing of either.
+# variable that isn't where the plan has it, and of any data that the script didn't place. The
+# linker itself says nothing of either.
 function warn(problem) {
   print "warning: " problem ", so the savings may not be reached" > "/dev/stderr"
 }

@@ -237,6 +237,7 @@ pub fn Blocks.of(library: Library) -> Blocks {
   symbols = library.symbols.sorted_by(symbol => (symbol.span.start, -symbol.span.end))
   var blocks = Blocks {}
   for position in 0..library.sections.size {
+    // A later section only adds blocks, so the earlier ones' variables are still there.
     invariant every symbol in symbols {
       every section in library.sections[..position] {
         if section.span.covers(symbol.span) {

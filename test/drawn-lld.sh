@@ -6,8 +6,8 @@ set -eu
 command -v c++ > /dev/null || { echo "it needs a C++ compiler" > "$SKIP_FILE"; exit 0; }
 
 # Rust comes with an lld of its own.
-lld=$(command -v ld.lld ||
-  ls "$(rustc --print sysroot 2> /dev/null)"/lib/rustlib/*/bin/gcc-ld/ld.lld 2> /dev/null | head -n 1)
+rust=$(rustc --print sysroot 2> /dev/null || :)
+lld=$(command -v ld.lld || ls "$rust"/lib/rustlib/*/bin/gcc-ld/ld.lld 2> /dev/null | head -n 1)
 [ -n "$lld" ] || { echo "it needs lld" > "$SKIP_FILE"; exit 0; }
 
 for seed in ${SEEDS:-$(seq 5001 5040)}; do

@@ -10,7 +10,7 @@ for seed in ${SEEDS:-$(seq 4001 4040)}; do
   write_prebuilt "int hits = $((seed % 2))"
 
   # The object is linked before the drawn file, or after it.
-  if [ $((seed / 2 % 2)) = 0 ]; then flags="$flags prebuilt.o"; else last_object=prebuilt.o; fi
+  [ $((seed / 2 % 2)) = 0 ] && flags="$flags prebuilt.o" || last_object=prebuilt.o
   plan
   apply_script
   if [ -s warnings ]; then expect_warning ""; else expect_savings; fi

@@ -20,8 +20,7 @@ for linker in bfd gold; do
     "$PROGRAM" pages libold.so $chosen > pages 2> notes || fail "$(cat notes)"
     awk '$1 ~ /^0x/ && $NF ~ /:/ { print $NF }' pages > labels
     [ "$(grep -cxE 'a\.c:a_static|b\.c:b_static' labels)" = 2 ] || fail "a static one has no file"
-    if grep -vxE '([ab])\.c:(\1_.*|completed_by_\1)|crtstuff\.c:completed\.[0-9]+' labels > wrong; then
-      fail "these have the wrong file:" $(cat wrong)
-    fi
+    right='([ab])\.c:(\1_.*|completed_by_\1)|crtstuff\.c:completed\.[0-9]+'
+    if grep -vxE "$right" labels > wrong; then fail "these have the wrong file:" $(cat wrong); fi
   done
 done

@@ -1,6 +1,6 @@
 # What the scripts that apply plans to real libraries share. A library is built from every C file in
 # the current folder and any objects.cc, with $flags, and is loaded by $processes helpers. Its hints
-# are in `hints`.
+# are in `hints`. Any $last_object is linked after those files.
 tests=$(cd "$(dirname "$0")" && pwd)
 example=$(cd "$(dirname "$0")/../example" && pwd)
 if ! command -v cc > /dev/null || ! command -v ld.bfd > /dev/null ||

@@ -164,7 +164,10 @@ expect_text out 'Measured 2 processes:'
 cat > sealed.c <<'C'
 #include <sys/mman.h>
 int setting = 1;
-long browse(void) { return setting++ + mprotect((void *)((long)&setting & -4096), 4096, PROT_READ); }
+long browse(void) {
+  setting++;
+  return mprotect((void *)((long)&setting & -4096), 4096, PROT_READ);
+}
 C
 cc -shared -fPIC -o libsealed.so sealed.c
 start ./helper ./libsealed.so 60
