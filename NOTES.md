@@ -1,16 +1,28 @@
 # Notes
 
 ## Open questions about the spec
-None.
+1. Should a variable keep an alignment that it may only have by chance? Today it does, so a counter
+   that follows a page-aligned buffer keeps a page to itself, and there may be no layout. The spec
+   only asks for stated alignments. A hint that lowers one would find those savings, but a wrong
+   one would misalign a variable.
+2. Should copies that forked processes share be counted exactly, when it's run as root? Today they
+   count once in all, so three parents with a child each show 7 copies of the example's 33. Root
+   could tell the families apart, and .bss from the page of zeros, by the frame numbers.
+3. Should pages of code and constants be measured? Today they aren't, so the copies that text
+   relocations cause are left out, with no note. No regrouping of writable data would save them.
+4. Should a gap on a copied page always count as written? Today one that looks like padding is
+   dropped, which loses a small static variable of a stripped object in a library that has its other
+   names. Keeping them all would be safe, but would hide much of the savings in every library.
 
 ## Rules that must always hold
 1. A page that's still shared with the file, or that nobody touched, is never reported as copied.
 2. A variable is listed on every copied page that it touches, and on no other.
 3. A variable is never called more than a suspect for being on a copied page.
 4. A proposed layout has every variable once, with its size and its alignment, and no two overlap.
+   The alignment is kept even for a variable among bytes that have no name.
 5. If the hints are right, the same writes on the proposed layout save at least what the estimate
    says. Where forked processes still share copies, the estimate is only a rough one.
-6. Only processes that loaded this very file are measured, and none of them is changed.
+6. Only processes that loaded this very file are measured, each once, and none of them is changed.
 7. A large variable that's written in a few places doesn't hide the savings from regrouping the
    others, unless a stated alignment stands in the way, or it's hinted and begins or ends on a
    copied page that also has a counter. The flags can't say which of those was written, so the
@@ -48,13 +60,15 @@ None.
   .dynamic, the first three words of .got.plt if it has slots, and all of a variable that's copied
   into a program's .bss.
 - A variable stays in its section. The sections that the loader makes read-only keep their order.
+  A layout leaves out code and constants, and takes it that any after the data move to make room.
 - The estimate takes a process to write only the parts of a variable on pages that it had copied.
   That includes the end of a hinted table on a page that a neighbor may have had copied.
 - A layout has gaps beyond what alignment needs only if a variable of more than a page was written,
   and they lower the estimate.
 - If the estimate shows no savings, no layout is proposed, and the exit code is still 0. Applying
   such a plan changes nothing.
-- A process that has loaded the library twice is charged for both.
+- A process that has loaded the library twice is charged for both. Two that share all their memory,
+  as after vfork, are each charged for it.
 - `--pid` takes a thread's ID for its process, which counts once however often it's named.
 - A process that can't be inspected, ends midway or runs an older copy of the library is left out
   with a note. If `--pid` named it, that's an error.
