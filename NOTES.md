@@ -8,11 +8,6 @@
 2. Should copies that forked processes share be counted exactly, when it's run as root? Today they
    count once in all, so three parents with a child each show 7 copies of the example's 33. Root
    could tell the families apart, and .bss from the page of zeros, by the frame numbers.
-3. Should pages of code and constants be measured? Today they aren't, so the copies that text
-   relocations cause are left out, with no note. No regrouping of writable data would save them.
-4. Should a gap on a copied page always count as written? Today one that looks like padding is
-   dropped, which loses a small static variable of a stripped object in a library that has its other
-   names. Keeping them all would be safe, but would hide much of the savings in every library.
 
 ## Rules that must always hold
 1. A page that's still shared with the file, or that nobody touched, is never reported as copied.
@@ -44,12 +39,16 @@
   still share is counted once in all, and a .bss page in that state isn't counted, as it looks just
   like one that was only read. A note says so.
 - Only writable segments are measured. Addresses are the library's own, as readelf shows them.
+- The copies that text relocations cause aren't counted, since no regrouping would save them. Both
+  commands say so in a note if the loader writes to any segment that isn't writable. A library
+  that was only linked to allow that gets none.
 - A private page that's in swap counts as a copy. Thread-local variables aren't listed.
 - Symbols that overlap are one variable with several names. It moves whole, and a hint about any of
   its names applies to all of it.
 - Bytes with no symbol are listed as `(unnamed)` and keep their room in a layout. On a copied page,
   they count as written. A gap that the next variable's alignment explains is padding, and is
-  dropped, unless it's relocated, a symbol points into it, or the library is stripped.
+  dropped, unless it's relocated, a symbol points into it, or the library is stripped. That goes for
+  a copied page too, though a stripped object's small variable may be lost so.
 - A symbol with no size, as assembly can have, doesn't name any bytes, so no hint can name it.
 - A library counts as stripped if it has no symbol table, or if that names no static variable. If
   it has lost its source files' names, only the C runtime's `completed` flag shows that it isn't.
