@@ -77,6 +77,12 @@ pub fn Library.relocates(self, span: Span) -> Bool {
   @relocations.get(next) is some(address) and address < span.end
 }
 
+// Returns whether the loader writes to code or constants. The file's own flag for that isn't used,
+// since lld sets it wherever such relocations were allowed, even if there are none.
+pub fn Library.has_text_relocations(self) -> Bool {
+  @segments.any(segment => not segment.is_writable and @relocates(segment.span))
+}
+
 // Returns whether a symbol with no size points at any of these bytes.
 pub fn Library.has_mark_in(self, span: Span) -> Bool {
   claim result == any mark in @marks { span.start <= mark < span.end }

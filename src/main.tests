@@ -236,6 +236,24 @@ test "notes what it left out" with scenarios {
   })
 }
 
+test "text relocations of either form add a note, and change nothing else" with scenarios {
+  with_machine(() => {
+    write_file("hints", "changes frames\nchanges net.c:*\n")
+    command = "{each("pages", "plan")} store.so --hints hints"
+    start_helper(20, "ccsc.c")
+    plain = run_command(command)
+    expect plain.exit_code == 0 and plain.stderr == ""
+
+    // The code's segment has the words from 0 to 0x4f8.
+    word = each(0, 0x400, 0x4f8)
+    unpacked = Sample { ..store, relocations: store.relocations + [word] }
+    write_file("store.so", each(unpacked, Sample { ..store, packed_relocations: [word] }).bytes())
+    start_helper(20, "ccsc.c")
+    note = "the library has text relocations, and the copies that they cause aren't counted"
+    expect run_command(command) == CommandResult { ..plain, stderr: "spoilers: note: {note}\n" }
+  })
+}
+
 // The kernel can let a user read the maps of a sandboxed helper, while root owns its pagemap.
 test "a process whose flags are denied is left out, and the others are still measured"
     with scenarios {

@@ -186,5 +186,9 @@ pub fn caveats(survey: Survey, library: Library) -> List<Text> {
     notes.push("the library is stripped, so only its exported variables have names")
   }
 
+  if library.has_text_relocations() {
+    notes.push("the library has text relocations, and the copies that they cause aren't counted")
+  }
+
   notes
 }

@@ -180,6 +180,25 @@ start ./helper ./libhigh.so 60
 expect_exit 0 "$PROGRAM" pages libhigh.so
 expect_text out racing_views
 
+# Four pages of code each hold an address, so the loader copies them. That's only noted.
+cat > text.c <<'C'
+int counter = 1;
+long browse(void) { return counter++; }
+__asm__(".text; .rept 4; .balign 4096; .dc.a counter; .endr");
+C
+cc -shared -fPIC -fdata-sections -fuse-ld=bfd -Wl,-z,notext -o libtext.so text.c
+build_library -Wl,-z,notext -o libnotext.so
+start ./helper ./libtext.so 60
+start ./helper ./libnotext.so 60
+echo 'changes counter' > text.hints
+for command in pages plan; do
+  expect_exit 0 "$PROGRAM" $command libtext.so --hints text.hints
+  [ "$(copies)" = 2 ]
+  expect_text err "the library has text relocations, and the copies that they cause aren't counted"
+  expect_exit 0 "$PROGRAM" $command libnotext.so --hints "$hints"
+  if grep 'text relocations' err; then exit 1; fi
+done
+
 expect_exit 2 "$PROGRAM" pages missing
 expect_text err 'no such file or folder'
 
