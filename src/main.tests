@@ -76,19 +76,22 @@ fn store_maps(base: Int) -> Text {
 }
 
 // `states` has a letter for each of the pages from 1 to 6, as `entries` takes them.
-fn write_memory(folder: Str, pid: Int, states: Str) {
-  write_file("{folder}/maps", store_maps(pid * 4096))
-  write_file("{folder}/pagemap", entries("c".repeat(pid + 1) + states + "cc"))
+fn write_memory(folder: Str, first_page: Int, states: Str) {
+  write_file("{folder}/maps", store_maps(first_page * 4096))
+  write_file("{folder}/pagemap", entries("c".repeat(first_page + 1) + states + "cc"))
 }
 
 fn write_status(id: Int, pid: Int) {
   write_file("/proc/{id}/status", "Name:\tTgid: 7\nTgid:\t{pid}\nPid:\t{id}\n")
 }
 
-fn start_helper(pid: Int, states: Str) {
+// A family's number is the page that it has loaded the library at.
+fn start_in_family(family: Int, pid: Int, states: Str) {
   write_status(pid, pid)
-  write_memory("/proc/{pid}", pid, states)
+  write_memory("/proc/{pid}", family, states)
 }
+
+fn start_helper(pid: Int, states: Str) { start_in_family(pid, pid, states) }
 
 fn failure(exit_code: u8, message: Str) -> CommandResult {
   CommandResult { exit_code, stderr: "spoilers: {message}\n" }
@@ -348,7 +351,15 @@ table State | letter: Str {
 }
 
 // Each has the states of pages 1 to 6.
-type Helpers = List<[State; 6]> where 1 <= it.size <= 3
+type Family = Int where 0 <= it <= 2
+data Helper { family: Family, states: [State; 6] }
+type Helpers = List<Helper> where 1 <= it.size <= 4
+
+fn start_all(helpers: [Helper]) {
+  for at, helper in helpers {
+    start_in_family(helper.family, 20 + at, helper.states.map(state => state.letter).join(""))
+  }
+}
 
 // Writes a library that has as many of these variables as fit, and its hints. Returns those.
 fn write_drawn(drawn: [Drawn]) -> List<(Text, Int, Int)> {
@@ -369,9 +380,11 @@ fn write_drawn(drawn: [Drawn]) -> List<(Text, Int, Int)> {
 }
 
 // Pages 5 and 6 aren't from the file, so there a forked copy can't be told from the page of zeros.
-fn model_copies(helpers: [[State; 6]], page: Int) -> Int {
-  is_forked = page <= 4 and helpers.any(states => states[page - 1] == :forked)
-  helpers.count(states => states[page - 1] == :copied) + Int(is_forked)
+fn model_copies(helpers: [Helper], page: Int) -> Int {
+  [0, 1, 2].sum(family => {
+    states = helpers.filter(each => each.family == family).map(each => each.states[page - 1])
+    states.count(state => state == :copied) + Int(page <= 4 and states.has(:forked))
+  })
 }
 
 fn single_spaced(line: Str) -> Text { line.words().list().join(" ") }
@@ -382,9 +395,7 @@ test "each copied page is printed with its copies, and with just the variables t
 ) with scenarios {
   with_machine(() => {
     variables = write_drawn(drawn)
-    for at, states in helpers {
-      start_helper(20 + at, states.map(state => state.letter).join(""))
-    }
+    start_all(helpers)
 
     var expected = List<Text>()
     for page in [1, 2, 3, 4, 5, 6].sorted_by(page => -model_copies(helpers, page)) {
@@ -418,6 +429,34 @@ test "each copied page is printed with its copies, and with just the variables t
 fn number(word: Str) -> Int {
   digits = word.trim_prefix("0x")
   digits.parse_digits(if digits == word { 10 } else { 16 }) else panic("it's a number")
+}
+
+// Returns the copies that a plan expects to leave, if it has a layout.
+fn estimate_for(options: Str) -> Int? {
+  (_, rest) = run_command("plan store.so --hints hints{options}").stdout.cut_text("leave about ")
+  (try rest).cut(' ').0.to_int()
+}
+
+test "the estimate for several families is the sum of their own" (helpers: Helpers) with scenarios {
+  with_machine(() => {
+    // Each helper has written to pages 2 and 4, so each family has something to save.
+    write_file("hints", "changes frames\nchanges session\nchanges net.c:*\n")
+    start_all(helpers.map(helper => {
+      var written = copy helper
+      written.states[1] = if helper.states[1] == :copied { :copied } else { :forked }
+      written.states[3] = written.states[1]
+      written.states[4] = :untouched
+      written
+    }))
+
+    var options = Map<Family, Text>()
+    for at, helper in helpers {
+      options.get_or_insert(helper.family, "").add(" -p {20 + at}")
+    }
+
+    apart = options.values().sum(chosen => estimate_for(chosen) else panic("there's a layout"))
+    expect estimate_for("") == apart
+  })
 }
 
 test "a printed layout has each variable once, with its size and alignments, and none overlap" (

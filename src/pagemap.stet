@@ -77,6 +77,7 @@ fn classify(entry: u64, is_from_file: Bool) -> PageState {
 
 // What one load of the library has copied. Pages are numbered by the library's own addresses.
 pub data Load {
+  base: Int,  // A fork keeps this address, so the loads that have it are taken for one family.
   own_copies: Set<Address> = Set(),
   forked_copies: Set<Address> = Set(),
   unclear_count: Int = 0,
@@ -135,10 +136,21 @@ pub fn Load.add_segment(edit self, segment: Segment, entries: [u8], page_size: P
   }
 }
 
-// Each load pays for its own copy of a page, and the forked copies of it are charged once in all.
+pub spec fn family_shares(base: Int, page: Address, loads: [Load]) -> Bool {
+  any load in loads { load.base == base and load.forked_copies.has(page) }
+}
+
+// Counts the different addresses of the loads that have a forked copy of the page.
+pub spec fn families_sharing(page: Address, loads: [Load]) -> Int {
+  last = loads.last() else return 0
+  before = loads[..loads.size - 1]
+  is_new = last.forked_copies.has(page) and not family_shares(last.base, page, before)
+  families_sharing(page, before) + Int(is_new)
+}
+
+// Each load pays for its own copy of a page, and each family pays once for a forked one.
 pub spec fn copies_of(page: Address, loads: [Load]) -> Int {
-  loads.count(load => load.own_copies.has(page))
-    + Int(loads.any(load => load.forked_copies.has(page)))
+  loads.count(load => load.own_copies.has(page)) + families_sharing(page, loads)
 }
 
 // Returns the pages that each owner has copied. The flags don't say which relatives share a forked

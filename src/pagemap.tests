@@ -12,18 +12,70 @@ test "each combination of flags that the kernel gives" {
   expect classify(0x4000_0000_0000_1234, is_from_file) == :own_copy  // in swap
 }
 
-fn load_of(states: Str) -> Load {
-  var load = Load {}
+fn load_of(states: Str, base: Int = 0) -> Load {
+  var load = Load { base }
   load.add_segment(Sample {}.library().segments[1], entries(states), 4096)
   load
 }
 
 test "a page with several owners is a forked copy only if it came from the file" {
   expect load_of("cs.ffc")
-    == Load { own_copies: Set.of([1, 6]), forked_copies: Set.of([4]), unclear_count: 1 }
+    == Load { base: 0, own_copies: Set.of([1, 6]), forked_copies: Set.of([4]), unclear_count: 1 }
 }
 
 test "a copy that relatives share is counted once" {
   expect copies_by_owner([load_of("fc...."), load_of("fcf..."), load_of("......")])
     == [[2], [2], [], [1, 3]]
+}
+
+// What processes may do, with the four pages that come from the file. A `process` picks one of
+// them.
+type Page = Int where 0 <= it < 4
+type Step = start | fork(process: u8) | write(process: u8, page: Page) | exit(process: u8)
+type Steps = List<Step> where it.size <= 40
+
+// A frame is a page of memory that the kernel holds. A page that has none is the file's.
+data Helper { base: Int, frames: [Int?; 4] = [none; 4] }
+
+// Each helper that's started gets an address of its own, and each write a new frame.
+fn helpers_after(steps: [Step]) -> List<Helper> {
+  var helpers: List<Helper> = [Helper { base: -4096 }]
+  for at, step in steps {
+    match step {
+      :start => helpers.push(Helper { base: at * 4096 })
+      :fork(process) => helpers.push(helpers[Int(process) % helpers.size])
+      :write(process, page) => helpers[Int(process) % helpers.size].frames[page] = at
+      :exit(process) => if helpers.size > 1 { _ = helpers.remove(Int(process) % helpers.size) }
+    }
+  }
+
+  helpers
+}
+
+fn Helper.state(self, page: Int, helpers: [Helper]) -> Text {
+  frame = @frames[page] else return "s"
+  if helpers.count(other => other.frames[page] == frame) == 1 { "c" } else { "f" }
+}
+
+test "no more copies are counted than the kernel holds, and fewer only if the flags hide them" (
+  steps: Steps,
+) {
+  helpers = helpers_after(steps)
+  owners = copies_by_owner(helpers.map(helper => {
+    load_of([0, 1, 2, 3].map(page => helper.state(page, helpers)).join("") + "..", helper.base)
+  }))
+
+  for page in 0..4 {
+    held = Set.of(helpers.filter_map(helper => helper.frames[page])).size
+    counted = owners.count(pages => pages.has(page + 1))
+    expect counted <= held
+
+    // Two copies that are each shared within one family have the same flags as a single one.
+    sharers = helpers.filter(helper => helper.state(page, helpers) == "f")
+    is_hidden = sharers.any(one => {
+      sharers.any(other => other.base == one.base and other.frames[page] != one.frames[page])
+    })
+
+    expect counted == held or is_hidden
+  }
 }

@@ -111,7 +111,7 @@ fn read_pagemap(folder: Path, first_page: Int, page_count: Int) -> List<u8> {
 }
 
 fn read_load(folder: Path, base: Int, library: Library, page_size: PageSize) -> Load {
-  var load = Load {}
+  var load = Load { base }
   for segment in library.segments {
     if not segment.is_writable { continue }
 
