@@ -5,12 +5,10 @@
    that follows a page-aligned buffer keeps a page to itself, and there may be no layout. The spec
    only asks for stated alignments. A hint that lowers one would find those savings, but a wrong
    one would misalign a variable.
-2. Should copies that forked processes share be counted exactly, when it's run as root? Today they
-   count once in all, so three parents with a child each show 7 copies of the example's 33. Root
-   could tell the families apart, and .bss from the page of zeros, by the frame numbers.
 
 ## Rules that must always hold
 1. A page that's still shared with the file, or that nobody touched, is never reported as copied.
+   A copy that one family of forked processes shares is never counted twice.
 2. A variable is listed on every copied page that it touches, and on no other.
 3. A variable is never called more than a suspect for being on a copied page.
 4. A proposed layout has every variable once, with its size and its alignment, and no two overlap.
@@ -35,9 +33,10 @@
   address, up to its section's alignment. A hint can raise that, but never lower it.
 - Variables that the hints don't mention are taken not to change, unless they're on a copied page
   that nothing else explains. Then the estimate takes all of that page as written.
-- Without root, the flags don't say which forked processes share a copy. So a copy that relatives
-  still share is counted once in all, and a .bss page in that state isn't counted, as it looks just
-  like one that was only read. A note says so.
+- The flags don't say which forked processes share a copy, and root gets no other rule. Loads at one
+  address are one family. A copy that relatives still share counts once for each family that has it,
+  and the estimate takes each family's writes apart. A .bss page in that state isn't counted, as it
+  looks just like one that was only read. Notes say so.
 - Only writable segments are measured. Addresses are the library's own, as readelf shows them.
 - The copies that text relocations cause aren't counted, since no regrouping would save them. Both
   commands say so in a note if the loader writes to any segment that isn't writable. A library

@@ -153,35 +153,61 @@ pub spec fn copies_of(page: Address, loads: [Load]) -> Int {
   loads.count(load => load.own_copies.has(page)) + families_sharing(page, loads)
 }
 
+// Returns the pages that each family has a forked copy of.
+fn forked_by_family(loads: [Load]) -> Map<Int, Set<Address>> {
+  claim every base: Int {
+    every page: Address {
+      (result.get(base) is some(pages) and pages.has(page)) == family_shares(base, page, loads)
+    }
+  }
+
+  claim every page: Address {
+    result.values().count(pages => pages.has(page)) == families_sharing(page, loads)
+  }
+
+  var forked = Map<Int, Set<Address>>()
+  for at, load in loads {
+    invariant every base: Int {
+      every page: Address {
+        (forked.get(base) is some(pages) and pages.has(page))
+          == family_shares(base, page, loads[..at])
+      }
+    }
+
+    invariant every page: Address {
+      forked.values().count(pages => pages.has(page)) == families_sharing(page, loads[..at])
+    }
+
+    forked.get_or_insert(load.base, Set()).add_all(load.forked_copies)
+  }
+
+  forked
+}
+
 // Returns the pages that each owner has copied. The flags don't say which relatives share a forked
-// copy, so all of those count as one owner's, which is the least that they can cost.
+// copy, so all of a family's count as one owner's, which is the least that they can cost.
 pub fn copies_by_owner(loads: [Load]) -> List<List<Address>> {
-  // Each load owns its own copies, the last owner has all the forked ones, and none has a page
-  // twice.
-  claim result.size == loads.size + 1
+  // Each load owns its own copies, each later owner has one family's forked ones, and none has a
+  // page twice.
+  claim result.size >= loads.size
   claim every at, load in loads {
     every page: Address {
       result[at].count_of(page) == if load.own_copies.has(page) { 1 } else { 0 }
     }
   }
 
-  claim every page: Address {
-    result[loads.size].count_of(page)
-      == if loads.any(load => load.forked_copies.has(page)) { 1 } else { 0 }
+  claim every pages in result[loads.size..] {
+    any load in loads {
+      every page: Address {
+        pages.count_of(page) == Int(family_shares(load.base, page, loads))
+      }
+    }
   }
 
   claim every page: Address {
     result.count(pages => pages.has(page)) == copies_of(page, loads)
   }
 
-  var forked = Set<Address>()
-  for at, load in loads {
-    invariant every page: Address {
-      forked.has(page) == loads[..at].any(done => done.forked_copies.has(page))
-    }
-
-    forked.add_all(load.forked_copies)
-  }
-
-  loads.map(load => load.own_copies.keys()) + [forked.keys()]
+  loads.map(load => load.own_copies.keys())
+    + forked_by_family(loads).values().map(pages => pages.keys())
 }

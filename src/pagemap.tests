@@ -28,6 +28,11 @@ test "a copy that relatives share is counted once" {
     == [[2], [2], [], [1, 3]]
 }
 
+test "each family has its own forked copies" {
+  loads = [load_of("f.....", 4096), load_of("ff....", 8192), load_of("f.f...", 4096)]
+  expect copies_by_owner(loads) == [[], [], [], [1, 3], [1, 2]]
+}
+
 // What processes may do, with the four pages that come from the file. A `process` picks one of
 // them.
 type Page = Int where 0 <= it < 4
