@@ -239,6 +239,15 @@ test "notes what it left out" with scenarios {
   })
 }
 
+// A copy from before a fork stays one copy when it goes to swap, but shows there in each relative.
+test "a family's copy is still counted once when it's in swap" with scenarios {
+  with_machine(() => {
+    for pid in 20..30 { start_in_family(1, pid, "wssw.w") }
+    expect first_line("pages store.so")
+      == "Measured 10 processes: 3 private copies of 3 pages, costing 12 KiB."
+  })
+}
+
 test "text relocations of either form add a note, and change nothing else" with scenarios {
   with_machine(() => {
     write_file("hints", "changes frames\nchanges net.c:*\n")

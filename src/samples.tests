@@ -182,13 +182,14 @@ pub fn loaded_maps(base: Int, file: Str) -> Text {
 }
 
 // Writes a pagemap entry for each letter: c is copied, s is shared with the file, f is shared with
-// a forked relative, and a dot is untouched.
+// a forked relative, w is in swap, and a dot is untouched.
 pub fn entries(states: Str) -> List<u8> {
   states.bytes.flat_map(state => {
     flags: u8 = match state {
       'c' => 0x81
       's' => 0xa0
       'f' => 0x80
+      'w' => 0x40
       else => 0
     }
 
