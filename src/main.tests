@@ -356,6 +356,7 @@ table State | letter: Str {
   copied    | "c"
   shared    | "s"
   forked    | "f"
+  swapped   | "w"
   untouched | "."
 }
 
@@ -392,7 +393,8 @@ fn write_drawn(drawn: [Drawn]) -> List<(Text, Int, Int)> {
 fn model_copies(helpers: [Helper], page: Int) -> Int {
   [0, 1, 2].sum(family => {
     states = helpers.filter(each => each.family == family).map(each => each.states[page - 1])
-    states.count(state => state == :copied) + Int(page <= 4 and states.has(:forked))
+    in_ram = states.count(state => state == :copied) + Int(page <= 4 and states.has(:forked))
+    max(in_ram, Int(states.has(:swapped)))
   })
 }
 

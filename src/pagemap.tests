@@ -36,20 +36,40 @@ test "each family has its own forked copies" {
 // What processes may do, with the four pages that come from the file. A `process` picks one of
 // them.
 type Page = Int where 0 <= it < 4
-type Step = start | fork(process: u8) | write(process: u8, page: Page) | exit(process: u8)
+
+type Step =
+  | start
+  | fork(process: u8)
+  | write(process: u8, page: Page)
+  | swap_out(process: u8, page: Page)
+  | swap_in(process: u8, page: Page)
+  | exit(process: u8)
+
 type Steps = List<Step> where it.size <= 40
 
 // A frame is a page of memory that the kernel holds. A page that has none is the file's.
-data Helper { base: Int, frames: [Int?; 4] = [none; 4] }
+data Helper { base: Int, frames: [Int?; 4] = [none; 4], in_swap: [Bool; 4] = [false; 4] }
 
-// Each helper that's started gets an address of its own, and each write a new frame.
+// Each helper that's started gets an address of its own, and each write a new frame. A frame goes
+// to swap for all that have it, and comes back for one at a time.
 fn helpers_after(steps: [Step]) -> List<Helper> {
   var helpers: List<Helper> = [Helper { base: -4096 }]
   for at, step in steps {
     match step {
       :start => helpers.push(Helper { base: at * 4096 })
       :fork(process) => helpers.push(helpers[Int(process) % helpers.size])
-      :write(process, page) => helpers[Int(process) % helpers.size].frames[page] = at
+      :write(process, page) => {
+        edit writer = helpers[Int(process) % helpers.size]
+        writer.frames[page] = at
+        writer.in_swap[page] = false
+      }
+      :swap_out(process, page) => {
+        frame = helpers[Int(process) % helpers.size].frames[page] else continue
+        for edit helper in helpers {
+          if helper.frames[page] == frame { helper.in_swap[page] = true }
+        }
+      }
+      :swap_in(process, page) => helpers[Int(process) % helpers.size].in_swap[page] = false
       :exit(process) => if helpers.size > 1 { _ = helpers.remove(Int(process) % helpers.size) }
     }
   }
@@ -59,7 +79,10 @@ fn helpers_after(steps: [Step]) -> List<Helper> {
 
 fn Helper.state(self, page: Int, helpers: [Helper]) -> Text {
   frame = @frames[page] else return "s"
-  if helpers.count(other => other.frames[page] == frame) == 1 { "c" } else { "f" }
+  if @in_swap[page] { return "w" }
+
+  users = helpers.count(other => other.frames[page] == frame and not other.in_swap[page])
+  if users == 1 { "c" } else { "f" }
 }
 
 test "no more copies are counted than the kernel holds, and fewer only if the flags hide them" (
@@ -75,12 +98,16 @@ test "no more copies are counted than the kernel holds, and fewer only if the fl
     counted = owners.count(pages => pages.has(page + 1))
     expect counted <= held
 
-    // Two copies that are each shared within one family have the same flags as a single one.
-    sharers = helpers.filter(helper => helper.state(page, helpers) == "f")
-    is_hidden = sharers.any(one => {
-      sharers.any(other => other.base == one.base and other.frames[page] != one.frames[page])
-    })
+    // Two of a family's copies have the same flags as one, if both are shared or either is in swap.
+    holders = helpers.filter(helper => helper.frames[page] is not none)
+    is_hidden = holders.any(one => holders.any(other => {
+      states = one.state(page, helpers) + other.state(page, helpers)
+      other.base == one.base
+        and other.frames[page] != one.frames[page]
+        and (states == "ff" or states.has('w'))
+    }))
 
+    expect counted >= Set.of(holders.map(helper => helper.base)).size
     expect counted == held or is_hidden
   }
 }
