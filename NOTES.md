@@ -5,10 +5,16 @@
    that follows a page-aligned buffer keeps a page to itself, and there may be no layout. The spec
    only asks for stated alignments. A hint that lowers one would find those savings, but a wrong
    one would misalign a variable.
+2. Is it right to count too few where a family has pages in swap? The flags don't say whether
+   relatives share such a copy. One that they share must never be counted twice, so ten workers that
+   each have their own copy in swap count as one too, with a note.
+3. Should two processes that share all their memory, as after vfork, count as one? Their flags are
+   those of two relatives that each have their own copies, so today each is charged. That's the one
+   known case in which a family's copy is counted twice.
 
 ## Rules that must always hold
 1. A page that's still shared with the file, or that nobody touched, is never reported as copied.
-   A copy that one family of forked processes shares is never counted twice.
+   A copy that one family of forked processes shares is never counted twice, but see question 3.
 2. A variable is listed on every copied page that it touches, and on no other.
 3. A variable is never called more than a suspect for being on a copied page.
 4. A proposed layout has every variable once, with its size and its alignment, and no two overlap.
@@ -41,7 +47,9 @@
 - The copies that text relocations cause aren't counted, since no regrouping would save them. Both
   commands say so in a note if the loader writes to any segment that isn't writable. A library
   that was only linked to allow that gets none.
-- A private page that's in swap counts as a copy. Thread-local variables aren't listed.
+- A private page that's in swap counts as a copy, unless another copy of that page in its family has
+  been counted. There's a note if a load that has relatives has any page in swap.
+- Thread-local variables aren't listed.
 - Symbols that overlap are one variable with several names. It moves whole, and a hint about any of
   its names applies to all of it.
 - Bytes with no symbol are listed as `(unnamed)` and keep their room in a layout. On a copied page,

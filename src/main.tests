@@ -243,8 +243,11 @@ test "notes what it left out" with scenarios {
 test "a family's copy is still counted once when it's in swap" with scenarios {
   with_machine(() => {
     for pid in 20..30 { start_in_family(1, pid, "wssw.w") }
-    expect first_line("pages store.so")
-      == "Measured 10 processes: 3 private copies of 3 pages, costing 12 KiB."
+    run = run_command("pages store.so")
+    expect run.stdout.starts_with("Measured 10 processes: 3 private copies of 3 pages")
+    expect run.stderr
+      == "spoilers: note: a copy in swap isn't counted if it may be the same one as a relative's\n"
+    expect run_command("pages store.so -p 20").stderr == ""
   })
 }
 

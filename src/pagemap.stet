@@ -28,26 +28,30 @@ type PageState =
   | shared
   | own_copy
   | forked_copy  // a copy that was made before a fork, which the relatives still share
+  | in_swap      // a copy, which relatives may or may not share
   // A page of .bss that was only read is the kernel's page of zeros. It has the same flags as a
   // forked copy, and only root could tell them apart.
   | zeros_or_forked
 
-fn PageState.is_copy(self) -> Bool { self is :own_copy | :forked_copy }
+fn PageState.is_copy(self) -> Bool { self is :own_copy | :forked_copy | :in_swap }
 
 // These say what an entry means, without the code's `Flags`. Its top three bits are for a page
 // that's in RAM, in swap and the file's.
 pub spec fn has_bit(entry: u64, bit: Int) -> Bool { (entry >> bit) % 2 == 1 }
 
-// The page isn't the file's, and it's in swap (62) but no guard (58), or in RAM (63) and only this
-// process's (56).
+// The page isn't the file's, and it's in swap (62) but no guard (58).
+pub spec fn shows_swap(entry: u64) -> Bool {
+  not has_bit(entry, 61) and has_bit(entry, 62) and not has_bit(entry, 58)
+}
+
+// The page isn't the file's, and it's in RAM (63) and only this process's (56).
 pub spec fn shows_own_copy(entry: u64) -> Bool {
-  not has_bit(entry, 61)
-    and (has_bit(entry, 62) and not has_bit(entry, 58) or has_bit(entry, 63) and has_bit(entry, 56))
+  has_bit(entry, 63) and not has_bit(entry, 61) and not shows_swap(entry) and has_bit(entry, 56)
 }
 
 // The page is in RAM and isn't the file's, but others may have it too.
 pub spec fn shows_common_memory(entry: u64) -> Bool {
-  has_bit(entry, 63) and not has_bit(entry, 61) and not shows_own_copy(entry)
+  has_bit(entry, 63) and not has_bit(entry, 61) and not shows_swap(entry) and not has_bit(entry, 56)
 }
 
 fn classify(entry: u64, is_from_file: Bool) -> PageState {
@@ -64,12 +68,13 @@ fn classify(entry: u64, is_from_file: Bool) -> PageState {
   }
 
   claim (result == :own_copy) == shows_own_copy(entry)
+  claim (result == :in_swap) == shows_swap(entry)
   claim (result == :forked_copy) == (shows_common_memory(entry) and is_from_file)
   claim (result == :zeros_or_forked) == (shows_common_memory(entry) and not is_from_file)
 
   flags = Flags.of(entry)
   if flags.is_file { return :shared }
-  if flags.is_swapped and not flags.is_guard { return :own_copy }
+  if flags.is_swapped and not flags.is_guard { return :in_swap }
   if not flags.is_present { return :untouched }
   if flags.is_exclusive { return :own_copy }
   if is_from_file { :forked_copy } else { :zeros_or_forked }
@@ -80,6 +85,7 @@ pub data Load {
   base: Int,  // A fork keeps this address, so the loads that have it are taken for one family.
   own_copies: Set<Address> = Set(),
   forked_copies: Set<Address> = Set(),
+  in_swap: Set<Address> = Set(),
   unclear_count: Int = 0,
 }
 
@@ -108,6 +114,11 @@ pub fn Load.add_segment(edit self, segment: Segment, entries: [u8], page_size: P
           and page * page_size < segment.span.start + segment.file_size)
   }
 
+  claim every page: Address {
+    @in_swap.has(page)
+      == ((old @in_swap).has(page) or shows_swap(entry_for(page, segment, entries, page_size)))
+  }
+
   first_page = segment.span.first_page(page_size)
   for at in 0..entries.size / entry_size {
     invariant every page: Address {
@@ -125,11 +136,18 @@ pub fn Load.add_segment(edit self, segment: Segment, entries: [u8], page_size: P
             and page * page_size < segment.file_end())
     }
 
+    invariant every page: Address {
+      @in_swap.has(page)
+        == ((old @in_swap).has(page)
+          or page < first_page + at and shows_swap(entry_for(page, segment, entries, page_size)))
+    }
+
     page = first_page + at
     entry = entries.le64(at * entry_size) else panic("there's an entry for each page")
     match classify(entry, is_from_file: page * page_size < segment.file_end()) {
       :own_copy => _ = @own_copies.add(page)
       :forked_copy => _ = @forked_copies.add(page)
+      :in_swap => _ = @in_swap.add(page)
       :zeros_or_forked => @unclear_count += 1
       :untouched | :shared => {}
     }
@@ -148,9 +166,42 @@ pub spec fn families_sharing(page: Address, loads: [Load]) -> Int {
   families_sharing(page, before) + Int(is_new)
 }
 
+// A copy in swap may be the very one that a relative has. So it's only charged if the family has
+// none in RAM, and then to the first load that has it.
+pub spec fn pays_for(at: Int, page: Address, loads: [Load]) -> Bool {
+  load = loads.get(at) else return false
+  load.own_copies.has(page)
+    or load.in_swap.has(page) and every other_at, other in loads {
+      if other.base == load.base {
+        not other.own_copies.has(page)
+          and not other.forked_copies.has(page)
+          and (other_at >= at or not other.in_swap.has(page))
+      }
+    }
+}
+
 // Each load pays for its own copy of a page, and each family pays once for a forked one.
 pub spec fn copies_of(page: Address, loads: [Load]) -> Int {
-  loads.count(load => load.own_copies.has(page)) + families_sharing(page, loads)
+  range_list(0, loads.size).count(at => pays_for(at, page, loads)) + families_sharing(page, loads)
+}
+
+// Returns the pages that the load at this position pays for by itself.
+fn own_pages(at: Size, loads: [Load]) -> Set<Address> {
+  require at < loads.size
+  claim every page: Address { result.has(page) == pays_for(at, page, loads) }
+
+  load = loads[at]
+  var in_swap = copy load.in_swap
+  for other_at, other in loads {
+    if other.base != load.base { continue }
+
+    in_swap.retain(page => {
+      is_in_ram = other.own_copies.has(page) or other.forked_copies.has(page)
+      not is_in_ram and not (other_at < at and other.in_swap.has(page))
+    })
+  }
+
+  load.own_copies.union(in_swap)
 }
 
 // Returns the pages that each family has a forked copy of.
@@ -190,10 +241,8 @@ pub fn copies_by_owner(loads: [Load]) -> List<List<Address>> {
   // Each load owns its own copies, each later owner has one family's forked ones, and none has a
   // page twice.
   claim result.size >= loads.size
-  claim every at, load in loads {
-    every page: Address {
-      result[at].count_of(page) == if load.own_copies.has(page) { 1 } else { 0 }
-    }
+  claim every at in 0..loads.size {
+    every page: Address { result[at].count_of(page) == Int(pays_for(at, page, loads)) }
   }
 
   claim every pages in result[loads.size..] {
@@ -208,6 +257,6 @@ pub fn copies_by_owner(loads: [Load]) -> List<List<Address>> {
     result.count(pages => pages.has(page)) == copies_of(page, loads)
   }
 
-  loads.map(load => load.own_copies.keys())
+  List.filled_by(loads.size, at => own_pages(at, loads).keys())
     + forked_by_family(loads).values().map(pages => pages.keys())
 }

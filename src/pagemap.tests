@@ -9,7 +9,7 @@ test "each combination of flags that the kernel gives" {
   expect classify(0xa100_0000_0000_1234, is_from_file) == :shared  // nobody else maps it yet
   expect classify(0x6000_0000_0000_1234, is_from_file) == :shared  // it's being migrated
   expect classify(0x8180_0000_0000_1234, is_from_file) == :own_copy
-  expect classify(0x4000_0000_0000_1234, is_from_file) == :own_copy  // in swap
+  expect classify(0x4000_0000_0000_1234, is_from_file) == :in_swap
 }
 
 fn load_of(states: Str, base: Int = 0) -> Load {
@@ -31,6 +31,11 @@ test "a copy that relatives share is counted once" {
 test "each family has its own forked copies" {
   loads = [load_of("f.....", 4096), load_of("ff....", 8192), load_of("f.f...", 4096)]
   expect copies_by_owner(loads) == [[], [], [], [1, 3], [1, 2]]
+}
+
+test "a load that has no relatives pays for its pages in swap as for any others" {
+  expect copies_by_owner([load_of("cw...w", 4096), load_of("ww....", 8192)])
+    == [[1, 2, 6], [1, 2], [], []]
 }
 
 // What processes may do, with the four pages that come from the file. A `process` picks one of

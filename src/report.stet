@@ -174,6 +174,14 @@ pub fn caveats(survey: Survey, library: Library) -> List<Text> {
     notes.push("a copy that forked processes still share is counted once")
   }
 
+  has_family_in_swap = survey.loads.any(load => {
+    not load.in_swap.is_empty() and survey.loads.count(other => other.base == load.base) > 1
+  })
+
+  if has_family_in_swap {
+    notes.push("a copy in swap isn't counted if it may be the same one as a relative's")
+  }
+
   unclear = survey.loads.sum(load => load.unclear_count)
   if unclear > 0 {
     notes.push(
