@@ -1,0 +1,57 @@
+#!/bin/sh
+# Plans layouts for a library whose counters each start a page by chance, after an aligned buffer.
+set -eu
+. "$(dirname "$0")/relinking.inc"
+
+begin "counters after rings" 10 -fuse-ld=bfd
+{
+  for i in $(seq 10); do
+    echo "char ring$i[8192] __attribute__((aligned(4096))) = {1}; int counter$i = 1;"
+  done
+  echo "long browse(void) {"
+  for i in $(seq 10); do echo "counter$i++;"; done
+  echo "return 0; }"
+} > store.c
+
+# Plans with these hints, after one that says what changes.
+plan_with() {
+  title="rings: $*"
+  printf '%s\n' 'changes counter*' "$@" > hints
+  plan
+}
+
+# Usage: expect_alignment NAME BYTES. That has to be the variable's ALIGN, and divide its NEW.
+expect_alignment() {
+  row=$(grep -E "^  0x.* $1(,|\$)" plan) || fail "$1 isn't in the layout"
+  echo "$row" | { read -r new _ _ alignment _ && [ "$alignment $((new % $2))" = "$2 0" ]; } ||
+    fail "expected an alignment of $2, but got: $row"
+}
+
+plan_with
+expect_plan 120 120
+grep -q 'no layout is proposed' plan || fail "there's a layout"
+
+plan_with 'align counter* 4 only'
+[ "$estimate" -le 30 ] || fail "$estimate copies were estimated"
+for i in $(seq 10); do
+  expect_alignment "counter$i" 4
+  expect_alignment "ring$i" 4096
+done
+apply_script
+expect_savings
+
+plan_with 'align counter* 4 only' 'align counter3 64'
+expect_alignment counter3 64
+plan_with 'align counter3 64' 'align counter* 4 only'
+expect_alignment counter3 64
+apply_script
+expect_savings
+is_aligned counter3 64 || fail "counter3 isn't aligned"
+
+echo 'extern int first_hit __attribute__((alias("counter1")));' >> store.c
+plan_with 'align counter* 4 only'
+expect_alignment counter1 4096
+plan_with 'align counter* 4 only' 'align first_hit 4 only'
+expect_alignment counter1 4
+apply_script
+expect_savings
