@@ -1,6 +1,6 @@
 import ./hints
 import ./linked { DrawnLibrary, DrawnVariable, Hardening, Linker }
-import ./samples { Sample }
+import ./samples { Area, Sample }
 import ./suspects
 import ./workloads { Variable, Workload, Write }
 
@@ -390,4 +390,94 @@ test "a table adds only its own copies to the estimate for the others" (
   alone = plan(Workload { process_count: 3, variables })
   both = plan(Workload { process_count: 3, variables: variables + added })
   expect both.estimated - alone.estimated <= both.measured - alone.measured
+}
+
+// A buffer of whole pages, and the counter that follows it.
+type PageCount = Int where 1 <= it <= 4
+data Ring { page_count: PageCount, is_zeros: Bool, list: ListSize? }
+type Rings = List<Ring> where it.size <= 40
+
+test "counters that need only 4 bytes share a page in each section, wherever they happened to be" (
+  rings: Rings,
+) {
+  variables = rings.flat_map(ring => {
+    is_zeros = ring.is_zeros
+    var shelf: List<Variable> = [
+      Variable { size: 4096 * ring.page_count, is_zeros, is_page_aligned: true },
+      Variable { ..written_whole(4, is_zeros), needs_only: 4 },
+    ]
+
+    if ring.list is some(size) { shelf.push(Variable { size, is_zeros }) }
+    shelf
+  })
+
+  // Each process also has the loader's two pages, and .data's counters may cross into another.
+  outcome = plan(Workload { process_count: 3, variables })
+  expect outcome.estimated <= 3 * (2 + 2 + 1)
+  for at, variable in variables {
+    alignment = if variable.is_page_aligned { 4096 } else { 4 }
+    expect outcome.starts[at] % alignment == 0
+  }
+}
+
+// Four variables have the names a0 to a3, and may also be called b0 to b3. A line may use either
+// name, or a wildcard in place of the letter or the number.
+table Letter | text: Str {
+  first      | "a"
+  alias      | "b"
+  either     | "?"
+}
+
+type Position = Int where 0 <= it <= 3
+data AlignLine { letter: Letter, position: Position?, power: Power, is_only: Bool }
+data Named { power: Power, has_alias: Bool }
+
+fn AlignLine.names(self, letter: Letter, position: Int) -> Bool {
+  (@letter == letter or @letter == :either) and (@position else position) == position
+}
+
+test "an alignment is the largest that's stated, and is lowered only if every name allows it" (
+  named: [Named; 4],
+  drawn: List<AlignLine>,
+) {
+  var variables = List<(Text, Int, Int)>()
+  for at, each in named {
+    start = 0x4000 * (at + 1) + (1 << each.power)
+    variables.push(("a{at}", start, 4))
+    if each.has_alias { variables.push(("b{at}", start, 4)) }
+  }
+
+  // A line that names nothing would be refused.
+  lines = drawn.filter(line => {
+    line.letter != :alias or [0, 1, 2, 3].any(at => named[at].has_alias and line.names(:alias, at))
+  })
+
+  hint_text = lines.map(line => {
+    number = if line.position is some(at) { "{at}" } else { "*" }
+    "align {line.letter.text}{number} {1 << line.power} {if line.is_only { "only" } else { "" }}\n"
+  })
+
+  area = Area { name: ".data", start: 0x2000, size: 0x12000, file_size: 0x12000, alignment: 0x2000 }
+  library = Sample { segments: [area], sections: [area], relro: (0, 0), variables }.library()
+  blocks = Blocks.of(library)
+  proposal = propose(blocks, hints.parse(hint_text.join(""), blocks), [], [], library, 4096)
+  for at, block in blocks.all {
+    var expected = block.span.start.gcd(0x2000)
+    if not block.is_unnamed() {
+      position = block.span.start / 0x4000 - 1
+      var letters: List<Letter> = [:first]
+      if named[position].has_alias { letters.push(:alias) }
+      if letters.all(letter => lines.any(line => line.is_only and line.names(letter, position))) {
+        expected = 1
+      }
+
+      for line in lines {
+        if letters.any(letter => line.names(letter, position)) {
+          expected = max(expected, 1 << line.power)
+        }
+      }
+    }
+
+    expect proposal.alignments[at] == expected and proposal.places[at].start % expected == 0
+  }
 }

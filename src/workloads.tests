@@ -9,7 +9,9 @@ pub data Write { process: Int, offset: Int, size: Int = 1 }
 pub data Variable {
   size: Int,
   is_zeros: Bool = false,
+  is_page_aligned: Bool = false,  // in its source
   stated_alignment: Int? = none,
+  needs_only: Int? = none,  // an alignment that a hint says is enough
   writes: List<Write> = [],
 }
 
@@ -27,7 +29,8 @@ pub fn Workload.starts(self) -> List<Int> {
     if is_zeros { end = end.round_up(32) + 1 }
     for at, variable in @variables {
       if variable.is_zeros != is_zeros { continue }
-      starts[at] = end.round_up(if variable.size < 32 { 4 } else { 32 })
+      usual = if variable.size < 32 { 4 } else { 32 }
+      starts[at] = end.round_up(if variable.is_page_aligned { 4096 } else { usual })
       end = starts[at] + variable.size
     }
   }
@@ -44,8 +47,13 @@ fn Workload.section_end(self, starts: [Int], is_zeros: Bool) -> Int {
   end
 }
 
-fn section(name: Text, start: Int, end: Int) -> Section {
-  Section { name, span: span(start, end), alignment: 32, is_zero_filled: name == ".bss" }
+fn Workload.section(self, name: Text, start: Int, end: Int) -> Section {
+  has_buffer = @variables.any(variable => {
+    variable.is_page_aligned and name == if variable.is_zeros { ".bss" } else { ".data" }
+  })
+
+  alignment = if has_buffer { 4096 } else { 32 }
+  Section { name, span: span(start, end), alignment, is_zero_filled: name == ".bss" }
 }
 
 pub fn Workload.library(self) -> Library {
@@ -54,10 +62,10 @@ pub fn Workload.library(self) -> Library {
   bss_start = data_end.round_up(32)
   bss_end = max(@section_end(starts, is_zeros: true), bss_start + 1)
   var sections = List<Section>()
-  sections.push(section(".got", 0x3f00, 0x4000))
-  sections.push(section(".got.plt", 0x4000, data_start))
-  if data_end > data_start { sections.push(section(".data", data_start, data_end)) }
-  sections.push(section(".bss", bss_start, bss_end))
+  sections.push(@section(".got", 0x3f00, 0x4000))
+  sections.push(@section(".got.plt", 0x4000, data_start))
+  if data_end > data_start { sections.push(@section(".data", data_start, data_end)) }
+  sections.push(@section(".bss", bss_start, bss_end))
 
   var symbols = List.filled_by(starts.size, at => Symbol {
     name: "v{at}",
@@ -92,6 +100,7 @@ pub fn Workload.hint_text(self) -> Text {
   for at, variable in @variables {
     if not variable.writes.is_empty() { text.add("changes v{at}\n") }
     if variable.stated_alignment is some(alignment) { text.add("align v{at} {alignment}\n") }
+    if variable.needs_only is some(alignment) { text.add("align v{at} {alignment} only\n") }
   }
 
   text
