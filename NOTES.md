@@ -1,24 +1,21 @@
 # Notes
 
 ## Open questions about the spec
-1. Should a variable keep an alignment that it may only have by chance? Today it does, so a counter
-   that follows a page-aligned buffer keeps a page to itself, and there may be no layout. The spec
-   only asks for stated alignments. A hint that lowers one would find those savings, but a wrong
-   one would misalign a variable.
-2. Is it right to count too few where a family has pages in swap? The flags don't say whether
+1. Is it right to count too few where a family has pages in swap? The flags don't say whether
    relatives share such a copy. One that they share must never be counted twice, so ten workers that
    each have their own copy in swap count as one too, with a note.
-3. Should two processes that share all their memory, as after vfork, count as one? Their flags are
+2. Should two processes that share all their memory, as after vfork, count as one? Their flags are
    those of two relatives that each have their own copies, so today each is charged. That's the one
    known case in which a family's copy is counted twice.
 
 ## Rules that must always hold
 1. A page that's still shared with the file, or that nobody touched, is never reported as copied.
-   A copy that one family of forked processes shares is never counted twice, but see question 3.
+   A copy that one family of forked processes shares is never counted twice, but see question 2.
 2. A variable is listed on every copied page that it touches, and on no other.
 3. A variable is never called more than a suspect for being on a copied page.
 4. A proposed layout has every variable once, with its size and its alignment, and no two overlap.
-   The alignment is kept even for a variable among bytes that have no name.
+   The alignment is kept even for a variable among bytes that have no name. It's lowered only where
+   an `only` hint allows it, and never below one that's stated.
 5. If the hints are right, the same writes on the proposed layout save at least what the estimate
    says. Where forked processes still share copies, the estimate is only a rough one.
 6. Only processes that loaded this very file are measured, each once, and none of them is changed.
@@ -36,7 +33,9 @@
 ## Other rules
 - A symbol table states no alignment. So a hint can state one, and every variable also keeps the
   largest alignment that it could have been compiled with: the largest power of two that divides its
-  address, up to its section's alignment. A hint can raise that, but never lower it.
+  address, up to its section's alignment. A plain `align` can raise that, but never lower it.
+- If `align NAME BYTES only` lines cover every name of a variable, its address no longer counts, and
+  its alignment is the largest that any `align` line states for it. Otherwise they're plain lines.
 - Variables that the hints don't mention are taken not to change, unless they're on a copied page
   that nothing else explains. Then the estimate takes all of that page as written.
 - The flags don't say which forked processes share a copy, and root gets no other rule. Loads at one

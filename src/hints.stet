@@ -2,20 +2,40 @@
 //
 //     changes NAME
 //     align NAME BYTES
+//     align NAME BYTES only
 //
 // A NAME can be "file.c:name" for a static variable, and can have the wildcards * and ?.
 import glob
-import ./blocks { Blocks }
+import ./blocks { Block, Blocks }
 import ./spans { Alignment }
 
-// Blocks are known by their positions.
+// Blocks are known by their positions, and a name by its block's and its own among the symbols
+// there.
 pub data Hints {
   changing: Set<Size> = Set(),
   alignments: Map<Size, Alignment> = Map(),  // the largest that's stated for each
+  only_names: Set<(Size, Size)> = Set(),     // the names that an `only` line covers
+}
+
+// Bytes that have no name can't be spoken for, and a name that's left out may need more.
+pub spec fn allows_lowering(hints: Hints, at: Size, block: Block) -> Bool {
+  block.symbols.size > 0
+    and every name in 0..block.symbols.size { hints.only_names.has((at, name)) }
+}
+
+// Returns whether the block at this position needs no more alignment than is stated.
+pub fn Hints.lowers(self, at: Size, block: Block) -> Bool {
+  claim result == allows_lowering(self, at, block)
+
+  for name in 0..block.symbols.size {
+    if not @only_names.has((at, name)) { return false }
+  }
+
+  not block.is_unnamed()
 }
 
 pub table Problem | message: Str {
-  bad_form        | "expected `changes NAME` or `align NAME BYTES`"
+  bad_form        | "expected `changes NAME` or `align NAME BYTES`, which may end with `only`"
   bad_alignment   | "an alignment has to be a power of two"
   no_such_name    | "no writable variable has that name"
   inside_another  | "that name is inside another variable, at an offset that can't be aligned so"
@@ -24,7 +44,7 @@ pub table Problem | message: Str {
 pub data BadHint { line_number: Int, problem: Problem }
 
 // One of a block's names.
-data Name { block: Size, offset: Int }
+data Name { block: Size, symbol: Size, offset: Int }
 
 // Every name and label, so that a long file of exact names needn't search the symbols for each.
 data Index { by_name: Map<Text, List<Name>>, by_label: Map<Text, List<Name>> }
@@ -32,8 +52,8 @@ data Index { by_name: Map<Text, List<Name>>, by_label: Map<Text, List<Name>> }
 fn Index.of(blocks: Blocks) -> Index {
   var index = Index { by_name: Map(), by_label: Map() }
   for position, block in blocks.all {
-    for symbol in block.symbols {
-      name = Name { block: position, offset: symbol.span.start - block.span.start }
+    for at, symbol in block.symbols {
+      name = Name { block: position, symbol: at, offset: symbol.span.start - block.span.start }
       index.by_name.get_or_insert(symbol.name, []).push(name)
       index.by_label.get_or_insert(symbol.label(), []).push(name)
     }
@@ -61,18 +81,22 @@ fn Index.find(self, pattern: Str) -> List<Name> {
 
 fn parse_alignment(digits: Str) -> Alignment? { Alignment.of(try digits.parse_digits(10)) }
 
+fn Hints.align(edit self, pattern: Str, digits: Str, is_only: Bool, index: Index) {
+  alignment = parse_alignment(digits) else fail Problem.bad_alignment
+  for name in index.find(pattern) {
+    if name.offset % alignment != 0 { fail Problem.inside_another }
+    edit stated = @alignments.get_or_insert(name.block, 1)
+    stated = max(stated, alignment)
+    if is_only { _ = @only_names.add((name.block, name.symbol)) }
+  }
+}
+
 fn Hints.add_line(edit self, line: Str, index: Index) {
   match line.cut('#').0.words().list() {
     [] => {}
     ["changes", pattern] => for name in index.find(pattern) { _ = @changing.add(name.block) }
-    ["align", pattern, digits] => {
-      alignment = parse_alignment(digits) else fail Problem.bad_alignment
-      for name in index.find(pattern) {
-        if name.offset % alignment != 0 { fail Problem.inside_another }
-        edit stated = @alignments.get_or_insert(name.block, 1)
-        stated = max(stated, alignment)
-      }
-    }
+    ["align", pattern, digits] => @align(pattern, digits, is_only: false, index)
+    ["align", pattern, digits, "only"] => @align(pattern, digits, is_only: true, index)
     else => fail Problem.bad_form
   }
 }

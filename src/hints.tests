@@ -41,3 +41,17 @@ test "refuses a hint that it can't follow" {
   ) fails BadHint { problem: :bad_alignment, .. }
   expect parse_sample("align config_flags 16") fails BadHint { problem: :inside_another, .. }
 }
+
+test "`only` has the errors of a plain `align`, and no other word can stand in its place" {
+  expect parse_sample("align cuont 4 only") fails BadHint { problem: :no_such_name, .. }
+  expect parse_sample("align count 3 only") fails BadHint { problem: :bad_alignment, .. }
+  expect parse_sample("align config_flags 16 only") fails BadHint { problem: :inside_another, .. }
+  expect parse_sample(
+    each(
+      "align count 4 exactly",
+      "align count 4 ONLY",
+      "align count 4 only only",
+      "changes count only",
+    )
+  ) fails BadHint { problem: :bad_form, .. }
+}

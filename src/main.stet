@@ -133,7 +133,7 @@ fn plan_layout(named: cli.File, options: Plan) -> Text {
     }
   }
 
-  report.plan(survey, pages, proposal, blocks, library)
+  report.plan(survey, pages, proposal, blocks, library, given)
 }
 
 fn run(command: Command) {

@@ -299,8 +299,13 @@ test "refuses a library, a hint or an option that's wrong" with scenarios {
     write_file("notes", "hello")
     expect run_command("pages notes") == failure(2, "notes: it isn't an ELF file")
     expect run_command("pages nothing") == failure(2, "nothing: no such file or folder")
-    expect run_command("pages store.so --hints notes")
-      == failure(2, "notes:1: expected `changes NAME` or `align NAME BYTES`")
+    expect run_command("pages store.so --hints notes") == failure(
+      2,
+      "notes:1: expected `changes NAME` or `align NAME BYTES`, which may end with `only`",
+    )
+    write_file("hints", "changes frames\nalign frames {each("3 only", "4 exactly")}\n")
+    refused = run_command("plan store.so --hints hints")
+    expect refused.exit_code == 2 and refused.stderr.starts_with("spoilers: hints:2: ")
     expect run_command("pages store.so -p 0").exit_code == 2
   })
 }

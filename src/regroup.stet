@@ -7,7 +7,7 @@
 import ./blocks { Block, Blocks }
 import ./elf { Library, Section }
 import ./estimate
-import ./hints { Hints }
+import ./hints { Hints, allows_lowering }
 import ./layout { Layout, Need, are_apart }
 import ./spans { Address, Alignment, PageSize, Span }
 import ./suspects { CopiedPage }
@@ -67,14 +67,15 @@ pub spec fn keeps_all_aligned(span: Span, shift: Int, section: Section) -> Bool 
 }
 
 // Both are powers of two, so the larger is a multiple of the other.
-fn alignment_of(block: Block, stated: Alignment?) -> Alignment {
+fn alignment_of(block: Block, stated: Alignment?, is_lowered: Bool) -> Alignment {
   claim every address: Address {
     if address % result == 0 {
-      address % block.alignment == 0 and address % (stated else 1) == 0
+      (is_lowered or address % block.alignment == 0) and address % (stated else 1) == 0
     }
   }
 
-  if stated is some(alignment) { max(block.alignment, alignment) } else { block.alignment }
+  least = stated else 1
+  if is_lowered { least } else { max(block.alignment, least) }
 }
 
 proof fn smaller_is_at_most_half(smaller: Alignment, larger: Alignment) {
@@ -112,10 +113,12 @@ fn alignment_within(span: Span, section: Section) -> Alignment {
 
 // Bytes with no name may start anywhere, and have a more demanding variable further in. So they
 // move by a multiple of its alignment.
-fn need_of(block: Block, stated: Alignment?, section: Section) -> Need {
+fn need_of(block: Block, stated: Alignment?, is_lowered: Bool, section: Section) -> Need {
   claim result.size == block.span.size()
   claim every start: Address {
-    if start % result.alignment == result.offset { start % alignment_of(block, stated) == 0 }
+    if start % result.alignment == result.offset {
+      start % alignment_of(block, stated, is_lowered) == 0
+    }
   }
 
   claim every start: Address {
@@ -125,7 +128,7 @@ fn need_of(block: Block, stated: Alignment?, section: Section) -> Need {
   }
 
   size = block.span.size()
-  at_start = alignment_of(block, stated)
+  at_start = alignment_of(block, stated, is_lowered)
   if not block.is_unnamed() or stated is not none { return Need { size, alignment: at_start } }
 
   alignment = max(at_start, alignment_within(block.span, section))
@@ -304,19 +307,20 @@ pub fn propose(
     }
   }
 
-  // Each place is aligned to at least what the block had, and what the hints state.
+  // Each place is aligned to what the hints state, and to what the block had unless they allow
+  // less.
   claim if succeeds {
     every at, place in result.places {
+      had = if allows_lowering(hints, at, blocks.all[at]) { 1 } else { blocks.all[at].alignment }
       place.start % result.alignments[at] == 0
-        and result.alignments[at] >= blocks.all[at].alignment
-        and result.alignments[at] >= (hints.alignments.get(at) else 1)
+        and result.alignments[at] == max(had, hints.alignments.get(at) else 1)
     }
   }
 
   // So it's a multiple of each of those.
   claim if succeeds {
     every at, place in result.places {
-      place.start % blocks.all[at].alignment == 0
+      (allows_lowering(hints, at, blocks.all[at]) or place.start % blocks.all[at].alignment == 0)
         and place.start % (hints.alignments.get(at) else 1) == 0
     }
   }
@@ -335,11 +339,19 @@ pub fn propose(
   groups = groups_of(blocks, hints, pages, library, page_size)
   needs = List.filled_by(blocks.all.size, at => {
     block = blocks.all[at]
-    need_of(block, hints.alignments.get(at), library.sections[block.section])
+    need_of(
+      block,
+      hints.alignments.get(at),
+      hints.lowers(at, block),
+      library.sections[block.section],
+    )
   })
 
-  alignments =
-    List.filled_by(blocks.all.size, at => alignment_of(blocks.all[at], hints.alignments.get(at)))
+  alignments = List.filled_by(blocks.all.size, at => {
+    block = blocks.all[at]
+    alignment_of(block, hints.alignments.get(at), hints.lowers(at, block))
+  })
+
   proposals = arrangements(blocks, groups, needs, owners, page_size).map(arrangement => {
     var layout = Layout.new(needs)
     for position in 0..library.sections.size {

@@ -3,6 +3,7 @@
 import unicode
 import ./blocks { Block, Blocks }
 import ./elf { Library }
+import ./hints { Hints, allows_lowering }
 import ./layout { are_apart }
 import ./pagemap { copies_of }
 import ./proc { Survey }
@@ -18,13 +19,19 @@ pub spec fn counts_each_copy_once(pages: [CopiedPage], survey: Survey) -> Bool {
     }
 }
 
-// Every symbol has a place, which is its block's size and suits its alignment, and none overlap.
-pub spec fn places_every_symbol(places: [Span], blocks: Blocks, library: Library) -> Bool {
+// Every symbol has a place, which is its block's size and suits its alignments, and none overlap.
+pub spec fn places_every_symbol(
+  places: [Span],
+  blocks: Blocks,
+  library: Library,
+  hints: Hints,
+) -> Bool {
   places.size == blocks.all.size
     and blocks.hold_all(library.symbols)
     and (every at, block in blocks.all {
       places[at].end - places[at].start == block.span.end - block.span.start
-        and places[at].start % block.alignment == 0
+        and (allows_lowering(hints, at, block) or places[at].start % block.alignment == 0)
+        and places[at].start % (hints.alignments.get(at) else 1) == 0
     })
     and every i in 0..places.size {
       every j in 0..i { are_apart(places[i], places[j]) }
@@ -131,9 +138,10 @@ pub fn plan(
   proposal: Proposal,
   blocks: Blocks,
   library: Library,
+  hints: Hints,
 ) -> Text {
   proved require counts_each_copy_once(pages, survey)
-  proved require places_every_symbol(proposal.places, blocks, library)
+  proved require places_every_symbol(proposal.places, blocks, library, hints)
 
   copies = pages.sum(page => page.copies)
   saved = copies - proposal.copies_after
