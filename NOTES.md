@@ -36,6 +36,8 @@
   address, up to its section's alignment. A plain `align` can raise that, but never lower it.
 - If `align NAME BYTES only` lines cover every name of a variable, its address no longer counts, and
   its alignment is the largest that any `align` line states for it. Otherwise they're plain lines.
+- The note that suggests `only` goes by a variable's old address, and gives all of its names. It
+  takes in any that the plan calls written, hinted or not, whose alignment is above what's stated.
 - Variables that the hints don't mention are taken not to change, unless they're on a copied page
   that nothing else explains. Then the estimate takes all of that page as written.
 - The flags don't say which forked processes share a copy, and root gets no other rule. Loads at one

@@ -84,6 +84,8 @@ fn read_hints(named: cli.File, blocks: Blocks) -> Hints {
   }
 }
 
+fn print_note(note: Str) { io.print_error("spoilers: note: {note}") }
+
 // A process that the user chose has to be measured. Others are left out, with a note.
 fn measure(chosen: [Pid], file: FileIdentity, library: Library) -> Survey {
   survey = proc.survey(chosen, file, library) catch e {
@@ -99,7 +101,7 @@ fn measure(chosen: [Pid], file: FileIdentity, library: Library) -> Survey {
     fail Failure { trouble: :not_measured, message: "process {pid} {reason.message}" }
   }
 
-  for note in report.caveats(survey, library) { io.print_error("spoilers: note: {note}") }
+  for note in report.caveats(survey, library) { print_note(note) }
   if survey.loads.is_empty() {
     fail Failure { trouble: :not_measured, message: "found no process that has loaded {file.path}" }
   }
@@ -131,6 +133,10 @@ fn plan_layout(named: cli.File, options: Plan) -> Text {
       trouble: :bad_input,
       message: "with those alignments, the data doesn't fit in memory",
     }
+  }
+
+  if report.chance_alignments(proposal, blocks, given, survey.page_size) is some(note) {
+    print_note(note)
   }
 
   report.plan(survey, pages, proposal, blocks, library, given)

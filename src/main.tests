@@ -1,6 +1,6 @@
 // These tests run the real main on a simulated machine, whose /proc is made of plain files.
 import server/scenarios { CommandResult, run_command, write_file }
-import ./samples { Sample, entries, loaded_maps }
+import ./samples { Area, Sample, entries, loaded_maps }
 
 const store = Sample {
   variables: [
@@ -194,6 +194,59 @@ test "proposes nothing if the hints don't explain the copies" with scenarios {
       "No hint or relocation explains 1 page, so all that's there counts as written.",
       "Regrouping isn't expected to save anything, so no layout is proposed.",
     ]
+  })
+}
+
+// Plans for a library whose data is aligned to two pages, and returns what's on standard error.
+fn plan_notes(variables: List<(Text, Int, Int)>, states: Str, hint_text: Str) -> Text {
+  sections = Sample {}.sections.map(area => Area { ..area, alignment: 8192 })
+  write_file("store.so", Sample { sections, variables }.bytes())
+  write_file("hints", hint_text)
+  start_helper(20, states)
+  expect run_command("pages store.so --hints hints").stderr == ""
+  run = run_command("plan store.so --hints hints")
+  expect run.exit_code == 0
+  run.stderr
+}
+
+fn chance_note(listed: Str) -> Text {
+  "spoilers: note: these written variables keep an alignment of a page or more, perhaps by chance: "
+    + "{listed}. If one needs less, add `align NAME BYTES only` for each of its names\n"
+}
+
+test "notes a small written variable that keeps a page's alignment, unless a hint states that"
+    with scenarios {
+  with_machine(() => {
+    size = each(4, 4095, 4096)
+    (start, had) = each((0x2000, 8192), (0x2800, 2048), (0x3000, 4096))
+    stated = each(1, 64, 4096, 8192)
+    is_only = each(false, true)
+    is_copied = each(false, true)
+    hint_text = "changes hits\nalign hits {stated} {if is_only { "only" } else { "" }}"
+    notes =
+      plan_notes([("hits", start, size)], if is_copied { "ccc..." } else { "c....." }, hint_text)
+    is_noted = is_copied and size < 4096 and had >= 4096 and had > stated and not is_only
+    expect notes == if is_noted { chance_note("hits") } else { "" }
+  })
+}
+
+test "that note gives the first five by address, with all their names, and is safe to print"
+    with scenarios {
+  with_machine(() => {
+    variables: List<(Text, Int, Int)> = [
+      ("a", 0x6000, 4),
+      ("b\n", 0x5000, 4),
+      ("net.c:c", 0x4000, 4),
+      ("d", 0x3000, 4),
+      ("also_d", 0x3000, 4),
+      ("e", 0x2000, 4),
+    ]
+
+    expect plan_notes(variables, "cccccc", "changes *\nalign d 4 only")
+      == chance_note("e; d, also_d; net.c:c; b\u{fffd}; a")
+
+    // On a page that nothing explains, a variable counts as written without a hint.
+    expect plan_notes(variables, "ccsss.", "") == chance_note("e")
   })
 }
 

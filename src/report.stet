@@ -1,5 +1,6 @@
 // Words the results. Its callers have to prove that what they pass is true of the library and the
 // survey, so the rules hold of whatever is printed.
+import printf
 import unicode
 import ./blocks { Block, Blocks }
 import ./elf { Library }
@@ -207,4 +208,34 @@ pub fn caveats(survey: Survey, library: Library) -> List<Text> {
   }
 
   notes
+}
+
+const most_named = 5
+
+// Returns a note on the small written variables that each have to start a page, though no hint says
+// so, if there are any.
+pub fn chance_alignments(
+  proposal: Proposal,
+  blocks: Blocks,
+  hints: Hints,
+  page_size: PageSize,
+) -> Text? {
+  var found = List<Text>()
+  for at, block in blocks.all {
+    if proposal.groups[at] != :written or block.is_unnamed() { continue }
+
+    alignment = proposal.alignments[at]
+    if block.span.size() < page_size <= alignment and hints.alignments.get(at) != alignment {
+      found.push(names(block, block.span))
+    }
+  }
+
+  if found.is_empty() { return none }
+
+  // Commas already come between one variable's names.
+  var listed = found.first_items(most_named).join("; ")
+  if found.size > most_named { listed.add("; and {found.size - most_named} more") }
+  "these written variables keep an alignment of a page or more, perhaps by chance: "
+    + "{printf.replace_control_chars(listed)}. If one needs less, add `align NAME BYTES only` for "
+    + "each of its names"
 }

@@ -27,11 +27,20 @@ expect_alignment() {
     fail "expected an alignment of $2, but got: $row"
 }
 
+expect_note() {
+  [ "$(wc -l < notes)" = 1 ] && grep -q "by chance: $1\. .* only" notes ||
+    fail "expected a note of $1, but got: $(cat notes)"
+}
+
+expect_no_note() { [ ! -s notes ] || fail "there was a note: $(cat notes)"; }
+
 plan_with
 expect_plan 120 120
 grep -q 'no layout is proposed' plan || fail "there's a layout"
+expect_note 'counter1; counter2; counter3; counter4; counter5; and 5 more'
 
 plan_with 'align counter* 4 only'
+expect_no_note
 [ "$estimate" -le 30 ] || fail "$estimate copies were estimated"
 for i in $(seq 10); do
   expect_alignment "counter$i" 4
@@ -51,7 +60,9 @@ is_aligned counter3 64 || fail "counter3 isn't aligned"
 echo 'extern int first_hit __attribute__((alias("counter1")));' >> store.c
 plan_with 'align counter* 4 only'
 expect_alignment counter1 4096
+expect_note 'counter1, first_hit'
 plan_with 'align counter* 4 only' 'align first_hit 4 only'
 expect_alignment counter1 4
+expect_no_note
 apply_script
 expect_savings
