@@ -3,6 +3,8 @@
 # has anything that README.md says a script can't place, the file `obstacles` says what.
 # If there are several `processes`, each write is made by just some of them. With `objects`, it
 # also has a file of C++. With `by_order`, it's for gold, and its alignments are in the source too.
+# With `only` set to "right" or "wrong", some variables are aligned in the source, as the file
+# `in_source` says, and most have a hint of that kind about all that they need.
 function below(n) {
   state = state * 48271 % 2147483647
   return state % n
@@ -43,6 +45,20 @@ function write(name, start, end) {
   hint("changes " name)
 }
 
+# By itself, a compiler aligns a counter to 4 bytes at most, and anything else to 32.
+function hint_only(kind, name,    needed) {
+  needed = kind == "counter" ? 4 : 32
+  if (!below(3)) {
+    needed = one_of("64|4096|4096|4096|8192|65536")
+    declare("extern typeof(" name ") " name aligned(needed) ";")
+    print name, needed > "in_source"
+  }
+
+  if (!below(8)) return
+  hint("align " name " " (only == "wrong" ? one_of("1|4|16") : needed) " only")
+  if (kind == "constants") obstacle("an aligned constant")
+}
+
 function variable(kind, name,    size, start, places, alignment) {
   if (kind == "counter") {
     array(one_of("|static "), name, 4)
@@ -69,6 +85,8 @@ function variable(kind, name,    size, start, places, alignment) {
     if (by_order) declare("extern typeof(" name ") " name aligned(alignment) ";")
     if (kind == "constants") obstacle("an aligned constant")
   }
+
+  if (only) hint_only(kind, name)
 }
 
 # Declares a counter or a list that has no input section of its own.
@@ -159,6 +177,7 @@ BEGIN {
 
   printf "" > "hints"
   printf "" > "obstacles"
+  printf "" > "in_source"
   hard_kind = below(3) ? "" : one_of("same name|common|.data|its_own")
   declare("#include <stdlib.h>")
   declare("__attribute__((visibility(\"hidden\"))) extern char __bss_start[], _end[];")

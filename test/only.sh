@@ -66,3 +66,20 @@ expect_alignment counter1 4
 expect_no_note
 apply_script
 expect_savings
+
+# These hints are wrong, and leave the script with no sign of a buffer's alignment.
+for value in 0 1; do
+  begin "a wrong hint, for a buffer of ${value}s" 3 -fuse-ld=bfd
+  {
+    echo "char ring[8192] __attribute__((aligned(1 << 20))) = {$value};"
+    for i in $(seq 10); do echo "int counter$i = $value; char prices$i[6000] = {$value};"; done
+    echo "long browse(void) {"
+    for i in $(seq 10); do echo "counter$i++;"; done
+    echo "return 0; }"
+  } > store.c
+  printf 'changes counter*\nalign * 4 only\n' > hints
+  plan
+  expect_alignment ring 4
+  apply_script
+  is_aligned ring $((1 << 20)) || fail "the buffer isn't aligned as its source says"
+done

@@ -167,7 +167,7 @@ draw() {
 }
 
 expect_stated_alignments() {
-  while read -r kind name bytes; do
+  while read -r kind name bytes _; do
     [ "$kind" != align ] || is_aligned "$name" "$bytes" || fail "$name isn't aligned to $bytes"
   done < hints
 }

@@ -1,0 +1,30 @@
+#!/bin/sh
+# Draws libraries that have aligned buffers and `only` hints, and applies each one's plan. Right
+# hints have to do as well as any others. Wrong ones may lose the savings, but never an alignment
+# that the source gives.
+set -eu
+. "$(dirname "$0")/relinking.inc"
+
+expect_source_alignments() {
+  while read -r name bytes; do
+    is_aligned "$name" "$bytes" || fail "$name isn't aligned to $bytes, as its source says"
+  done < in_source
+}
+
+for seed in ${SEEDS:-$(seq 6001 6020)}; do
+  begin "seed $seed, right" 2 -fuse-ld=bfd
+  draw -v only=right
+  check_script
+  expect_source_alignments
+
+  begin "seed $seed, wrong" 2 -fuse-ld=bfd
+  draw -v only=wrong
+  apply_script
+  expect_source_alignments
+  if [ -s warnings ]; then expect_warning ""; else expect_savings; fi
+
+  begin "seed $seed, wrong, by the order" 2 -fuse-ld=gold
+  draw -v only=wrong -v by_order=1
+  apply_order
+  expect_source_alignments
+done
