@@ -168,16 +168,19 @@ pub spec fn families_sharing(page: Address, loads: [Load]) -> Int {
 
 // A copy in swap may be the very one that a relative has. So it's only charged if the family has
 // none in RAM, and then to the first load that has it.
+pub spec fn is_charged_elsewhere(at: Int, page: Address, base: Int, others: [Load]) -> Bool {
+  any other_at, other in others {
+    other.base == base
+      and (other.own_copies.has(page)
+        or other.forked_copies.has(page)
+        or other_at < at and other.in_swap.has(page))
+  }
+}
+
 pub spec fn pays_for(at: Int, page: Address, loads: [Load]) -> Bool {
   load = loads.get(at) else return false
   load.own_copies.has(page)
-    or load.in_swap.has(page) and every other_at, other in loads {
-      if other.base == load.base {
-        not other.own_copies.has(page)
-          and not other.forked_copies.has(page)
-          and (other_at >= at or not other.in_swap.has(page))
-      }
-    }
+    or load.in_swap.has(page) and not is_charged_elsewhere(at, page, load.base, loads)
 }
 
 // Each load pays for its own copy of a page, and each family pays once for a forked one.
@@ -193,6 +196,12 @@ fn own_pages(at: Size, loads: [Load]) -> Set<Address> {
   load = loads[at]
   var in_swap = copy load.in_swap
   for other_at, other in loads {
+    invariant every page: Address {
+      in_swap.has(page)
+        == (load.in_swap.has(page)
+          and not is_charged_elsewhere(at, page, load.base, loads[..other_at]))
+    }
+
     if other.base != load.base { continue }
 
     in_swap.retain(page => {
@@ -206,6 +215,7 @@ fn own_pages(at: Size, loads: [Load]) -> Set<Address> {
 
 // Returns the pages that each family has a forked copy of.
 fn forked_by_family(loads: [Load]) -> Map<Int, Set<Address>> {
+  claim every base, _ in result { loads.any(load => load.base == base) }
   claim every base: Int {
     every page: Address {
       (result.get(base) is some(pages) and pages.has(page)) == family_shares(base, page, loads)
@@ -257,6 +267,23 @@ pub fn copies_by_owner(loads: [Load]) -> List<List<Address>> {
     result.count(pages => pages.has(page)) == copies_of(page, loads)
   }
 
-  List.filled_by(loads.size, at => own_pages(at, loads).keys())
-    + forked_by_family(loads).values().map(pages => pages.keys())
+  own = List.filled_by(loads.size, at => own_pages(at, loads).keys())
+  families = forked_by_family(loads)
+  forked = families.values().map(pages => pages.keys())
+  prove every at, base in families.keys() {
+    loads.any(load => load.base == base) and every page: Address {
+      forked[at].count_of(page) == Int(family_shares(base, page, loads))
+    }
+  }
+
+  prove every page: Address {
+    own.count(pages => pages.has(page))
+      == range_list(0, loads.size).count(at => pays_for(at, page, loads))
+  }
+
+  prove every page: Address {
+    forked.count(pages => pages.has(page)) == families_sharing(page, loads)
+  }
+
+  own + forked
 }

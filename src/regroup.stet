@@ -352,6 +352,11 @@ pub fn propose(
     alignment_of(block, hints.alignments.get(at), hints.lowers(at, block))
   })
 
+  prove every at, block in blocks.all {
+    had = if allows_lowering(hints, at, block) { 1 } else { block.alignment }
+    alignments[at] == max(had, hints.alignments.get(at) else 1)
+  }
+
   proposals = arrangements(blocks, groups, needs, owners, page_size).map(arrangement => {
     var layout = Layout.new(needs)
     for position in 0..library.sections.size {
