@@ -1,16 +1,14 @@
 # Notes
 
 ## Open questions about the spec
-1. Is it right to count too few where a family has pages in swap? The flags don't say whether
-   relatives share such a copy. One that they share must never be counted twice, so ten workers that
-   each have their own copy in swap count as one too, with a note.
-2. Should two processes that share all their memory, as after vfork, count as one? Their flags are
-   those of two relatives that each have their own copies, so today each is charged. That's the one
-   known case in which a family's copy is counted twice.
+1. Should a difference in padding be reported? It has no row, so today it isn't compared, and its
+   page may get the comment that no difference was seen. That only matters if the padding is really
+   a small variable of a stripped object.
 
 ## Rules that must always hold
 1. A page that's still shared with the file, or that nobody touched, is never reported as copied.
-   A copy that one family of forked processes shares is never counted twice, but see question 2.
+   A copy that one family of forked processes shares is never counted twice, unless two of them
+   share all their memory, as after vfork.
 2. A variable is listed on every copied page that it touches, and on no other.
 3. A variable is never called more than a suspect for being on a copied page.
 4. A proposed layout has every variable once, with its size and its alignment, and no two overlap.
@@ -29,6 +27,13 @@
    says, or there's a warning that it may not.
 10. A way of applying a plan keeps the stated alignments, or README.md says beside it that it
     doesn't, and what to do.
+11. A variable is said to differ only if a byte of its own does, and the loader didn't write that
+    byte. Sharing a page with one that differs is never enough.
+12. Equal bytes clear nobody. Such a variable stays a suspect, and a hint about it stands.
+13. `plan` always accepts what `hints` printed for that library, and it names every differing
+    variable that has a name and that the given hints missed.
+14. Comparing never changes a process, maps no page into it, and never shows or stores a value from
+    its memory. Without `hints` or `--compare`, no process's memory is read.
 
 ## Other rules
 - A symbol table states no alignment. So a hint can state one, and every variable also keeps the
@@ -49,7 +54,8 @@
   commands say so in a note if the loader writes to any segment that isn't writable. A library
   that was only linked to allow that gets none.
 - A private page that's in swap counts as a copy, unless another copy of that page in its family has
-  been counted. There's a note if a load that has relatives has any page in swap.
+  been counted. That's too few if relatives each have their own there, which is the side to err on.
+  There's a note if a load that has relatives has any page in swap.
 - Thread-local variables aren't listed.
 - Symbols that overlap are one variable with several names. It moves whole, and a hint about any of
   its names applies to all of it.
@@ -78,8 +84,23 @@
   as after vfork, are each charged for it.
 - `--pid` takes a thread's ID for its process, which counts once however often it's named.
 - A process that can't be inspected, ends midway or runs an older copy of the library is left out
-  with a note. If `--pid` named it, that's an error.
+  with a note. If `--pid` named it, that's an error. The same goes for one whose memory is to be
+  compared, if the kernel refuses any of it. Then neither its copies nor its differences count.
 - Names clash only within a section. Both ways of applying a plan then warn on standard error, even
   if the variables are all quiet, and still write the linker's input and exit with 0.
 - The script keeps a stated alignment even in what the loader makes read-only. If that moves the
   variable, it warns that this may cost a page.
+- Only pages that are in RAM and aren't the file's are compared, even if they aren't counted as
+  copies. The note on pages in swap counts each once for every load that has it there.
+- A process that has loaded the library twice differs if either load does, and counts once.
+- For comparing, a relocation writes one word, or two for a thread-local variable's descriptor, or
+  all of a variable that's copied into a program, in whichever section.
+- In a drafted name, these become `?`: a space, `#`, `*` and whatever isn't safe to print. So does a
+  backslash if the name then has a `?`, as it would be an escape there. "Also names" counts all the
+  other variables that match, whether or not they differ or are hinted.
+- A symbol whose name is empty can't be hinted. A variable that has no other name is drafted as
+  unnamed bytes, and `plan --compare` doesn't take it as hinted.
+- A page gets the comment that no difference was seen by its own bytes and the given hints alone. So
+  it can have part of a variable that differs on another page.
+- `plan --compare` takes just the variables that differ as hinted, and not the others that a drafted
+  name would also match.
