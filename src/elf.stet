@@ -58,6 +58,7 @@ pub data Library {
   is_stripped: Bool,             // if so, `symbols` lacks the static ones
   marks: SortedAddresses,        // where a symbol has no size, as a variable in assembly may not
   relocations: SortedAddresses,  // where the loader writes a word
+  wide_writes: List<Span>,       // all that it writes for those that aren't just a word
   word_size: Size,
 }
 
@@ -122,8 +123,21 @@ table Class | word_size: Int | segment_header_size: Int | section_header_size: I
   elf64 | 8 | 56 | 64 | 24
 }
 
+// Each machine has its own numbers for the two types of relocation that write more than a word. One
+// copies a library's variable into a program, and one fills in a thread-local variable's two words.
+table Machine | number: Int | copy_type: Int | descriptor_type: Int? {
+  x86         | 3           | 5              | 41
+  powerpc64   | 21          | 19             | none
+  arm         | 40          | 20             | 13
+  x86_64      | 62          | 5              | 36
+  aarch64     | 183         | 1024           | 1031
+  riscv       | 243         | 4              | 12
+  loongarch   | 258         | 4              | 14
+}
+
 data FileHeader {
   class: Class,
+  machine: Machine?,
   segments_offset: Address,
   sections_offset: Address,
   segment_count: Int,
@@ -188,7 +202,9 @@ fn parse_file_header(bytes: [u8]) -> FileHeader {
   kind = fields.le16()
   if kind != et_dyn and kind != et_exec { fail Problem.not_loadable }
 
-  _ = fields.bytes(6 + class.word_size)  // the machine, the version and the entry point
+  machine_number = fields.le16()
+  machine = copy Machine.all.first_where(known => known.number == machine_number)
+  _ = fields.bytes(4 + class.word_size)  // the version and the entry point
   segments_offset = address_of(word(edit fields, class)) else fail Problem.truncated
   sections_offset = address_of(word(edit fields, class)) else fail Problem.truncated
   _ = fields.bytes(8)  // the flags and two sizes
@@ -198,7 +214,15 @@ fn parse_file_header(bytes: [u8]) -> FileHeader {
   if section_count == 0 { fail Problem.no_sections }
 
   names_index = fields.le16()
-  FileHeader { class, segments_offset, sections_offset, segment_count, section_count, names_index }
+  FileHeader {
+    class,
+    machine,
+    segments_offset,
+    sections_offset,
+    segment_count,
+    section_count,
+    names_index,
+  }
 }
 
 // Returns the loaded segments, and the part of them that's read-only after relocation.
@@ -390,18 +414,38 @@ fn names_a_static_variable(entries: [SymbolEntry], names: [u8]) -> Bool {
   false
 }
 
-// An entry of a REL or RELA table starts with its address and its type, which is 0 if it's unused.
-fn parse_relocations(bytes: [u8], entry_words: Int, class: Class) -> List<Address> {
+// Where the loader writes. The copies and the descriptors start at some of the words.
+data Relocations {
+  words: List<Address> = [],
+  copies: Set<Address> = Set(),
+  descriptors: List<Span> = [],
+}
+
+// An entry of a REL or RELA table starts with its address, and then a word that has its symbol and
+// its type. That's 0 if it's unused.
+fn Relocations.add_table(edit self, bytes: [u8], entry_words: Int, file: FileHeader) {
   require entry_words >= 2
 
-  var addresses = List<Address>()
+  class = file.class
   for entry in bytes.chunks(entry_words * class.word_size) {
     var fields = cursor.new(entry)
     address = address_of(word(edit fields, class)) else fail Problem.truncated
-    if word(edit fields, class) != 0 { addresses.push(address) }
-  }
+    info = word(edit fields, class)
+    if info == 0 { continue }
 
-  addresses
+    @words.push(address)
+    machine = file.machine else continue
+    kind = Int(info & if class == :elf32 { 0xff } else { 0xffff_ffff })
+    if kind == machine.copy_type { _ = @copies.add(address) }
+    if kind == machine.descriptor_type {
+      @descriptors.push(Span.sized(address, 2 * class.word_size) else fail Problem.truncated)
+    }
+  }
+}
+
+fn Relocations.wide_writes(self, symbols: [Symbol]) -> List<Span> {
+  copied = symbols.filter(symbol => @copies.has(symbol.span.start))
+  @descriptors + copied.map(symbol => symbol.span)
 }
 
 // In a RELR table, an even word is an address. An odd one has a bit for each of the next words.
@@ -471,27 +515,27 @@ fn contents<E>(header: SectionHeader, read_at: fn(Int, Int) -> List<u8> fails E)
 
 fn read_relocations<E>(
   headers: [SectionHeader],
-  class: Class,
+  file: FileHeader,
   read_at: fn(Int, Int) -> List<u8> fails E,
-) -> List<Address> {
-  var addresses = List<Address>()
+) -> Relocations {
+  var found = Relocations {}
   for header in headers {
     // The loader never sees a table that isn't mapped, such as one that --emit-relocs keeps.
     if (header.flags & shf_alloc) == 0 { continue }
 
     match header.kind {
-      elf.sht_rel => addresses += parse_relocations(contents(header, read_at), 2, class)
-      elf.sht_rela => addresses += parse_relocations(contents(header, read_at), 3, class)
-      elf.sht_relr => addresses += parse_packed_relocations(contents(header, read_at), class)
+      elf.sht_rel => found.add_table(contents(header, read_at), 2, file)
+      elf.sht_rela => found.add_table(contents(header, read_at), 3, file)
+      elf.sht_relr => found.words += parse_packed_relocations(contents(header, read_at), file.class)
       elf.sht_dynamic if header.is_writable_data() => {
-        addresses += parse_dynamic(contents(header, read_at), header.address, class)
+        found.words += parse_dynamic(contents(header, read_at), header.address, file.class)
       }
       else => {}
     }
   }
 
-  addresses.sort()
-  addresses
+  found.words.sort()
+  found
 }
 
 fn parse_tables<E>(file_size: Size, read_at: fn(Int, Int) -> List<u8> fails E) -> Library {
@@ -519,7 +563,8 @@ fn parse_tables<E>(file_size: Size, read_at: fn(Int, Int) -> List<u8> fails E) -
     is_stripped = full_table is none or not names_a_static_variable(entries, symbol_names)
   }
 
-  relocations = read_relocations(headers, class, read_at)
+  relocations = read_relocations(headers, file, read_at)
+  wide_writes = relocations.wide_writes(symbols)
   Library {
     segments,
     relro,
@@ -527,7 +572,8 @@ fn parse_tables<E>(file_size: Size, read_at: fn(Int, Int) -> List<u8> fails E) -
     symbols,
     is_stripped,
     marks,
-    relocations,
+    relocations: relocations.words,
+    wide_writes,
     word_size: class.word_size,
   }
 }

@@ -67,6 +67,26 @@ test "reads plain and packed relocations" {
     == [0x1f00, 0x2100, 0x2104, 0x210c, 0x2180, 0x3000]
 }
 
+test "a copied variable and a thread-local one's descriptor are written past their first word" {
+  (machine, word_size, copy_type, descriptor_type) =
+    each((62, 8, 5, 36), (3, 4, 5, 41), (183, 8, 1024, 1031))
+  symbol = if word_size == 8 { 7 << 32 } else { 7 << 8 }
+  library = Sample {
+    machine,
+    word_size,
+    variables: [("table", 0x1f00, 30), ("list_head", 0x2000, 24)],
+    typed_relocations: [
+      (0x1f00, symbol + copy_type),
+      (0x1f80, symbol + descriptor_type),
+      (0x2000, symbol + 1),
+    ],
+  }.library()
+
+  expect library.relocations == [0x1f00, 0x1f80, 0x2000]
+  expect library.wide_writes
+    == [Span { start: 0x1f80, end: 0x1f80 + 2 * word_size }, Span { start: 0x1f00, end: 0x1f1e }]
+}
+
 test "the loader also writes to .dynamic, and to the start of .got.plt if that has slots" {
   word = each(4, 8)
   sample = Sample {

@@ -8,6 +8,7 @@ pub data Area { name: Text = "", start: Int, size: Int, file_size: Int, alignmen
 
 pub data Sample {
   word_size: Int = 8,
+  machine: Int = 62,  // x86-64
   segments: List<Area> = [Area { start: 0x1f00, size: 0x5100, file_size: 0x2900 }],
   relro: (Int, Int) = (0x1f00, 0x100),  // its address and its size, which is 0 if there's none
   sections: List<Area> = [
@@ -18,8 +19,9 @@ pub data Sample {
   // Each has a name, an address and a size. One that's named "a.c:count" is static in a.c.
   variables: List<(Text, Int, Int)> = [],
   relocations: List<Int> = [],
+  typed_relocations: List<(Int, Int)> = [],  // each has an address, and its symbol and type
   packed_relocations: List<Int> = [],  // the words of a RELR table
-  dynamic: List<Int> = [],             // the words of the section named .dynamic, if there is one
+  dynamic: List<Int> = [],  // the words of the section named .dynamic, if there is one
   is_stripped: Bool = false,
   has_runtime_flag: Bool = true,  // it's put in .text, to keep it out of the way
 }
@@ -81,19 +83,20 @@ fn Sample.symbol_tables(self) -> (List<u8>, List<u8>) {
 fn Sample.parts(self) -> List<Part> {
   word = @word_size
   (symbols, names) = @symbol_tables()
+  typed = @relocations.map(at => (at, 8)) + @typed_relocations
   relocations = if word == 8 {
     Part {
       name: ".rela.dyn",
       kind: 4,
       flags: 2,
-      bytes: @relocations.flat_map(at => packed([(8, at), (8, 8), (8, 0)])),
+      bytes: typed.flat_map(((at, info)) => packed([(8, at), (8, info), (8, 0)])),
     }
   } else {
     Part {
       name: ".rel.dyn",
       kind: 9,
       flags: 2,
-      bytes: @relocations.flat_map(at => packed([(4, at), (4, 8)])),
+      bytes: typed.flat_map(((at, info)) => packed([(4, at), (4, info)])),
     }
   }
 
@@ -149,7 +152,7 @@ pub fn Sample.bytes(self) -> List<u8> {
     name_offset += part.name.size + 1
   }
 
-  packed([(4, 0x464c_457f), (1, word / 4), (1, 1), (2, 1), (8, 0), (2, 3), (2, 62), (4, 1)])
+  packed([(4, 0x464c_457f), (1, word / 4), (1, 1), (2, 1), (8, 0), (2, 3), (2, @machine), (4, 1)])
     + packed([(word, 0), (word, header_size), (word, header_size + body.size), (4, 0)])
     + packed([
       (2, header_size),

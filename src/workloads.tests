@@ -90,6 +90,7 @@ pub fn Workload.library(self) -> Library {
     is_stripped: false,
     marks: [],
     relocations: [0x3f00, 0x4000],
+    wide_writes: [],
     word_size: 8,
   }
 }
