@@ -9,7 +9,7 @@ import ./hints { Hints }
 import ./layout { TooLarge }
 import ./maps { FileIdentity }
 import ./pagemap
-import ./proc { Pid, Survey }
+import ./proc { Original, Pid, Survey }
 import ./regroup
 import ./report
 import ./suspects
@@ -21,6 +21,7 @@ type Command =
 
 data Pages {
   hints: cli.File?,  // a file that says which variables change
+  compare: Bool,     // count the processes in which each variable differs from the library's file
   pids: List<Pid>,   // measure this process, and not all that have loaded the library
 }
 
@@ -41,8 +42,12 @@ table Trouble  | exit_code: u8 {
 
 data Failure { trouble: Trouble, message: Text }
 
-// Both come from one open file, so that a rebuild can't give one file's symbols to another's pages.
-fn read_library(named: cli.File) -> (Library, FileIdentity) {
+// The library's file, and which one it is.
+data Opened { file: io.File, identity: FileIdentity }
+
+// All comes from one open file, so that a rebuild can't give one file's symbols or bytes to
+// another's pages.
+fn read_library(named: cli.File) -> (Library, Opened) {
   claim if succeeds { result.0.has_symbols_in_sections() }
 
   file = io.open(named.path())
@@ -57,10 +62,11 @@ fn read_library(named: cli.File) -> (Library, FileIdentity) {
   })
 
   // A stat's numbers are unsigned, and an Int holds their bits.
-  (library, FileIdentity { device: u64.wrap(stat.device), inode: u64.wrap(stat.inode), path })
+  identity = FileIdentity { device: u64.wrap(stat.device), inode: u64.wrap(stat.inode), path }
+  (library, Opened { file, identity })
 }
 
-fn open_library(named: cli.File) -> (Library, FileIdentity) {
+fn open_library(named: cli.File) -> (Library, Opened) {
   claim if succeeds { result.0.has_symbols_in_sections() }
 
   read_library(named) catch e {
@@ -87,8 +93,16 @@ fn read_hints(named: cli.File, blocks: Blocks) -> Hints {
 fn print_note(note: Str) { io.print_error("spoilers: note: {note}") }
 
 // A process that the user chose has to be measured. Others are left out, with a note.
-fn measure(chosen: [Pid], file: FileIdentity, library: Library) -> Survey {
-  survey = proc.survey(chosen, file, library) catch e {
+fn measure(
+  chosen: [Pid],
+  opened: Opened,
+  library: Library,
+  blocks: Blocks,
+  compares: Bool,
+) -> Survey {
+  file = opened.identity
+  original: Original? = if compares { Original { file: opened.file, blocks } } else { none }
+  survey = proc.survey(chosen, file, library, original) catch e {
     message = match e {
       io.Error(error) => error.unquoted()
       proc.Unreadable(unreadable) => unreadable.message
@@ -110,20 +124,20 @@ fn measure(chosen: [Pid], file: FileIdentity, library: Library) -> Survey {
 }
 
 fn list_pages(named: cli.File, options: Pages) -> Text {
-  (library, file) = open_library(named)
+  (library, opened) = open_library(named)
   blocks = Blocks.of(library)
   given = if options.hints is some(hints_file) { read_hints(hints_file, blocks) } else { Hints {} }
-  survey = measure(options.pids, file, library)
+  survey = measure(options.pids, opened, library, blocks, options.compare)
   owners = pagemap.copies_by_owner(survey.loads)
   pages = suspects.copied_pages(owners, survey.page_size, blocks, library, given)
   report.costly_pages(survey, pages, blocks, library)
 }
 
 fn plan_layout(named: cli.File, options: Plan) -> Text {
-  (library, file) = open_library(named)
+  (library, opened) = open_library(named)
   blocks = Blocks.of(library)
   given = read_hints(options.hints, blocks)
-  survey = measure(options.pids, file, library)
+  survey = measure(options.pids, opened, library, blocks, compares: false)
   owners = pagemap.copies_by_owner(survey.loads)
   pages = suspects.copied_pages(owners, survey.page_size, blocks, library, given)
   proposal = regroup.propose(

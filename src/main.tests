@@ -25,7 +25,16 @@ fn operand(name: Str) -> Text {
   panic("dd is given each operand")
 }
 
-// If the file /exit exists, the process ends just as its flags are read.
+// Reading a page that isn't in RAM would map it, and the file's pages have nothing to show.
+fn check_pages_read(folder: Str, skip: Int, count: Int) {
+  flags = io.read(system.any_path("{folder}/pagemap"))
+  for page in skip / 4096..(skip + count).ceil_div(4096) {
+    if flags[8 * page + 7] is not 0x80 | 0x81 { panic("only copies in RAM are read") }
+  }
+}
+
+// If the file /exit exists, the process ends just as its flags are read. If the file NAME.error
+// does, reading NAME fails with those words, or ends the process if there are none.
 fn fake_dd(_name: Str) -> u8 {
   // With any other operand, such as of=, dd could write to the process.
   if Env.args().map(argument => "{argument.cut('=').0}") != ["bs", "iflag", "if", "skip", "count"] {
@@ -38,6 +47,18 @@ fn fake_dd(_name: Str) -> u8 {
   {
     if io.exists("/exit") {
       io.remove_tree(system.any_path(path.trim_suffix("/pagemap")))
+    }
+
+    if path.strip_suffix("/mem") is some(folder) { check_pages_read(folder, skip, count) }
+    if io.exists(system.any_path("{path}.error")) {
+      words = io.read_text(system.any_path("{path}.error"))
+      if words.is_empty() {
+        io.remove_tree(system.any_path(path.cut_last('/').0))
+        return 0
+      }
+
+      io.print_error("dd: error reading '{path}': {words}\n0+0 records in")
+      return 1
     }
 
     io.write_stdout(io.read(system.any_path(path))[skip..].first_items(count))
@@ -557,5 +578,107 @@ test "a printed layout has each variable once, with its size and alignments, and
     }
 
     expect found.sorted() == variables.sorted()
+  })
+}
+
+// Writes the library, with bytes other than 0 in its data, and past that, where .bss would be.
+fn write_library(sample: Sample) {
+  var bytes = sample.bytes()
+  while bytes.size < 0x6000 { bytes.push(u8(1 + bytes.size % 251)) }
+  write_file("store.so", bytes)
+}
+
+// Returns the memory of a load, up to the end of page 6, in which just these bytes have changed.
+fn memory_with(changed: [Int]) -> List<u8> {
+  file = scenarios.read_file_bytes("store.so") else panic("the library has been written")
+  var memory = List.filled(0x1000, u8(0)) + file[..0x3800] + List.filled(0x2800, u8(0))
+  for address in Set.of(changed) { memory[address] ^= 0x80 }
+  memory
+}
+
+fn start_changed(family: Int, pid: Int, states: Str, changed: [Int]) {
+  start_in_family(family, pid, states)
+  write_file("/proc/{pid}/mem", List.filled(family * 4096, u8(0xee)) + memory_with(changed))
+}
+
+const unseen_note = "spoilers: note: a write that leaves the bytes as they were isn't seen\n"
+
+test "--compare counts the processes in which each row differs" with scenarios {
+  with_machine(() => {
+    write_library(store)
+    start_changed(1, 20, "ccc...", [0x1f00, 0x2000, 0x2fff])
+    start_changed(2, 30, "ccs...", [0x1f07, 0x2003])
+    expected = """
+      Measured 2 processes: 5 private copies of 3 pages, costing 20 KiB.
+      One write copies a whole page, so each variable below is only a suspect.
+
+      Page 0x1000: 2 copies, 8 KiB
+        ADDRESS  BYTES  SECTION       CLUE       DIFFERS  SUSPECT
+        0x1f00     256  .data.rel.ro  relocated           handlers
+
+      Page 0x2000: 2 copies, 8 KiB
+        No hint or relocation explains this page.
+        ADDRESS    BYTES  SECTION  CLUE  DIFFERS  SUSPECT
+        0x2000         4  .data                2  frames
+        0x2004      4084  .data                   palette
+        0x2ff8   8 of 16  .data                1  session
+
+      Page 0x3000: 1 copy, 4 KiB
+        No hint or relocation explains this page.
+        ADDRESS         BYTES  SECTION  CLUE  DIFFERS  SUSPECT
+        0x2ff8        8 of 16  .data                   session
+        0x3008   4088 of 6136  .data                   prices
+
+      """
+    expect run_command("pages store.so --compare")
+      == CommandResult { stdout: expected, stderr: unseen_note }
+  })
+}
+
+test "pages in swap aren't read, and a note counts them" with scenarios {
+  with_machine(() => {
+    write_library(store)
+    start_changed(1, 20, "cw...w", [0x2000])
+    start_changed(2, 30, "cw....", [0x2000])
+    run = run_command("pages store.so --compare")
+    expect run.stderr == "spoilers: note: didn't compare 3 pages in swap\n{unseen_note}"
+    expect run.stdout.contains("0x2000         4  .data                   frames")
+  })
+}
+
+test "a process that refuses its memory or ends midway is left out, with all that it had shown"
+    with scenarios {
+  with_machine(() => {
+    write_library(store)
+    start_changed(1, 20, "cc.c..", [0x2000])
+    start_changed(2, 30, "cc.c..", [0x2000, 0x2004])
+    plain = run_command("pages store.so")
+    alone = run_command("pages store.so --compare -p 20")
+    words = each("Permission denied", "Operation not permitted", "Input/output error", "")
+    if words == "Permission denied" {
+      scenarios.main_host().edit_disk(disk => disk.denied = ["/proc/30/mem"])
+    } else {
+      write_file("/proc/30/mem.error", words)
+    }
+
+    // Nothing asks for its memory without --compare.
+    expect run_command("pages store.so") == plain
+
+    ended = "ended or moved the library while it was being measured"
+    if each(false, true) {
+      reason = if words.is_empty() { ended } else { "may not be inspected by this user" }
+      expect run_command("pages store.so --compare -p 20 -p 30")
+        == failure(1, "process 30 {reason}")
+      return
+    }
+
+    left_out = if words.is_empty() {
+      "process 30, which {ended}"
+    } else {
+      "1 process that this user may not inspect"
+    }
+
+    expect run_command("pages store.so --compare")
+      == CommandResult { ..alone, stderr: "spoilers: note: left out {left_out}\n{unseen_note}" }
   })
 }

@@ -1,7 +1,7 @@
 // Turns the page flags of /proc/PID/pagemap into the pages that were copied. The flags are
 // described in the kernel's Documentation/admin-guide/mm/pagemap.rst.
 import ./elf { Segment }
-import ./spans { Address, PageSize }
+import ./spans { Address, PageSize, Span }
 
 pub const entry_size = 8
 
@@ -152,6 +152,36 @@ pub fn Load.add_segment(edit self, segment: Segment, entries: [u8], page_size: P
       :untouched | :shared => {}
     }
   }
+}
+
+// Returns the parts of the segment whose pages are in RAM and aren't the file's. Reading any other
+// page could map it into the process. Neighbors are joined, up to `most_pages` of them.
+pub fn comparable_pieces(
+  segment: Segment,
+  entries: [u8],
+  page_size: PageSize,
+  most_pages: Int,
+) -> List<Span> {
+  require entries.size == segment.span.page_count(page_size) * entry_size
+
+  var pieces = List<Span>()
+  for at in 0..entries.size / entry_size {
+    entry = entries.le64(at * entry_size) else panic("there's an entry for each page")
+    if classify(entry, is_from_file: true) is not :own_copy | :forked_copy { continue }
+
+    page = segment.span.first_page(page_size) + at
+    start = max(page * page_size, segment.span.start)
+    end = min((page + 1) * page_size, segment.span.end)
+    if edit pieces.last() is some(last)
+        and last.end == start
+        and last.page_count(page_size) < most_pages {
+      last = Span { start: last.start, end }
+    } else {
+      pieces.push(Span { start, end })
+    }
+  }
+
+  pieces
 }
 
 pub spec fn family_shares(base: Int, page: Address, loads: [Load]) -> Bool {

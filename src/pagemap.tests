@@ -23,6 +23,17 @@ test "a page with several owners is a forked copy only if it came from the file"
     == Load { base: 0, own_copies: Set.of([1, 6]), forked_copies: Set.of([4]), unclear_count: 1 }
 }
 
+fn pieces_of(states: Str, most_pages: Int) -> List<(Int, Int)> {
+  pieces = comparable_pieces(Sample {}.library().segments[1], entries(states), 4096, most_pages)
+  pieces.map(piece => (piece.start, piece.end))
+}
+
+test "only pages that are in RAM and aren't the file's are compared, even if they're shared" {
+  expect pieces_of("sw.s.w", 9) == []
+  expect pieces_of("cfsw.f", 9) == [(0x1f00, 0x3000), (0x6000, 0x7000)]
+  expect pieces_of("cccffc", 4) == [(0x1f00, 0x5000), (0x5000, 0x7000)]
+}
+
 test "a copy that relatives share is counted once" {
   expect copies_by_owner([load_of("fc...."), load_of("fcf..."), load_of("......")])
     == [[2], [2], [], [1, 3]]

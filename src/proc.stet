@@ -2,11 +2,14 @@
 import exec
 import io
 import system
+import tasks
 import unix { Process }
-import ./elf { Library }
+import ./blocks { Blocks }
+import ./compare { Differences, Row }
+import ./elf { Library, Segment }
 import ./maps { FileIdentity }
 import ./pagemap { Load, entry_size }
-import ./spans { PageSize }
+import ./spans { PageSize, Span }
 
 pub type Pid = Int where 1 <= it <= 0x7fff_ffff
 
@@ -24,11 +27,23 @@ pub data Survey {
   process_count: Int = 0,
   loads: List<Load> = [],
   omitted: List<(Pid, Omission)> = [],
+  differences: Differences? = none,  // none unless memory was compared
 }
+
+// What a process's memory is compared with: the library's file, and its variables.
+pub data Original { file: read io.File, blocks: read Blocks }
+
+// What's been found in one process.
+data Measurement { loads: List<Load> = [], differing: Set<Row> = Set() }
 
 pub data Unreadable { message: Text }
 
 const at_pagesz = 6
+
+// Memory is compared a few pieces at a time, so that little of it is ever held. Most of the time
+// goes to starting dd for each.
+const piece_pages = 256
+const pieces_at_once = 4
 
 // The kernel gives each process its page size in the auxiliary vector, a list of keys and values.
 fn read_page_size() -> PageSize {
@@ -91,12 +106,9 @@ fn find_memory(pid: Pid) -> (Path, List<maps.Mapping>) {
   fail Omission.not_loaded
 }
 
-// A pagemap is hundreds of gigabytes long. The standard library only reads a file like it from
-// start to end, so dd reads the part that's needed.
-fn read_pagemap(folder: Path, first_page: Int, page_count: Int) -> List<u8> {
-  path: Path = "{folder}/pagemap"
-  skip = first_page * entry_size
-  count = page_count * entry_size
+// A pagemap is hundreds of gigabytes long, and a process's memory is longer. The standard library
+// only reads a file like those from start to end, so dd reads the part that's needed.
+fn read_part(path: Path, skip: Int, count: Int) -> List<u8> {
   run = exec.run(
     "dd bs=65536 iflag=skip_bytes,count_bytes if={exec.any_argument(path)} skip={skip} count={count}",
     exec.Start { settings: [exec.EnvVar { name: "LC_ALL", value: "C" }] },
@@ -104,69 +116,115 @@ fn read_pagemap(folder: Path, first_page: Int, page_count: Int) -> List<u8> {
     fail Unreadable { message: "{e}" }
   }
 
-  entries = run.output_if_ok() else fail Unreadable { message: run.error.utf8_lossy().trim() }
-  if entries.size != count { fail Unreadable { message: "{path} ended early" } }
+  bytes = run.output_if_ok() else fail Unreadable { message: run.error.utf8_lossy().trim() }
+  if bytes.size != count { fail Unreadable { message: "{path} ended early" } }
 
-  copy entries
+  copy bytes
 }
 
-fn read_load(folder: Path, base: Int, library: Library, page_size: PageSize) -> Load {
+// A user who may read a process's maps can be denied its pagemap or its memory, and only dd's words
+// say so. Some kernels also refuse to read a page that the process has made unreadable.
+fn Unreadable.is_refusal(self) -> Bool {
+  @message.ends_with("Permission denied")
+    or @message.contains("/mem': Operation not permitted")
+    or @message.contains("/mem': Input/output error")
+}
+
+// Returns the bytes that the file gives to this piece of a segment.
+fn read_original(file: io.File, segment: Segment, piece: Span) -> List<u8> {
+  var bytes = List<u8>()
+  if piece.start < segment.file_end() {
+    offset = segment.file_offset + piece.start - segment.span.start
+    bytes = file.read_exact(offset, min(piece.end, segment.file_end()) - piece.start)
+      else fail Unreadable { message: "{file.name}: {elf.Problem.truncated.message}" }
+  }
+
+  bytes.grow_to(piece.size(), 0)
+  bytes
+}
+
+fn Measurement.add_load(
+  edit self,
+  folder: Path,
+  base: Int,
+  library: Library,
+  page_size: PageSize,
+  original: Original?,
+) {
   var load = Load { base }
   for segment in library.segments {
     if not segment.is_writable { continue }
 
-    first_page = (base + segment.span.start) / page_size
-    entries = read_pagemap(folder, first_page, segment.span.page_count(page_size))
+    skip = (base + segment.span.start) / page_size * entry_size
+    entries = read_part("{folder}/pagemap", skip, segment.span.page_count(page_size) * entry_size)
     load.add_segment(segment, entries, page_size)
+
+    Original { file, blocks } = original else continue
+    pieces = pagemap.comparable_pieces(segment, entries, page_size, piece_pages)
+    found = tasks.map(pieces, max_tasks: pieces_at_once, piece => {
+      memory = read_part("{folder}/mem", base + piece.start, piece.size())
+      expected = read_original(file, segment, piece)
+      compare.differing_rows(piece, memory, expected, page_size, blocks, library)
+    })
+
+    for rows in found { @differing.add_all(rows) }
   }
 
-  load
+  @loads.push(load)
 }
 
-fn measure(pid: Pid, file: FileIdentity, library: Library, page_size: PageSize) -> List<Load> {
+fn measure(
+  pid: Pid,
+  file: FileIdentity,
+  library: Library,
+  page_size: PageSize,
+  original: Original?,
+) -> Measurement {
   (folder, mappings) = find_memory(pid)
   bases = maps.find_loads(mappings, file, library, page_size)
   if bases.is_empty() {
     fail if maps.has_older_copy(mappings, file) { Omission.older_copy } else { Omission.not_loaded }
   }
 
-  var loads = List<Load>(), failure: Unreadable? = none
+  var found = Measurement {}, failure: Unreadable? = none
   for base in bases {
-    loads.push(read_load(folder, base, library, page_size) catch e {
+    found.add_load(folder, base, library, page_size, original) catch Unreadable(e) {
       failure = e
       break
-    })
+    }
   }
 
-  // After an exit, an exec or a dlclose, the flags are missing, or they describe other memory.
+  // After an exit, an exec or a dlclose, what was read is missing, or it describes other memory.
   later_mappings = read_maps(folder) catch Omission(_) { fail Omission.changed }
   if maps.find_loads(later_mappings, file, library, page_size) != bases { fail Omission.changed }
   if failure is some(reason) {
-    // A user who may read a process's maps can be denied its pagemap, and only dd's words say so.
-    if reason.message.ends_with("Permission denied") { fail Omission.denied }
+    if reason.is_refusal() { fail Omission.denied }
     fail reason
   }
 
-  loads
+  found
 }
 
-// Measures these processes, or every process if there are none.
-pub fn survey(chosen: [Pid], file: FileIdentity, library: Library) -> Survey {
-  var found = Survey { page_size: read_page_size() }
+// Measures these processes, or every process if there are none. Their memory is only read if
+// there's an original to compare it with.
+pub fn survey(chosen: [Pid], file: FileIdentity, library: Library, original: Original?) -> Survey {
+  var found = Survey { page_size: read_page_size(), differences: original.map(_ => Differences {}) }
   var seen = Set<Pid>()
   ids = if chosen.is_empty() { other_processes() } else { copy chosen }
   for id in ids {
-    found.loads += {
+    measured = {
       // /proc lists only processes, but a user may name a thread.
       pid = if chosen.is_empty() { id } else { process_of(id) }
       if not seen.add(pid) { continue }
-      measure(pid, file, library, found.page_size)
+      measure(pid, file, library, found.page_size, original)
     } catch Omission(reason) {
       found.omitted.push((id, reason))
       continue
     }
 
     found.process_count += 1
+    found.loads += measured.loads
+    if edit found.differences is some(differences) { differences.add_process(measured.differing) }
   }
 
   found

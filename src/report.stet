@@ -3,6 +3,7 @@
 import printf
 import unicode
 import ./blocks { Block, Blocks }
+import ./compare { Differences, Row }
 import ./elf { Library }
 import ./hints { Hints, allows_lowering }
 import ./layout { are_apart }
@@ -77,7 +78,10 @@ fn suspect_row(suspect: Suspect, blocks: Blocks, library: Library) -> List<Text>
   ]
 }
 
-fn page_listing(page: CopiedPage, page_size: PageSize, blocks: Blocks, library: Library) -> Text {
+const differs_column = 4
+
+fn page_listing(page: CopiedPage, survey: Survey, blocks: Blocks, library: Library) -> Text {
+  page_size = survey.page_size
   var text = "Page {address(page.page * page_size)}: {page.copies.with_noun("copy", "copies")}, "
     + "{memory(page.copies, page_size)}\n"
   if page.is_cleared_by_loader {
@@ -88,7 +92,15 @@ fn page_listing(page: CopiedPage, page_size: PageSize, blocks: Blocks, library: 
 
   var rows: List<List<Text>> = [["ADDRESS", "BYTES", "SECTION", "CLUE", "SUSPECT"]]
   for suspect in page.suspects { rows.push(suspect_row(suspect, blocks, library)) }
-  text + indented(rows, [:left, :right])
+  differences = survey.differences else return text + indented(rows, [:left, :right])
+
+  rows[0].insert(differs_column, "DIFFERS")
+  for at, suspect in page.suspects {
+    count = differences.by_row.get(Row { page: page.page, block: suspect.block })
+    rows[at + 1].insert(differs_column, if count is some(processes) { "{processes}" } else { "" })
+  }
+
+  text + indented(rows, [:left, :right, :left, :left, :right])
 }
 
 pub fn costly_pages(survey: Survey, pages: [CopiedPage], blocks: Blocks, library: Library) -> Text {
@@ -101,9 +113,7 @@ pub fn costly_pages(survey: Survey, pages: [CopiedPage], blocks: Blocks, library
   if pages.is_empty() { return text }
 
   text.add("One write copies a whole page, so each variable below is only a suspect.\n")
-  for page in pages {
-    text.add("\n{page_listing(page, survey.page_size, blocks, library)}")
-  }
+  for page in pages { text.add("\n{page_listing(page, survey, blocks, library)}") }
 
   text
 }
@@ -205,6 +215,15 @@ pub fn caveats(survey: Survey, library: Library) -> List<Text> {
 
   if library.has_text_relocations() {
     notes.push("the library has text relocations, and the copies that they cause aren't counted")
+  }
+
+  if survey.differences is not none {
+    in_swap = survey.loads.sum(load => load.in_swap.size)
+    if in_swap > 0 {
+      notes.push("didn't compare {in_swap.with_noun("page")} in swap")
+    }
+
+    notes.push("a write that leaves the bytes as they were isn't seen")
   }
 
   notes
