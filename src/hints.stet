@@ -110,3 +110,35 @@ pub fn parse(text: Str, blocks: Blocks) -> Hints {
 
   hints
 }
+
+// Returns the first of a variable's labels that a hint could give. An assembler can leave one
+// empty.
+pub fn first_label(block: Block) -> Text? {
+  copy block.symbols.map(symbol => symbol.label()).first_where(label => not label.is_empty())
+}
+
+// Returns a NAME that matches this label, with ? for each character that can't stand for itself.
+fn pattern_for(label: Str) -> Text {
+  var pattern = ""
+  for char in label.chars {
+    pattern.push_char(if char is ' ' | '#' | '*' or char.is_unsafe_to_print() { '?' } else { char })
+  }
+
+  // A backslash is only an escape where there's a wildcard.
+  if pattern.has('?') { pattern.replace("\\", "?") } else { pattern }
+}
+
+// What a hint can call a variable, and how many others that matches too.
+pub data Naming { pattern: Text, other_count: Int }
+
+// Returns a naming for the block at each of these positions, or none if it has no name.
+pub fn namings(positions: [Size], blocks: Blocks) -> List<Naming?> {
+  index = Index.of(blocks)
+  positions.map(at => {
+    pattern = pattern_for(try first_label(blocks.all[at]))
+    found = index.find(pattern) catch _ { List<Name>() }
+    matched = Set.of(found.map(name => name.block))
+    if not matched.has(at) { panic("a drafted name matches its own variable") }
+    Naming { pattern, other_count: matched.size - 1 }
+  })
+}

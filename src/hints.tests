@@ -55,3 +55,43 @@ test "`only` has the errors of a plain `align`, and no other word can stand in i
     )
   ) fails BadHint { problem: :bad_form, .. }
 }
+
+// Block 0 is .data.rel.ro, and the variables follow it.
+fn blocks_named(labels: [Text]) -> Blocks {
+  variables = List.filled_by(labels.size, at => (labels[at], 0x2000 + 4 * at, 4))
+  Blocks.of(Sample { variables }.library())
+}
+
+fn first_naming(labels: List<Text>) -> (Text, Int)? {
+  naming = try namings([1], blocks_named(labels))[0]
+  (naming.pattern, naming.other_count)
+}
+
+test "a drafted name has ? for what a hint can't hold, and counts the other variables it matches" {
+  expect first_naming(["net.c:count", "ui.c:count", "count"]) == ("net.c:count", 0)
+  expect first_naming(["count", "net.c:count", "ui.c:count"]) == ("count", 2)
+  expect first_naming(["my shop.c:hits", "my_shop.c:hits", "hits"]) == ("my?shop.c:hits", 1)
+  expect first_naming(["a#*?\t\n\u{1b}\u{202e}é["]) == ("a???????é[", 0)
+  expect first_naming([`src\a.c:n`, "src/a.c:n"]) == (`src\a.c:n`, 0)
+  expect first_naming([`src\a b.c:n`]) == ("src?a?b.c:n", 0)
+  expect first_naming([""]) is none
+}
+
+const awkward: List<Text> = ["a", "b", ":", " ", "#", "*", "?", "\\", "\r", "\n", "é", "\u{feff}"]
+type Spelling = List<u8> where 1 <= it.size <= 4
+type Spellings = List<Spelling> where it.size <= 12
+
+test "a drafted name is accepted, and names its variable and just as many others as it says" (
+  spellings: Spellings,
+) {
+  blocks = blocks_named(
+    spellings.map(picks => picks.map(pick => awkward[Int(pick) % awkward.size]).join(""))
+  )
+
+  for at, found in namings(List.filled_by(blocks.all.size, at => at), blocks) {
+    expect (found is none) == blocks.all[at].symbols.all(symbol => symbol.label() == "")
+    naming = found else continue
+    named = parse("changes {naming.pattern}  # a comment", blocks).changing
+    expect named.has(at) and named.size == 1 + naming.other_count
+  }
+}
