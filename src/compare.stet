@@ -2,7 +2,9 @@
 // and counts, so no value from a process gets any further.
 import ./blocks { Blocks }
 import ./elf { Library }
+import ./hints { Hints }
 import ./spans { Address, PageSize, Span }
+import ./suspects { CopiedPage }
 
 // A block's bytes on one page, which is a row of what `pages` prints.
 pub data Row { page: Address, block: Size }
@@ -17,6 +19,18 @@ pub fn Differences.add_process(edit self, rows: Set<Row>) {
     @by_row.increment(row)
     if blocks.add(row.block) { @by_block.increment(row.block) }
   }
+}
+
+// Returns the blocks that differ and that the hints don't say change, in order of address.
+pub fn Differences.missed_by(self, hints: Hints) -> List<Size> {
+  @by_block.keys().filter(block => not hints.changing.has(block)).sorted()
+}
+
+// Returns the copied pages that nothing explains and on which nothing differs, in order of address.
+pub fn Differences.unaccounted(self, pages: [CopiedPage]) -> List<Address> {
+  differing = Set.of(@by_row.keys().map(row => row.page))
+  unexplained = pages.filter(each => not each.is_explained()).map(each => each.page)
+  unexplained.filter(page => not differing.has(page)).sorted()
 }
 
 // Gives the bytes from `start` to `end` their original values back, where they're in the piece.

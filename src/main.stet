@@ -17,11 +17,17 @@ import ./suspects
 // Finds the variables that may be keeping a library's pages from being shared.
 type Command =
   | pages(library: cli.File, Pages)  // list the copied pages, and the suspects on each
+  | hints(library: cli.File, Draft)  // print a hint for each variable that's seen to have changed
   | plan(library: cli.File, Plan)    // propose a layout, and estimate what it would save
 
 data Pages {
   hints: cli.File?,  // a file that says which variables change
   compare: Bool,     // count the processes in which each variable differs from the library's file
+  pids: List<Pid>,   // measure this process, and not all that have loaded the library
+}
+
+data Draft {
+  hints: cli.File?,  // leave out the variables that this file already says change
   pids: List<Pid>,   // measure this process, and not all that have loaded the library
 }
 
@@ -33,6 +39,7 @@ data Plan {
 Command is cli.Cli
 Plan is cli.Cli { pids as "-p --pid PID" }
 Pages is cli.Cli { pids as "-p --pid PID" }
+Draft is cli.Cli { pids as "-p --pid PID" }
 
 table Trouble  | exit_code: u8 {
   not_measured | 1
@@ -79,7 +86,8 @@ fn open_library(named: cli.File) -> (Library, Opened) {
   }
 }
 
-fn read_hints(named: cli.File, blocks: Blocks) -> Hints {
+fn read_hints(hints_file: cli.File?, blocks: Blocks) -> Hints {
+  named = hints_file else return Hints {}
   hints.parse(io.read_text(named.path()), blocks) catch e {
     message = match e {
       io.Error(error) => error.unquoted()
@@ -126,11 +134,22 @@ fn measure(
 fn list_pages(named: cli.File, options: Pages) -> Text {
   (library, opened) = open_library(named)
   blocks = Blocks.of(library)
-  given = if options.hints is some(hints_file) { read_hints(hints_file, blocks) } else { Hints {} }
+  given = read_hints(options.hints, blocks)
   survey = measure(options.pids, opened, library, blocks, options.compare)
   owners = pagemap.copies_by_owner(survey.loads)
   pages = suspects.copied_pages(owners, survey.page_size, blocks, library, given)
   report.costly_pages(survey, pages, blocks, library)
+}
+
+fn draft_hints(named: cli.File, options: Draft) -> Text {
+  (library, opened) = open_library(named)
+  blocks = Blocks.of(library)
+  given = read_hints(options.hints, blocks)
+  survey = measure(options.pids, opened, library, blocks, compares: true)
+  differences = survey.differences else panic("memory was compared")
+  owners = pagemap.copies_by_owner(survey.loads)
+  pages = suspects.copied_pages(owners, survey.page_size, blocks, library, given)
+  report.drafted_hints(survey, differences, pages, blocks, given)
 }
 
 fn plan_layout(named: cli.File, options: Plan) -> Text {
@@ -159,6 +178,7 @@ fn plan_layout(named: cli.File, options: Plan) -> Text {
 fn run(command: Command) {
   output = match command {
     :pages(library, options) => list_pages(library, options)
+    :hints(library, options) => draft_hints(library, options)
     :plan(library, options) => plan_layout(library, options)
   }
 

@@ -682,3 +682,152 @@ test "a process that refuses its memory or ends midway is left out, with all tha
       == CommandResult { ..alone, stderr: "spoilers: note: left out {left_out}\n{unseen_note}" }
   })
 }
+
+test "drafts hints by address, and then comments on the pages that are still a mystery"
+    with scenarios {
+  with_machine(() => {
+    variables: List<(Text, Int, Int)> = [
+      ("state", 0x2000, 4),
+      ("also_state", 0x2000, 4),
+      ("net.c:state", 0x2004, 4),
+      ("prices", 0x2010, 0x27f0),
+      ("my shop.c:hits", 0x4800, 4),
+      ("cache", 0x4804, 0x27fc),
+    ]
+
+    write_library(Sample { variables, relocations: [0x1f00, 0x2008] })
+    start_changed(1, 20, "cccc.c", [0x1f00, 0x4800, 0x200c])
+    start_changed(2, 30, "cfsfc.", [0x1f00, 0x4800, 0x2000, 0x1f08])
+    start_changed(2, 31, "cfsf.c", [0x1f00, 0x4800, 0x2000])
+    lines: List<Text> = [
+      "# unnamed bytes at 0x1f00 differ in 1 of 3 processes",
+      "changes state  # differs in 2 of 3 processes; also names 1 more",
+      "changes my?shop.c:hits  # differs in 3 of 3 processes",
+      "# page 0x3000 was copied, but no difference was seen",
+      "# page 0x5000 was copied, but no difference was seen",
+      "# page 0x6000 was copied, but no difference was seen",
+    ]
+
+    run = run_command("hints store.so")
+    expect run.stdout == lines.join("\n") + "\n" and run.exit_code == 0
+    expect run.stderr == run_command("pages store.so").stderr + unseen_note
+
+    write_file("hints", "changes also_state\nchanges cache\nalign hits 4\n")
+    expect run_command("hints store.so --hints hints").stdout
+      == "{lines[0]}\n{lines[2]}\n{lines[3]}\n"
+
+    write_file("hints", "changes *\n")
+    expect run_command("hints store.so --hints hints -p 20")
+      == CommandResult { stderr: unseen_note }
+  })
+}
+
+test "a process that has loaded the library twice differs once" with scenarios {
+  with_machine(() => {
+    write_library(store)
+    write_status(20, 20)
+    write_file("/proc/20/maps", store_maps(0) + store_maps(9 * 4096))
+    write_file("/proc/20/pagemap", entries("scc.......cc.f.."))
+    gap = List.filled(0x2000, u8(0))
+    write_file("/proc/20/mem", memory_with([0x2000]) + gap + memory_with([0x2000, 0x4800]))
+    expect run_command("hints store.so").stdout.lines() == [
+      "changes frames  # differs in 1 of 1 process",
+      "changes net.c:retries  # differs in 1 of 1 process",
+    ]
+  })
+}
+
+test "`hints` has the errors of `pages`" with scenarios {
+  with_machine(() => {
+    write_file("wrong", "changes nothing\n")
+    arguments =
+      each("nothing", "wrong", "store.so --hints wrong", "store.so -p 99", "store.so -p 0")
+    run = run_command("hints {arguments}")
+    expect run.exit_code != 0 and run == run_command("pages {arguments}")
+  })
+}
+
+// A place is at or near an edge of a variable or a page, where a slip would show.
+data Place { edge: u8, offset: Offset }
+type Offset = Int where -9 <= it <= 9
+type Places = List<Place> where it.size <= 12
+data Writer { helper: Helper, writes: Places }
+type Writers = List<Writer> where 1 <= it.size <= 3
+
+fn addresses_of(places: [Place], variables: [(Text, Int, Int)]) -> List<Int> {
+  edges = List.filled_by(5, page => 0x2000 + page * 4096)
+    + [0x4800]
+    + variables.flat_map(((_, start, size)) => [start, start + size])
+  places.map(place => edges[Int(place.edge) % edges.size] + place.offset).filter(at => at < 0x7000)
+}
+
+// Writes a drawn library and starts its helpers. Returns its variables, and for each helper the
+// bytes that it changed, that are on a page that may be read, and that the loader doesn't write.
+fn start_writers(
+  drawn: [Drawn],
+  relocated: [Place],
+  writers: [Writer],
+) -> (List<(Text, Int, Int)>, List<List<Int>>) {
+  variables = write_drawn(drawn)
+  relocations = addresses_of(relocated, variables).filter(at => at + 8 <= 0x4800)
+  write_library(Sample { variables, relocations })
+  var seen = List<List<Int>>()
+  for at, writer in writers {
+    states = writer.helper.states
+    writes = addresses_of(writer.writes, variables)
+    by_loader = relocations.flat_map(word => List.filled_by(8, byte => word + byte))
+    letters = states.map(state => state.letter).join("")
+    start_changed(writer.helper.family, 20 + at, letters, writes + by_loader)
+    seen.push(writes.filter(byte => {
+      states[byte / 4096 - 1] is :copied | :forked and not by_loader.has(byte)
+    }))
+  }
+
+  (variables, seen)
+}
+
+fn model_differs(seen: [List<Int>], start: Int, end: Int) -> Int {
+  seen.count(bytes => bytes.any(byte => start <= byte < end))
+}
+
+test "a variable is drafted, and has a DIFFERS, just if a byte of its own was seen to change" (
+  drawn: DrawnList,
+  relocated: Places,
+  writers: Writers,
+) with scenarios {
+  with_machine(() => {
+    (variables, seen) = start_writers(drawn, relocated, writers)
+    var expected = List<Text>()
+    for at, (name, start, size) in variables {
+      count = model_differs(seen, start, start + size)
+      if count == 0 or drawn[at].is_hinted { continue }
+      processes = writers.size.with_noun("process", "processes")
+      expected.push("changes {name}  # differs in {count} of {processes}")
+    }
+
+    drafted = run_command("hints store.so --hints hints")
+    expect drafted.exit_code == 0
+    expect drafted.stdout.lines().filter(line => not line.starts_with("# ")).join("\n")
+      == expected.join("\n")
+
+    // Without its DIFFERS, each line is as it was.
+    plain = run_command("pages store.so --hints hints").stdout.lines()
+    compared = run_command("pages store.so --hints hints --compare").stdout.lines()
+    expect compared.size == plain.size
+    var page = 0, column = 0
+    for at, line in compared {
+      if line.starts_with("Page") { page = number(line[5..11]) }
+      if line.find_bytes("DIFFERS") is some(found) {
+        column = found
+      } else if not line.starts_with("  0x") {
+        expect line == plain[at]
+        continue
+      }
+
+      expect line[..column] + line[column + 9..] == plain[at]
+      (_, start, size) = variables.first_where(each => line.ends_with(" {each.0}")) else continue
+      count = model_differs(seen, max(start, page), min(start + size, page + 4096))
+      expect line[column..column + 7].trim() == if count == 0 { "" } else { "{count}" }
+    }
+  })
+}

@@ -5,7 +5,7 @@ import unicode
 import ./blocks { Block, Blocks }
 import ./compare { Differences, Row }
 import ./elf { Library }
-import ./hints { Hints, allows_lowering }
+import ./hints { Hints, allows_lowering, namings }
 import ./layout { are_apart }
 import ./pagemap { copies_of }
 import ./proc { Survey }
@@ -173,6 +173,37 @@ pub fn plan(
     + "saving {memory(saved, survey.page_size)} ({saved * 100 / copies}%).\n"
     + "That assumes the hints name every variable that changes.\n\n"
     + layout_table(proposal, blocks, library)
+}
+
+// Returns a hints file for what differs, which can be added to the one that was given.
+pub fn drafted_hints(
+  survey: Survey,
+  differences: Differences,
+  pages: [CopiedPage],
+  blocks: Blocks,
+  given: Hints,
+) -> Text {
+  proved require counts_each_copy_once(pages, survey)
+
+  processes = survey.process_count.with_noun("process", "processes")
+  missed = differences.missed_by(given)
+  var text = ""
+  for at, found in namings(missed, blocks) {
+    count = differences.by_block.get(missed[at]) else panic("a missed block differs")
+    if found is some(naming) {
+      others = if naming.other_count > 0 { "; also names {naming.other_count} more" } else { "" }
+      text.add("changes {naming.pattern}  # differs in {count} of {processes}{others}\n")
+    } else {
+      start = address(blocks.all[missed[at]].span.start)
+      text.add("# unnamed bytes at {start} differ in {count} of {processes}\n")
+    }
+  }
+
+  for page in differences.unaccounted(pages) {
+    text.add("# page {address(page * survey.page_size)} was copied, but no difference was seen\n")
+  }
+
+  text
 }
 
 // What the reader should know about how complete the results are.
