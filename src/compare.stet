@@ -2,7 +2,7 @@
 // and counts, so no value from a process gets any further.
 import ./blocks { Blocks }
 import ./elf { Library }
-import ./hints { Hints }
+import ./hints { Hints, first_label }
 import ./spans { Address, PageSize, Span }
 import ./suspects { CopiedPage }
 
@@ -24,6 +24,11 @@ pub fn Differences.add_process(edit self, rows: Set<Row>) {
 // Returns the blocks that differ and that the hints don't say change, in order of address.
 pub fn Differences.missed_by(self, hints: Hints) -> List<Size> {
   @by_block.keys().filter(block => not hints.changing.has(block)).sorted()
+}
+
+// Returns those of them that a hint could name.
+pub fn Differences.named_missed_by(self, hints: Hints, blocks: Blocks) -> List<Size> {
+  @missed_by(hints).filter(block => first_label(blocks.all[block]) is not none)
 }
 
 // Returns the copied pages that nothing explains and on which nothing differs, in order of address.

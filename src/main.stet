@@ -32,9 +32,10 @@ data Draft {
 }
 
 data Plan {
-  hints: cli.File,  // a file that says which variables change
-  pids: List<Pid>,  // measure this process, and not all that have loaded the library
-}
+  hints: cli.File?,  // a file that says which variables change, needed without --compare
+  compare: Bool,     // also take each variable that differs from the library's file to change
+  pids: List<Pid>,   // measure this process, and not all that have loaded the library
+} where compare or hints is not none, "--hints is needed"
 
 Command is cli.Cli
 Plan is cli.Cli { pids as "-p --pid PID" }
@@ -155,8 +156,17 @@ fn draft_hints(named: cli.File, options: Draft) -> Text {
 fn plan_layout(named: cli.File, options: Plan) -> Text {
   (library, opened) = open_library(named)
   blocks = Blocks.of(library)
-  given = read_hints(options.hints, blocks)
-  survey = measure(options.pids, opened, library, blocks, compares: false)
+  var given = read_hints(options.hints, blocks)
+  survey = measure(options.pids, opened, library, blocks, options.compare)
+  if survey.differences is some(differences) {
+    missed = differences.named_missed_by(given, blocks)
+    if options.hints is not none and not missed.is_empty() {
+      print_note(report.missed_variables(missed, blocks))
+    }
+
+    given.changing.extend(missed)
+  }
+
   owners = pagemap.copies_by_owner(survey.loads)
   pages = suspects.copied_pages(owners, survey.page_size, blocks, library, given)
   proposal = regroup.propose(

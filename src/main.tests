@@ -831,3 +831,64 @@ test "a variable is drafted, and has a DIFFERS, just if a byte of its own was se
     }
   })
 }
+
+test "`plan --compare` prints just what it would with a hint for each variable that differs" (
+  drawn: DrawnList,
+  relocated: Places,
+  writers: Writers,
+) with scenarios {
+  with_machine(() => {
+    (variables, seen) = start_writers(drawn, relocated, writers)
+    differing = variables.filter(((_, start, size)) => model_differs(seen, start, start + size) > 0)
+    lines = differing.map(((name, _, _)) => "changes {name}\n").join("")
+    given = scenarios.read_file("hints") else panic("the hints have been written")
+    write_file("differing", lines)
+    write_file("both", given + lines)
+    write_file("added", given + run_command("hints store.so --hints hints").stdout)
+
+    expect run_command("plan store.so --compare").stdout
+      == run_command("plan store.so --hints differing").stdout
+    expected = run_command("plan store.so --hints both")
+    expect expected.exit_code == 0
+    expect run_command("plan store.so --compare --hints hints").stdout == expected.stdout
+    expect run_command("plan store.so --hints added") == expected
+  })
+}
+
+fn missed_note(listed: Str) -> Text {
+  "spoilers: note: these variables differ, but the hints don't say that they change: {listed}\n"
+}
+
+test "`plan --compare` names the first five variables that given hints missed" with scenarios {
+  with_machine(() => {
+    write_library(store)
+    start_changed(1, 20, "ccsccc", [0x1f08, 0x2000, 0x2004, 0x2ff8, 0x4800, 0x5000, 0x6000, 0x6004])
+    (hint_text, note) = each(
+      ("", missed_note("handlers; frames; palette; session; net.c:retries; and 3 more")),
+      ("changes net.c:*\nchanges spare", missed_note("handlers; frames; palette; session; cache")),
+      ("changes *", ""),
+    )
+
+    write_file("hints", hint_text)
+    expect run_command("plan store.so --compare --hints hints").stderr == unseen_note + note
+    expect run_command("plan store.so --compare").stderr == unseen_note
+    expect run_command("plan store.so") == failure(2, "--hints is needed (see --help)")
+  })
+}
+
+test "`plan --compare` doesn't take a namesake, or bytes with no name, as hinted" with scenarios {
+  with_machine(() => {
+    variables: List<(Text, Int, Int)> = [
+      ("state", 0x2000, 4),
+      ("net.c:state", 0x2004, 0xffc),
+      ("prices", 0x3004, 0x17fc),
+    ]
+    write_library(Sample { variables: variables + [("cache", 0x4800, 0x2800)], is_stripped: true })
+    start_changed(1, 20, "sccc..", [0x2000, 0x3000])
+    output = run_command("plan store.so --compare").stdout
+    expect output.contains("No hint or relocation explains 1 page")
+
+    start_changed(1, 20, "scsc..", [0x2000])
+    expect run_command("plan store.so --compare").stdout.contains("quiet    net.c:state")
+  })
+}

@@ -262,6 +262,20 @@ pub fn caveats(survey: Survey, library: Library) -> List<Text> {
 
 const most_named = 5
 
+// Names the first few of the blocks at these positions, and counts any others.
+fn first_few(positions: [Size], blocks: Blocks) -> Text {
+  named = positions.first_items(most_named).map(at => names(blocks.all[at], blocks.all[at].span))
+
+  // Commas already come between one variable's names.
+  var listed = named.join("; ")
+  if positions.size > most_named { listed.add("; and {positions.size - most_named} more") }
+  printf.replace_control_chars(listed)
+}
+
+pub fn missed_variables(missed: [Size], blocks: Blocks) -> Text {
+  "these variables differ, but the hints don't say that they change: {first_few(missed, blocks)}"
+}
+
 // Returns a note on the small written variables that each have to start a page, though no hint says
 // so, if there are any.
 pub fn chance_alignments(
@@ -270,22 +284,19 @@ pub fn chance_alignments(
   hints: Hints,
   page_size: PageSize,
 ) -> Text? {
-  var found = List<Text>()
+  var found = List<Size>()
   for at, block in blocks.all {
     if proposal.groups[at] != :written or block.is_unnamed() { continue }
 
     alignment = proposal.alignments[at]
     if block.span.size() < page_size <= alignment and hints.alignments.get(at) != alignment {
-      found.push(names(block, block.span))
+      found.push(at)
     }
   }
 
   if found.is_empty() { return none }
 
-  // Commas already come between one variable's names.
-  var listed = found.first_items(most_named).join("; ")
-  if found.size > most_named { listed.add("; and {found.size - most_named} more") }
   "these written variables keep an alignment of a page or more, perhaps by chance: "
-    + "{printf.replace_control_chars(listed)}. If one needs less, add `align NAME BYTES only` for "
+    + "{first_few(found, blocks)}. If one needs less, add `align NAME BYTES only` for "
     + "each of its names"
 }
