@@ -38,6 +38,11 @@ load() {
   [ -e objects.cc ] && cxx="objects.cc -lstdc++" || cxx=
   cc -shared -fPIC -fdata-sections $flags ./*.c $cxx $last_object -o "$@" 2>> warnings ||
     fail "$(cat warnings)"
+  start_helpers "$1"
+}
+
+# Starts the helpers of a library, and sets $chosen to the options that name them.
+start_helpers() {
   chosen=
   for role in $(seq "$processes"); do
     ROLE=$role ./helper "./$1" 60 > ready &

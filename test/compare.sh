@@ -1,0 +1,177 @@
+#!/bin/sh
+# Compares real helpers' memory with their libraries, and drafts hints from what differs.
+set -eu
+. "$(dirname "$0")/relinking.inc"
+
+# Runs a command on the library that's loaded, and leaves what it prints in `out` and `notes`.
+run() {
+  command=$1
+  shift
+  "$PROGRAM" "$command" libold.so "$@" $chosen > out 2> notes || fail "$(cat notes)"
+}
+
+expect_text() { grep -qF -- "$2" "$1" || fail "expected '$2', but got: $(head -n 12 "$1")"; }
+
+# `hints` has to print just the lines on standard input, and `plan` has to accept them.
+expect_draft() {
+  run hints "$@"
+  diff - out > changes || fail "the draft is wrong: $(cat changes)"
+  expect_text notes "note: a write that leaves the bytes as they were isn't seen"
+  cp out drafted
+  run plan --hints drafted
+}
+
+# Usage: expect_differs NAME COUNT. That's the DIFFERS of each of its rows, and it has at least one.
+expect_differs() {
+  run pages --compare
+  found=$(awk -v name="$1" '/ DIFFERS / { column = index($0, "DIFFERS") }
+    /^  0x/ && $NF == name { cell = substr($0, column, 7); gsub(/ /, "", cell); print "[" cell "]" }
+    ' out | sort -u)
+  [ "$found" = "[$2]" ] || fail "expected [$2] for $1, but got: $found"
+}
+
+# Usage: expect_same_plan HINTS COPIES ESTIMATE. That's the plan with those hints, and with none.
+expect_same_plan() {
+  run plan --hints "$1"
+  mv out hinted
+  run plan --compare
+  diff hinted out > changes || fail "the plans differ: $(cat changes)"
+  expect_text out ": $2 private copies"
+  expect_text out "about $3 copies"
+}
+
+# Prints what each helper has in RAM of the library's mappings, and of the .bss that follows them.
+resident() {
+  for id in $(echo "$chosen" | sed 's/--pid//g'); do
+    awk '/^[0-9a-f]+-/ { ours = is_file && NF == 5; is_file = /\/libold\.so$/ }
+      (ours || is_file) && /^(Rss|Anonymous):/' "/proc/$id/smaps"
+  done
+}
+
+# Usage: counters KIND COUNTS. Prints the lines for the example's "sold" or "views".
+counters() {
+  [ "$1" = views ] && file=store.c: || file=
+  for shelf in action puzzle racing sports strategy; do
+    echo "changes $file${shelf}_$1  # differs in $2 processes"
+  done
+}
+
+all_counters() { counters sold "$1" && counters views "$1"; }
+
+begin "the example" 3 -fuse-ld=bfd
+cp "$example/store.c" .
+load libold.so
+resident > untouched
+all_counters "3 of 3" | expect_draft
+expect_same_plan drafted 33 6
+echo 'changes *_sold' > hints
+counters views "3 of 3" | expect_draft --hints hints
+: | expect_draft --hints "$example/store.hints"
+expect_differs puzzle_sold 3
+expect_differs action_prices ""
+expect_differs puzzle_prices ""
+expect_text out ': 33 private copies of 11 pages'
+resident | diff untouched - || fail "comparing changed what the helpers have in RAM"
+
+title="a helper that doesn't browse"
+sed 's/^  browse();//' "$example/helper.c" | cc -x c -o idler - -ldl
+./idler ./libold.so 60 > ready &
+started="$started $!"
+read -r pid < ready
+chosen="$chosen --pid $pid"
+resident > untouched
+all_counters "3 of 4" | expect_draft
+expect_differs puzzle_sold 3
+run plan --compare
+resident | diff untouched - || fail "comparing changed what the helpers have in RAM"
+
+# Reading a page that a family shares mustn't give anyone a copy of their own.
+if [ "$(cat /proc/sys/kernel/randomize_va_space)" != 0 ]; then
+  stop
+  title="forked helpers" chosen=
+  cc -o family "$tests/family.c" -ldl
+  for _ in 1 2 3; do
+    ./family ./libold.so 1 before > ready &
+    started="$started $!"
+    read -r options < ready || fail "a helper died"
+    chosen="$chosen $options"
+  done
+
+  all_counters "6 of 6" | expect_draft
+  for option in "" --compare ""; do
+    run pages $option
+    expect_text out ': 21 private copies'
+  done
+fi
+
+begin "forgotten hints" 10 -fuse-ld=bfd
+{
+  for i in $(seq 10); do echo "int counter$i = 1; int missed$i = 1; char prices$i[6000] = {1};"; done
+  echo "long browse(void) {"
+  for i in $(seq 10); do echo "counter$i++; missed$i++;"; done
+  echo "return 0; }"
+} > store.c
+echo 'changes counter*' > hints
+plan
+apply_script
+[ "$estimate $left" = "20 50" ] || fail "$estimate copies were estimated, and $left are left"
+load libold.so
+run plan --hints hints --compare
+expect_text notes ': missed1; missed2; missed3; missed4; missed5; and 5 more'
+expect_text out 'about 20 copies'
+mv out plan
+apply_script
+expect_savings
+
+begin "a lock" 3 -fuse-ld=bfd
+cat > store.c <<'C'
+char before[8192] = {1}; volatile int lock = 1; char after[8192] = {1};
+long browse(void) { lock++; lock--; return 0; }
+C
+load libold.so
+page=$(printf '0x%x' $((0x$(nm libold.so | awk '$3 == "lock" { print $1 }') / 4096 * 4096)))
+echo "# page $page was copied, but no difference was seen" | expect_draft
+expect_differs lock ""
+: > hints
+expect_same_plan hints 12 9
+echo 'changes lock' > hints
+: | expect_draft --hints hints
+run plan --compare --hints hints
+grep -q ' written  *lock$' out || fail "the lock isn't written"
+
+begin "pointers" 1 -fuse-ld=bfd
+cat > store.c <<'C'
+struct { char *name; int hits; } shop = {"x", 0}; char *title = "x"; char *cursor = "abc";
+long browse(void) { shop.hits++; cursor++; return 0; }
+C
+load libold.so
+echo 'changes shop  # differs in 1 of 1 process' | expect_draft
+
+begin "awkward names" 1 -fuse-ld=bfd
+echo 'int state = 1; long peek(void), hit(void); long browse(void) { return state++ + peek() + hit(); }' > main.c
+echo 'static volatile int state = 1; long peek(void) { return state; }' > net.c
+echo 'static int hits = 1; long hit(void) { return hits++; }' > 'my shop.c'
+cc -shared -fPIC -fdata-sections $flags main.c net.c 'my shop.c' -o libold.so
+start_helpers libold.so
+expect_draft <<'HINTS'
+changes state  # differs in 1 of 1 process; also names 1 more
+changes my?shop.c:hits  # differs in 1 of 1 process
+HINTS
+expect_differs net.c:state ""
+unnamed=$(printf '0x%x' $((0x$(nm libold.so | awk '$2 == "d" && $3 == "state" { print $1 }'))))
+stop
+strip -x libold.so
+start_helpers libold.so
+expect_draft <<HINTS
+changes state  # differs in 1 of 1 process
+# unnamed bytes at $unnamed differ in 1 of 1 process
+HINTS
+
+begin "a large cache" 20 -fuse-ld=bfd
+cat > store.c <<'C'
+char cache[16 << 20];
+long browse(void) { for (long at = 0; at < sizeof cache; at += 4096) cache[at] = 1; return 0; }
+C
+load libold.so
+timeout 10 "$PROGRAM" hints libold.so $chosen > out 2> notes || fail "it failed, or took 10 seconds"
+echo 'changes cache  # differs in 20 of 20 processes' | diff - out
