@@ -48,6 +48,9 @@ resident() {
   done
 }
 
+# Usage: address_of ' KIND NAME', as nm ends the symbol's line.
+address_of() { echo $((0x$(nm libold.so | sed -n "s/$1\$//p"))); }
+
 # Usage: counters KIND COUNTS. Prints the lines for the example's "sold" or "views".
 counters() {
   [ "$1" = views ] && file=store.c: || file=
@@ -129,7 +132,7 @@ char before[8192] = {1}; volatile int lock = 1; char after[8192] = {1};
 long browse(void) { lock++; lock--; return 0; }
 C
 load libold.so
-page=$(printf '0x%x' $((0x$(nm libold.so | awk '$3 == "lock" { print $1 }') / 4096 * 4096)))
+page=$(printf '0x%x' $(($(address_of ' D lock') / 4096 * 4096)))
 echo "# page $page was copied, but no difference was seen" | expect_draft
 expect_differs lock ""
 : > hints
@@ -158,7 +161,7 @@ changes state  # differs in 1 of 1 process; also names 1 more
 changes my?shop.c:hits  # differs in 1 of 1 process
 HINTS
 expect_differs net.c:state ""
-unnamed=$(printf '0x%x' $((0x$(nm libold.so | awk '$2 == "d" && $3 == "state" { print $1 }'))))
+unnamed=$(printf '0x%x' "$(address_of ' d state')")
 stop
 strip -x libold.so
 start_helpers libold.so
@@ -166,6 +169,51 @@ expect_draft <<HINTS
 changes state  # differs in 1 of 1 process
 # unnamed bytes at $unnamed differ in 1 of 1 process
 HINTS
+
+# A process can make a copied page unreadable, even to itself. Kernels differ in whether others may
+# then read it, so dd is asked first.
+begin "a sealed page" 1 -fuse-ld=bfd
+cat > store.c <<'C'
+#include <sys/mman.h>
+char key[4096] __attribute__((aligned(4096)));
+long browse(void) { key[9] = 1; return mprotect(key, sizeof key, PROT_NONE); }
+C
+load libold.so
+base=$(awk -F- '/\/libold\.so$/ { print $1; exit }' "/proc/$pid/maps")
+key=$((0x$base + $(address_of ' B key')))
+if dd if="/proc/$pid/mem" bs=1 skip=$key count=1 > /dev/null 2>&1; then
+  echo 'changes key  # differs in 1 of 1 process' | expect_draft
+else
+  "$PROGRAM" hints libold.so $chosen > out 2> notes && fail "it wasn't refused"
+  expect_text notes 'may not be inspected by this user'
+fi
+
+# The loader copies a constant table into a program, and that isn't in .bss.
+begin "a program's copies" 1 -fuse-ld=bfd
+echo 'const int table[8] = {1, 2, 3, 4, 5, 6, 7, 8}; int list[8] = {1, 2, 3, 4, 5, 6, 7, 8};' |
+  cc -shared -fPIC -x c -o libtables.so -
+cat > program.c <<'C'
+#include <stdio.h>
+#include <unistd.h>
+extern const int table[8];
+extern int list[8];
+int total;
+int main(void) { total = table[7] + list[7]; printf("%d\n", getpid()); fflush(stdout); sleep(60); }
+C
+stop
+cc -o program program.c ./libtables.so
+./program > ready &
+started=$!
+read -r pid < ready
+"$PROGRAM" hints program --pid "$pid" > out 2> notes || fail "$(cat notes)"
+echo 'changes total  # differs in 1 of 1 process' | diff - out
+
+if [ "$(uname -m)" = x86_64 ]; then
+  begin "a thread-local variable's descriptor" 1 "-fuse-ld=bfd -mtls-dialect=gnu2"
+  echo '__thread int calls = 1; long browse(void) { return calls++; }' > store.c
+  load libold.so
+  : | expect_draft
+fi
 
 begin "a large cache" 20 -fuse-ld=bfd
 cat > store.c <<'C'

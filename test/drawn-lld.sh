@@ -5,9 +5,7 @@ set -eu
 . "$(dirname "$0")/relinking.inc"
 command -v c++ > /dev/null || { echo "it needs a C++ compiler" > "$SKIP_FILE"; exit 0; }
 
-# Rust comes with an lld of its own.
-rust=$(rustc --print sysroot 2> /dev/null || :)
-lld=$(command -v ld.lld || ls "$rust"/lib/rustlib/*/bin/gcc-ld/ld.lld 2> /dev/null | head -n 1)
+lld=$(find_lld)
 [ -n "$lld" ] || { echo "it needs lld" > "$SKIP_FILE"; exit 0; }
 
 for seed in ${SEEDS:-$(seq 5001 5040)}; do

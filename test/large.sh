@@ -27,7 +27,7 @@ started=
 trap 'kill $started 2> /dev/null || :' EXIT
 mkfifo ready
 for _ in $(seq 50); do
-  ./helper ./liblarge.so 120 > ready &
+  ./helper ./liblarge.so 300 > ready &
   started="$started $!"
   read -r _ < ready
 done
@@ -40,6 +40,11 @@ grep -q '^Measured 50 processes' pages
 timeout 60 "$PROGRAM" plan liblarge.so --hints hints > plan
 head -n 3 plan
 grep -q 'saving .* (9[0-9]%)' plan
+
+# Comparing finds just the variables that the hints name.
+timeout 120 "$PROGRAM" hints liblarge.so > drafted
+sed 's/$/  # differs in 50 of 50 processes/' hints | sort > expected
+sort drafted | diff expected -
 
 # The printed layout has each of readelf's variables once, with its size, aligned and in order.
 readelf -W --sym-base=10 --dyn-syms liblarge.so | awk '$4 == "OBJECT" { print $8, $3 }' | sort > expected

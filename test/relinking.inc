@@ -21,6 +21,12 @@ stop() {
   started=
 }
 
+# Prints lld's path, if there is one. Rust comes with an lld of its own.
+find_lld() {
+  rust=$(rustc --print sysroot 2> /dev/null || :)
+  command -v ld.lld || ls "$rust"/lib/rustlib/*/bin/gcc-ld/ld.lld 2> /dev/null | head -n 1
+}
+
 # Usage: begin TITLE PROCESSES FLAGS
 begin() {
   title=$1 processes=$2 flags=$3 last_object=
