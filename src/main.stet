@@ -4,6 +4,7 @@ import io
 import system
 import unix { FileInfo }
 import ./blocks { Blocks }
+import ./compare { Differences }
 import ./elf { Library }
 import ./hints { Hints }
 import ./layout { TooLarge }
@@ -133,6 +134,8 @@ fn measure(
 }
 
 fn list_pages(named: cli.File, options: Pages) -> Text {
+  claim if not options.compare { proc.read_memory never called }
+
   (library, opened) = open_library(named)
   blocks = Blocks.of(library)
   given = read_hints(options.hints, blocks)
@@ -153,18 +156,34 @@ fn draft_hints(named: cli.File, options: Draft) -> Text {
   report.drafted_hints(survey, differences, pages, blocks, given)
 }
 
+fn hint_what_differs(
+  edit given: Hints,
+  differences: Differences,
+  blocks: Blocks,
+  notes_missed: Bool,
+) {
+  // Every hint stands, and a variable is added just if it differs and has a name.
+  claim identical(given, Hints { ..old given, changing: given.changing })
+  claim every at, block in blocks.all {
+    given.changing.has(at)
+      == ((old given).changing.has(at)
+        or differences.by_block.has(at) and hints.first_label(block) is not none)
+  }
+
+  missed = differences.named_missed_by(given, blocks)
+  if notes_missed and not missed.is_empty() { print_note(report.missed_variables(missed, blocks)) }
+  given.changing.extend(missed)
+}
+
 fn plan_layout(named: cli.File, options: Plan) -> Text {
+  claim if not options.compare { proc.read_memory never called }
+
   (library, opened) = open_library(named)
   blocks = Blocks.of(library)
   var given = read_hints(options.hints, blocks)
   survey = measure(options.pids, opened, library, blocks, options.compare)
   if survey.differences is some(differences) {
-    missed = differences.named_missed_by(given, blocks)
-    if options.hints is not none and not missed.is_empty() {
-      print_note(report.missed_variables(missed, blocks))
-    }
-
-    given.changing.extend(missed)
+    hint_what_differs(edit given, differences, blocks, notes_missed: options.hints is not none)
   }
 
   owners = pagemap.copies_by_owner(survey.loads)

@@ -154,6 +154,10 @@ pub fn Load.add_segment(edit self, segment: Segment, entries: [u8], page_size: P
   }
 }
 
+pub spec fn shows_private_memory(entry: u64) -> Bool {
+  shows_own_copy(entry) or shows_common_memory(entry)
+}
+
 // Returns the parts of the segment whose pages are in RAM and aren't the file's. Reading any other
 // page could map it into the process. Neighbors are joined, up to `most_pages` of them.
 pub fn comparable_pieces(
@@ -164,8 +168,22 @@ pub fn comparable_pieces(
 ) -> List<Span> {
   require entries.size == segment.span.page_count(page_size) * entry_size
 
+  // A byte is read just if it's in the segment, and its own page is in RAM and isn't the file's.
+  claim every address: Address {
+    (any piece in result { piece.start <= address < piece.end })
+      == (segment.span.start <= address < segment.span.end
+        and shows_private_memory(entry_for(address / page_size, segment, entries, page_size)))
+  }
+
   var pieces = List<Span>()
   for at in 0..entries.size / entry_size {
+    invariant every address: Address {
+      (any piece in pieces { piece.start <= address < piece.end })
+        == (segment.span.start <= address < segment.span.end
+          and address / page_size < segment.span.start / page_size + at
+          and shows_private_memory(entry_for(address / page_size, segment, entries, page_size)))
+    }
+
     entry = entries.le64(at * entry_size) else panic("there's an entry for each page")
     if classify(entry, is_from_file: true) is not :own_copy | :forked_copy { continue }
 
@@ -281,6 +299,7 @@ pub fn copies_by_owner(loads: [Load]) -> List<List<Address>> {
   // Each load owns its own copies, each later owner has one family's forked ones, and none has a
   // page twice.
   claim result.size >= loads.size
+  claim every pages in result { pages.all_distinct(page => page) }
   claim every at in 0..loads.size {
     every page: Address { result[at].count_of(page) == Int(pays_for(at, page, loads)) }
   }

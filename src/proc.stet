@@ -122,6 +122,10 @@ fn read_part(path: Path, skip: Int, count: Int) -> List<u8> {
   copy bytes
 }
 
+pub fn read_memory(folder: Path, base: Int, piece: Span) -> List<u8> {
+  read_part("{folder}/mem", base + piece.start, piece.size())
+}
+
 // A user who may read a process's maps can be denied its pagemap or its memory, and only dd's words
 // say so. Some kernels also refuse to read a page that the process has made unreadable.
 fn Unreadable.is_refusal(self) -> Bool {
@@ -162,7 +166,7 @@ fn Measurement.add_load(
     Original { file, blocks } = original else continue
     pieces = pagemap.comparable_pieces(segment, entries, page_size, piece_pages)
     found = tasks.map(pieces, max_tasks: pieces_at_once, piece => {
-      memory = read_part("{folder}/mem", base + piece.start, piece.size())
+      memory = read_memory(folder, base, piece)
       expected = read_original(file, segment, piece)
       compare.differing_rows(piece, memory, expected, page_size, blocks, library)
     })
