@@ -4,6 +4,9 @@
 1. Should a difference in padding be reported? It has no row, so today it isn't compared, and its
    page may get the comment that no difference was seen. That only matters if the padding is really
    a small variable of a stripped object.
+2. Is it acceptable that a page could be mapped back in, if it goes to swap or is discarded between
+   the reading of its flags and of its bytes? Linux can't read a page only if it's in RAM, so that's
+   the one known exception to rule 14.
 
 ## Rules that must always hold
 1. A page that's still shared with the file, or that nobody touched, is never reported as copied.
