@@ -299,7 +299,6 @@ pub fn copies_by_owner(loads: [Load]) -> List<List<Address>> {
   // Each load owns its own copies, each later owner has one family's forked ones, and none has a
   // page twice.
   claim result.size >= loads.size
-  claim every pages in result { pages.all_distinct(page => page) }
   claim every at in 0..loads.size {
     every page: Address { result[at].count_of(page) == Int(pays_for(at, page, loads)) }
   }
@@ -315,6 +314,8 @@ pub fn copies_by_owner(loads: [Load]) -> List<List<Address>> {
   claim every page: Address {
     result.count(pages => pages.has(page)) == copies_of(page, loads)
   }
+
+  claim every pages in result { pages.all_distinct(page => page) }
 
   own = List.filled_by(loads.size, at => own_pages(at, loads).keys())
   families = forked_by_family(loads)
