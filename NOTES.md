@@ -1,12 +1,9 @@
 # Notes
 
 ## Open questions about the spec
-1. Should a difference in padding be reported? It has no row, so today it isn't compared, and its
-   page may get the comment that no difference was seen. That only matters if the padding is really
-   a small variable of a stripped object.
-2. Is it acceptable that a page could be mapped back in, if it goes to swap or is discarded between
-   the reading of its flags and of its bytes? Linux can't read a page only if it's in RAM, so that's
-   the one known exception to rule 14.
+1. Should a variable that's hinted `constant` stay `written` where the loader writes to it, as it
+   does to a table of pointers? The hint is true, since it only speaks of the library's code, but
+   calling the variable `quiet` would break rule 5. So today that part keeps the clue `relocated`.
 
 ## Rules that must always hold
 1. A page that's still shared with the file, or that nobody touched, is never reported as copied.
@@ -35,8 +32,12 @@
 12. Equal bytes clear nobody. Such a variable stays a suspect, and a hint about it stands.
 13. `plan` always accepts what `hints` printed for that library, and it names every differing
     variable that has a name and that the given hints missed.
-14. Comparing never changes a process, maps no page into it, and never shows or stores a value from
-    its memory. Without `hints` or `--compare`, no process's memory is read.
+14. Comparing never changes a process, and never shows or stores a value from its memory. It maps no
+    page into it, except that one that leaves RAM just after its flags were read may be brought
+    back. Without `hints` or `--compare`, no process's memory is read.
+15. A variable that's hinted `constant` is still listed on every copied page that it touches, and no
+    such hint changes a count of today's copies.
+16. Hints that have no `constant` line get the answers that they did before there was such a hint.
 
 ## Other rules
 - A symbol table states no alignment. So a hint can state one, and every variable also keeps the
@@ -47,7 +48,18 @@
 - The note that suggests `only` goes by a variable's old address, and gives all of its names. It
   takes in any that the plan calls written, hinted or not, whose alignment is above what's stated.
 - Variables that the hints don't mention are taken not to change, unless they're on a copied page
-  that nothing else explains. Then the estimate takes all of that page as written.
+  that nothing else explains. Then the estimate takes all of that page as written, but for what's
+  hinted `constant`. If every suspect there is hinted so, a hint is wrong, and they all count.
+- Of the `changes` and `constant` lines that name a variable, by any of its names, the last one
+  wins. `align` lines take no part in that.
+- The clue `constant` doesn't explain a page, and gives way to `relocated` on any page where the
+  loader writes to the variable. For this, the loader writes all of one that's copied into a
+  program, in whichever section.
+- A variable that's hinted `constant` and differs was missed by the hints. `hints` drafts its line,
+  and `plan --compare` takes it as changing.
+- The plan's line on unexplained pages only speaks of constants if some variable is still hinted so,
+  after any later lines and `--compare`. Only a line that begins with `constant` gets an error that
+  gives that form.
 - The flags don't say which forked processes share a copy, and root gets no other rule. Loads at one
   address are one family. A copy that relatives still share counts once for each family that has it,
   and the estimate takes each family's writes apart. A .bss page in that state isn't counted, as it
@@ -96,13 +108,15 @@
 - Only pages that are in RAM and aren't the file's are compared, even if they aren't counted as
   copies. The note on pages in swap counts each once for every load that has it there.
 - A process that has loaded the library twice differs if either load does, and counts once.
+- Padding has no row and isn't compared, so a page that only differs there may get the comment that
+  no difference was seen.
 - For comparing, a relocation writes one word, or two for a thread-local variable's descriptor, or
   all of a variable that's copied into a program, in whichever section.
 - In a drafted name, these become `?`: a space, `#`, `*` and whatever isn't safe to print. So does a
   backslash if the name then has a `?`, as it would be an escape there. "Also names" counts all the
   other variables that match, whether or not they differ or are hinted.
-- A symbol whose name is empty can't be hinted. A variable that has no other name is drafted as
-  unnamed bytes, and `plan --compare` doesn't take it as hinted.
+- A symbol whose name is empty can't be hinted by name. A variable that has no other name is drafted
+  as unnamed bytes, and `plan --compare` doesn't take it as hinted. So `constant *` passes over it.
 - A page gets the comment that no difference was seen by its own bytes and the given hints alone. So
   it can have part of a variable that differs on another page.
 - `plan --compare` takes just the variables that differ as hinted, and not the others that a drafted
