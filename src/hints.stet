@@ -1,6 +1,7 @@
 // Reads the developer's hints, and finds the variables that they name. A line is one of these:
 //
 //     changes NAME
+//     constant NAME
 //     align NAME BYTES
 //     align NAME BYTES only
 //
@@ -9,12 +10,21 @@ import glob
 import ./blocks { Block, Blocks }
 import ./spans { Alignment }
 
+// Whether the library's code writes a variable. The loader may, either way.
+pub type Behavior = changes | constant
+
 // Blocks are known by their positions, and a name by its block's and its own among the symbols
 // there.
 pub data Hints {
-  changing: Set<Size> = Set(),
+  behaviors: Map<Size, Behavior> = Map(),    // the last that's stated for each
   alignments: Map<Size, Alignment> = Map(),  // the largest that's stated for each
   only_names: Set<(Size, Size)> = Set(),     // the names that an `only` line covers
+}
+
+pub fn Hints.says(self, at: Size, behavior: Behavior) -> Bool { @behaviors.get(at) == behavior }
+
+pub fn Hints.state(edit self, positions: [Size], behavior: Behavior) {
+  for at in positions { @behaviors[at] = behavior }
 }
 
 // Bytes that have no name can't be spoken for, and a name that's left out may need more.
@@ -36,6 +46,7 @@ pub fn Hints.lowers(self, at: Size, block: Block) -> Bool {
 
 pub table Problem | message: Str {
   bad_form        | "expected `changes NAME` or `align NAME BYTES`, which may end with `only`"
+  bad_constant    | "expected `constant NAME`"
   bad_alignment   | "an alignment has to be a power of two"
   no_such_name    | "no writable variable has that name"
   inside_another  | "that name is inside another variable, at an offset that can't be aligned so"
@@ -44,7 +55,7 @@ pub table Problem | message: Str {
 pub data BadHint { line_number: Int, problem: Problem }
 
 // One of a block's names.
-data Name { block: Size, symbol: Size, offset: Int }
+data Name { block: Size, symbol: Size, offset: Int, is_empty: Bool }
 
 // Every name and label, so that a long file of exact names needn't search the symbols for each.
 data Index { by_name: Map<Text, List<Name>>, by_label: Map<Text, List<Name>> }
@@ -53,9 +64,11 @@ fn Index.of(blocks: Blocks) -> Index {
   var index = Index { by_name: Map(), by_label: Map() }
   for position, block in blocks.all {
     for at, symbol in block.symbols {
-      name = Name { block: position, symbol: at, offset: symbol.span.start - block.span.start }
+      label = symbol.label()
+      offset = symbol.span.start - block.span.start
+      name = Name { block: position, symbol: at, offset, is_empty: label.is_empty() }
       index.by_name.get_or_insert(symbol.name, []).push(name)
-      index.by_label.get_or_insert(symbol.label(), []).push(name)
+      index.by_label.get_or_insert(label, []).push(name)
     }
   }
 
@@ -94,7 +107,13 @@ fn Hints.align(edit self, pattern: Str, digits: Str, is_only: Bool, index: Index
 fn Hints.add_line(edit self, line: Str, index: Index) {
   match line.cut('#').0.words().list() {
     [] => {}
-    ["changes", pattern] => for name in index.find(pattern) { _ = @changing.add(name.block) }
+    ["changes", pattern] => @state(index.find(pattern).map(name => name.block), :changes)
+    ["constant", pattern] => {
+      // No drafted line could take the hint back for a name that's empty.
+      named = index.find(pattern).filter(name => not name.is_empty)
+      @state(named.map(name => name.block), :constant)
+    }
+    ["constant", ..] => fail Problem.bad_constant
     ["align", pattern, digits] => @align(pattern, digits, is_only: false, index)
     ["align", pattern, digits, "only"] => @align(pattern, digits, is_only: true, index)
     else => fail Problem.bad_form

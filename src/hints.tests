@@ -13,7 +13,12 @@ fn parse_sample(text: Str) -> Hints {
   parse(text, Blocks.of(Sample { variables }.library()))
 }
 
-fn changing(text: Str) -> List<Size> { parse_sample(text).changing.keys().sorted() }
+fn Hints.blocks_with(self, behavior: Behavior) -> List<Size> {
+  @behaviors.keys().filter(at => @says(at, behavior)).sorted()
+}
+
+fn changing(text: Str) -> List<Size> { parse_sample(text).blocks_with(:changes) }
+fn constant(text: Str) -> List<Size> { parse_sample(text).blocks_with(:constant) }
 
 test "finds variables by name, by file and by wildcard" {
   expect changing("") == []
@@ -24,11 +29,37 @@ test "finds variables by name, by file and by wildcard" {
   expect changing("changes config_flag?\nchanges config") == [4]
 }
 
+test "`constant` finds variables as `changes` does, and has its errors" {
+  pattern = each("count", "ui.c:count", "net.c:*", "net*", "config_flag?", "*")
+  expect constant("  constant\t{pattern}  # a comment") == changing("changes {pattern}")
+  expect changing("constant {pattern}") == []
+  expect parse_sample("\nconstant cuont") fails BadHint { line_number: 2, problem: :no_such_name }
+  expect parse_sample(
+    each("constant", "constant # count", "constant count 64", "constant count config")
+  ) fails BadHint { line_number: 1, problem: :bad_constant }
+}
+
+test "the last of `changes` and `constant` wins, by whichever of a variable's names" {
+  expect changing("changes *\nconstant count") == [3, 4]
+  expect constant("changes *\nconstant count") == [1, 2]
+  expect constant("constant count\nchanges *") == []
+  expect constant("changes *\nconstant count\nchanges ui.c:*") == [1]
+  expect constant("changes config\nconstant config_flags") == [4]
+  expect changing("constant config\nchanges config_flags") == [4]
+}
+
+test "`constant` and `align` leave each other alone" {
+  aligned = parse_sample("align count 64 only")
+  both = each("align count 64 only\nconstant count", "constant count\nalign count 64 only")
+  expect parse_sample(both)
+    == Hints { ..aligned, behaviors: parse_sample("constant count").behaviors }
+}
+
 test "the largest stated alignment wins" {
   hints = parse_sample("align count 64\nalign ui.c:count 8\nalign config_flags 8")
   expect hints.alignments.entry_list().map(entry => (entry.key, entry.value))
     == [(1, 64), (2, 64), (4, 8)]
-  expect hints.changing.is_empty()
+  expect hints.behaviors.is_empty()
 }
 
 test "refuses a hint that it can't follow" {
@@ -62,6 +93,10 @@ fn blocks_named(labels: [Text]) -> Blocks {
   Blocks.of(Sample { variables }.library())
 }
 
+test "a variable that no draft could name is never taken for a constant" {
+  expect parse("constant *", blocks_named(["", "count"])).blocks_with(:constant) == [2]
+}
+
 fn first_naming(labels: List<Text>) -> (Text, Int)? {
   naming = try namings([1], blocks_named(labels))[0]
   (naming.pattern, naming.other_count)
@@ -91,7 +126,7 @@ test "a drafted name is accepted, and names its variable and just as many others
   for at, found in namings(List.filled_by(blocks.all.size, at => at), blocks) {
     expect (found is none) == blocks.all[at].symbols.all(symbol => symbol.label() == "")
     naming = found else continue
-    named = parse("changes {naming.pattern}  # a comment", blocks).changing
+    named = parse("changes {naming.pattern}  # a comment", blocks).blocks_with(:changes)
     expect named.has(at) and named.size == 1 + naming.other_count
   }
 }

@@ -163,16 +163,16 @@ fn hint_what_differs(
   notes_missed: Bool,
 ) {
   // Every hint stands, and a variable is added just if it differs and has a name.
-  claim identical(given, Hints { ..old given, changing: given.changing })
+  claim identical(given, Hints { ..old given, behaviors: given.behaviors })
   claim every at, block in blocks.all {
-    given.changing.has(at)
-      == ((old given).changing.has(at)
+    given.says(at, :changes)
+      == ((old given).says(at, :changes)
         or differences.by_block.has(at) and hints.first_label(block) is not none)
   }
 
   missed = differences.named_missed_by(given, blocks)
   if notes_missed and not missed.is_empty() { print_note(report.missed_variables(missed, blocks)) }
-  given.changing.extend(missed)
+  given.state(missed, :changes)
 }
 
 fn plan_layout(named: cli.File, options: Plan) -> Text {

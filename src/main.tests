@@ -737,6 +737,22 @@ test "a process that has loaded the library twice differs once" with scenarios {
   })
 }
 
+test "every command refuses a `constant` line that's wrong, and gives its number" with scenarios {
+  with_machine(() => {
+    write_library(store)
+    start_changed(1, 20, "ccsc..", [])
+    (line, message) = each(
+      ("constant", "expected `constant NAME`"),
+      ("constant prices 64", "expected `constant NAME`"),
+      ("constant no_such_thing", "no writable variable has that name"),
+    )
+
+    write_file("hints", "changes frames\n{line}\n")
+    expect run_command("{each("pages", "hints", "plan")} store.so --hints hints")
+      == failure(2, "hints:2: {message}")
+  })
+}
+
 test "`hints` has the errors of `pages`" with scenarios {
   with_machine(() => {
     write_file("wrong", "changes nothing\n")

@@ -52,7 +52,7 @@ fn groups_of(
       return if span.size() > page_size { Group.written_large } else { :written }
     }
 
-    if hints.changing.has(at) or library.relocates(span) { :may_change } else { :quiet }
+    if hints.says(at, :changes) or library.relocates(span) { :may_change } else { :quiet }
   })
 }
 

@@ -91,12 +91,12 @@ pub spec fn has_its_clue(suspect: Suspect, blocks: Blocks, library: Library, hin
   block = blocks.all.get(suspect.block) else return false
   is_zeros = library.sections.get(block.section) is some(section) and section.is_zero_filled
   is_relocated = library.relocates(suspect.part) or is_zeros and library.relocates(block.span)
-  (suspect.clue == :hinted) == hints.changing.has(suspect.block)
-    and (suspect.clue == :no_clue) == not (hints.changing.has(suspect.block) or is_relocated)
+  (suspect.clue == :hinted) == hints.says(suspect.block, :changes)
+    and (suspect.clue == :no_clue) == not (hints.says(suspect.block, :changes) or is_relocated)
 }
 
 fn clue_for(at: Size, part: Span, blocks: Blocks, library: Library, hints: Hints) -> Clue {
-  if hints.changing.has(at) { return :hinted }
+  if hints.says(at, :changes) { return :hinted }
 
   // Only a program has a relocation in .bss, to have all of a library's variable copied there.
   block = blocks.all[at]
