@@ -169,6 +169,40 @@ test "lists the costliest pages first, and a variable on every page that it touc
   })
 }
 
+test "a constant is still listed, and explains no page unless the loader writes to it there"
+    with scenarios {
+  with_machine(() => {
+    variables: List<(Text, Int, Int)> = [("frames", 0x2000, 4), ("menu", 0x2004, 0x1ffc)]
+    write_file("store.so", Sample { variables, relocations: [0x2008] }.bytes())
+    start_helper(20, "sccs..")
+    expected = """
+      Measured 1 process: 2 private copies of 2 pages, costing 8 KiB.
+      One write copies a whole page, so each variable below is only a suspect.
+
+      Page 0x2000: 1 copy, 4 KiB
+        ADDRESS         BYTES  SECTION  CLUE       SUSPECT
+        0x2000              4  .data    constant   frames
+        0x2004   4092 of 8188  .data    relocated  menu
+
+      Page 0x3000: 1 copy, 4 KiB
+        No hint or relocation explains this page.
+        ADDRESS         BYTES  SECTION  CLUE      SUSPECT
+        0x2004   4096 of 8188  .data    constant  menu
+
+      """
+    write_file("hints", "constant *\n")
+    expect run_command("pages store.so --hints hints") == CommandResult { stdout: expected }
+
+    // This relocation has the loader copy all of the table.
+    write_file("store.so", Sample { variables, typed_relocations: [(0x2004, 5)] }.bytes())
+    start_helper(20, "sscs..")
+    expect run_command("pages store.so --hints hints").stdout.lines()[4..] == [
+      "  ADDRESS         BYTES  SECTION  CLUE       SUSPECT",
+      "  0x2004   4096 of 8188  .data    relocated  menu",
+    ]
+  })
+}
+
 test "a name within a larger variable is listed only on its own page, and is safe to print"
     with scenarios {
   with_machine(() => {
@@ -431,8 +465,14 @@ test "a process counts once if any of its threads is alive, whichever of them ar
 
 type Length = Int where 1 <= it <= 6000
 type Power = Int where 0 <= it <= 13
-data Drawn { gap: u8, size: Length, is_hinted: Bool, stated: Power? }
+type Order = first | last  // where a `constant` line comes, if there's a `changes` line too
+data Drawn { gap: u8, size: Length, is_hinted: Bool, constant: Order?, stated: Power? }
 type DrawnList = List<Drawn> where it.size <= 20
+
+fn Drawn.clue(self) -> Str {
+  if @is_hinted and @constant != :last { return "changes" }
+  if @constant is none { "" } else { "constant" }
+}
 
 table State | letter: Str {
   copied    | "c"
@@ -462,7 +502,9 @@ fn write_drawn(drawn: [Drawn]) -> List<(Text, Int, Int)> {
     if start + each.size > 0x7000 { break }
     variables.push(("v{at}", start, each.size))
     start += each.size
+    if each.constant == :first { hint_text.add("constant v{at}\n") }
     if each.is_hinted { hint_text.add("changes v{at}\n") }
+    if each.constant == :last { hint_text.add("constant v{at}\n") }
     if each.stated is some(power) { hint_text.add("align v{at} {1 << power}\n") }
   }
 
@@ -502,8 +544,7 @@ test "each copied page is printed with its copies, and with just the variables t
 
         bytes = if there == size { "{size}" } else { "{there} of {size}" }
         section = if start < 0x4800 { ".data" } else { ".bss" }
-        clue = if drawn[at].is_hinted { "changes" } else { "" }
-        expected.push(single_spaced("0x{start.hex(1)} {bytes} {section} {clue} {name}"))
+        expected.push(single_spaced("0x{start.hex(1)} {bytes} {section} {drawn[at].clue()} {name}"))
       }
     }
 
@@ -557,7 +598,7 @@ test "a printed layout has each variable once, with its size and alignments, and
 ) with scenarios {
   with_machine(() => {
     // A counter on each of pages 2, 3 and 4 makes sure that there's something to save.
-    counter = Drawn { gap: 0, size: 32, is_hinted: true, stated: none }
+    counter = Drawn { gap: 0, size: 32, is_hinted: true, constant: none, stated: none }
     spacer = Drawn { ..counter, size: 4064, is_hinted: false }
     shelves: List<Drawn> = [counter, spacer, counter, spacer, counter]
     all = shelves + drawn
@@ -816,7 +857,7 @@ test "a variable is drafted, and has a DIFFERS, just if a byte of its own was se
     var expected = List<Text>()
     for at, (name, start, size) in variables {
       count = model_differs(seen, start, start + size)
-      if count == 0 or drawn[at].is_hinted { continue }
+      if count == 0 or drawn[at].clue() == "changes" { continue }
       processes = writers.size.with_noun("process", "processes")
       expected.push("changes {name}  # differs in {count} of {processes}")
     }

@@ -8,8 +8,11 @@ import ./spans { Address, PageSize, Span }
 pub table Clue | label: Str {
   hinted       | "changes"    // the developer says that it changes
   relocated    | "relocated"  // the loader writes to this part of it
+  constant     | "constant"   // the developer says that it never changes
   no_clue      | ""
 }
+
+fn Clue.is_of_a_write(self) -> Bool { self is :hinted | :relocated }
 
 pub data Suspect {
   block: Size,  // its position among the blocks
@@ -26,14 +29,16 @@ pub data CopiedPage {
 
 // Returns whether something is known to write to the page. If not, the hints may be missing a name.
 pub fn CopiedPage.is_explained(self) -> Bool {
-  @is_cleared_by_loader or @suspects.any(suspect => suspect.clue != :no_clue)
+  @is_cleared_by_loader or @suspects.any(suspect => suspect.clue.is_of_a_write())
 }
 
 // Returns the suspects that can't be ruled out. No hint can speak for data that has no name, and on
 // a page that nothing explains, the writer could be any of them.
 pub fn CopiedPage.possible_writes(self, blocks: Blocks) -> List<Suspect> {
   if not @is_explained() { return @suspects }
-  @suspects.filter(suspect => suspect.clue != :no_clue or blocks.all[suspect.block].is_unnamed())
+  @suspects.filter(
+    suspect => suspect.clue.is_of_a_write() or blocks.all[suspect.block].is_unnamed()
+  )
 }
 
 pub spec fn touches(span: Span, page: Int, page_size: PageSize) -> Bool {
@@ -90,9 +95,13 @@ proof fn suspects_give_the_names(
 pub spec fn has_its_clue(suspect: Suspect, blocks: Blocks, library: Library, hints: Hints) -> Bool {
   block = blocks.all.get(suspect.block) else return false
   is_zeros = library.sections.get(block.section) is some(section) and section.is_zero_filled
-  is_relocated = library.relocates(suspect.part) or is_zeros and library.relocates(block.span)
-  (suspect.clue == :hinted) == hints.says(suspect.block, :changes)
-    and (suspect.clue == :no_clue) == not (hints.says(suspect.block, :changes) or is_relocated)
+  behavior = hints.behaviors.get(suspect.block)
+  is_relocated = library.relocates(suspect.part)
+    or is_zeros and library.relocates(block.span)
+    or behavior == :constant and any span in library.wide_writes { span.overlaps(suspect.part) }
+  (suspect.clue == :hinted) == (behavior == :changes)
+    and (suspect.clue == :constant) == (behavior == :constant and not is_relocated)
+    and (suspect.clue == :no_clue) == (behavior is none and not is_relocated)
 }
 
 fn clue_for(at: Size, part: Span, blocks: Blocks, library: Library, hints: Hints) -> Clue {
@@ -101,7 +110,11 @@ fn clue_for(at: Size, part: Span, blocks: Blocks, library: Library, hints: Hints
   // Only a program has a relocation in .bss, to have all of a library's variable copied there.
   block = blocks.all[at]
   written = if library.sections[block.section].is_zero_filled { block.span } else { part }
-  if library.relocates(written) { :relocated } else { :no_clue }
+  if library.relocates(written) { return :relocated }
+  if not hints.says(at, :constant) { return :no_clue }
+
+  // The hint says nothing of the loader, which copies all of a constant table into a program.
+  if library.wide_writes.any(span => span.overlaps(part)) { :relocated } else { :constant }
 }
 
 fn suspects_on(
