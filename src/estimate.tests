@@ -46,6 +46,22 @@ test "anything on a page that nothing explains may have been written" {
   expect copies(sample, "", [[2]], [("a", 0x8000), ("c", 0x9000)]) == 3
 }
 
+test "a constant isn't written on a page that nothing explains, unless all that's there is one" {
+  moves: List<(Str, Int)> = [("a", 0x8000), ("c", 0x9000)]
+  expect copies(sample, "constant a", [[2]], moves) == 2
+  expect copies(sample, "constant a\nconstant b", [[2]], moves) == 1
+  expect copies(sample, "constant *", [[2]], moves) == 3
+
+  // Here the loader, or data that has no name, can be the writer.
+  expect copies(sample, "constant *", [[4]], [("buffer", 0x8000)]) == 1
+  expect copies(Sample { variables: [("a", 0x2000, 8)] }, "constant a", [[2]], moves) == 1
+}
+
+test "a constant that the loader writes is still written" {
+  relocated = Sample { ..sample, relocations: [0x2ff8] }
+  expect copies(relocated, "changes a\nconstant c", [[2]], [("c", 0x9000)]) == 2
+}
+
 test "a relocated variable is written, even if it's not said to change" {
   relocated = Sample { ..sample, relocations: [0x2ff8] }
   expect copies(relocated, "changes a", [[2]], [("c", 0x9000)]) == 2

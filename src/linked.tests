@@ -12,9 +12,10 @@ pub data DrawnVariable {
   compiled: u8,  // chooses an alignment from 1 to 32
   stated: Power?,
   is_named: Bool,
-  is_marked: Bool,    // if it isn't named, it still has a symbol, with no size
-  pointer: u16?,      // chooses where the loader writes an address
-  writes: [u16?; 3],  // chooses a byte for each process to write
+  is_marked: Bool,           // if it isn't named, it still has a symbol, with no size
+  is_hinted_constant: Bool,  // a later line takes that back if a process writes it
+  pointer: u16?,             // chooses where the loader writes an address
+  writes: [u16?; 3],         // chooses a byte for each process to write
 }
 
 pub type DrawnVariables = List<DrawnVariable> where it.size <= 8
@@ -39,7 +40,8 @@ pub data DrawnLibrary {
 // One byte that's written. The loader's have no process, as it writes them in all.
 pub data Write { address: Int, process: Int? = none }
 
-// The hints are right: they name just the variables that are written, of those that have names.
+// The hints are right: of the variables that have names, they say that just those change that a
+// process writes, and that some of the others are constant.
 pub data Linked {
   sample: Sample,
   hint_text: Text = "",
@@ -95,6 +97,7 @@ fn Linked.add_variable(edit self, drawn: DrawnVariable, section: Str) {
   if drawn.is_named {
     @sample.variables.push((name, start, drawn.size))
     if drawn.stated is some(power) { @hint_text.add("align {name} {1 << power}\n") }
+    if drawn.is_hinted_constant { @hint_text.add("constant {name}\n") }
   } else if drawn.is_marked {
     @sample.variables.push((name, start, 0))
   }

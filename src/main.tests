@@ -252,6 +252,47 @@ test "proposes nothing if the hints don't explain the copies" with scenarios {
   })
 }
 
+// Returns the variables of .data that a plan calls written, in order of name.
+fn written_in(plan: Str) -> List<Text> {
+  rows = plan.lines().filter(line => line.contains(" .data ") and line.contains(" written "))
+  rows.map(row => "{row.cut_last(' ').1 else ""}").sorted()
+}
+
+test "a constant is quiet on a page that nothing explains, unless all that's there is one"
+    with scenarios {
+  with_machine(() => {
+    variables: List<(Text, Int, Int)> = [
+      ("before", 0x2000, 0x7e0),
+      ("lock", 0x27e0, 32),
+      ("after", 0x2800, 0x1fe0),
+      ("hits", 0x47e0, 32),
+      ("misses", 0x4800, 32),
+      ("cache", 0x4820, 0x27c0),
+      ("errors", 0x6fe0, 32),
+    ]
+
+    write_file("store.so", Sample { variables }.bytes())
+    start_helper(20, "scsc.c")
+    unless = " unless it's hinted constant"
+    refuted = ". On 1 page every suspect is, so a hint must be wrong, and they all count"
+    (hint_text, ending, written, estimate) = each(
+      ("constant before\nconstant after", unless, "hits lock", 1),
+      ("constant before", unless, "after hits lock", 2),
+      ("constant *", unless + refuted, "after before hits lock", 2),
+      ("constant hits", "", "after before hits lock", 2),
+    )
+
+    write_file("hints", "{hint_text}\nchanges hits\nchanges misses\nchanges errors\n")
+    run = run_command("plan store.so --hints hints")
+    expect run.stdout.lines()[..2] == [
+      "Measured 1 process: 3 private copies of 3 pages, costing 12 KiB.",
+      "No hint or relocation explains 1 page, so all that's there counts as written{ending}.",
+    ]
+
+    expect written_in(run.stdout).join(" ") == written and estimate_for("") == estimate
+  })
+}
+
 // Plans for a library whose data is aligned to two pages, and returns what's on standard error.
 fn plan_notes(variables: List<(Text, Int, Int)>, states: Str, hint_text: Str) -> Text {
   sections = Sample {}.sections.map(area => Area { ..area, alignment: 8192 })

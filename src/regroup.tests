@@ -156,6 +156,35 @@ test "however it was linked, the loader's writes and the processes' cost no more
   check_plan(drawn)
 }
 
+test "hints that only say what's constant make those quiet, and hide no other's writes" (
+  drawn: List<Drawn>,
+) {
+  variables = laid_out(drawn)
+  var hint_text = ""
+  for at in 0..variables.size {
+    if drawn[at].writes.all(write => write is none) { hint_text.add("constant v{at}\n") }
+  }
+
+  library = Sample { variables }.library()
+  blocks = Blocks.of(library)
+  given = hints.parse(hint_text, blocks)
+  old_starts = variables.map(variable => variable.1)
+  owners = List.filled_by(3, process => written_pages(drawn, process, old_starts, 0x4800))
+  pages = suspects.copied_pages(owners, 4096, blocks, library, given)
+  groups = propose(blocks, given, owners, pages, library, 4096).groups
+  for at, start in old_starts {
+    block = blocks.all.find_where(each => each.span.start == start) else panic("each is a block")
+    if given.says(block, :constant) { expect groups[block] == :quiet }
+
+    // The loader explains page 4, so a write there that has no hint is missed.
+    is_seen = drawn[at].writes.any(write => {
+      write is some(byte) and (start + Int(byte) % drawn[at].size) / 4096 != 4
+    })
+
+    if is_seen { expect groups[block].label == "written" }
+  }
+}
+
 // The loader's tables are small, so a drawn library seldom has one on the edge of a page.
 test "the loader's own tables are written, wherever a page ends among them" {
   quiet = DrawnVariable {
@@ -164,6 +193,7 @@ test "the loader's own tables are written, wherever a page ends among them" {
     stated: 6,
     is_named: true,
     is_marked: false,
+    is_hinted_constant: false,
     pointer: none,
     writes: [none; 3],
   }

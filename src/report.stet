@@ -143,6 +143,27 @@ fn layout_table(proposal: Proposal, blocks: Blocks, library: Library) -> Text {
   indented(rows, [:left, :left, :right, :right])
 }
 
+// Says what the plan makes of the pages that nothing explains, if there are any.
+fn unexplained_line(pages: [CopiedPage], hints: Hints) -> Text {
+  unexplained = pages.count(page => not page.is_explained())
+  if unexplained == 0 { return "" }
+
+  var line = "No hint or relocation explains {unexplained.with_noun("page")}, so all that's there "
+    + "counts as written"
+  if hints.behaviors.any((_, behavior) => behavior == :constant) {
+    line.add(" unless it's hinted constant")
+  }
+
+  refuting = pages.count(page => page.refutes_a_hint())
+  if refuting > 0 {
+    line.add(
+      ". On {refuting.with_noun("page")} every suspect is, so a hint must be wrong, and they all count"
+    )
+  }
+
+  line + ".\n"
+}
+
 pub fn plan(
   survey: Survey,
   pages: [CopiedPage],
@@ -156,14 +177,7 @@ pub fn plan(
 
   copies = pages.sum(page => page.copies)
   saved = copies - proposal.copies_after
-  var text = summary(survey, pages)
-  unexplained = pages.count(page => not page.is_explained())
-  if unexplained > 0 {
-    text.add(
-      "No hint or relocation explains {unexplained.with_noun("page")}, so all that's there counts as written.\n"
-    )
-  }
-
+  text = summary(survey, pages) + unexplained_line(pages, hints)
   if saved <= 0 {
     return text + "Regrouping isn't expected to save anything, so no layout is proposed.\n"
   }

@@ -32,10 +32,21 @@ pub fn CopiedPage.is_explained(self) -> Bool {
   @is_cleared_by_loader or @suspects.any(suspect => suspect.clue.is_of_a_write())
 }
 
+// Returns whether the page was copied though the hints say that nothing on it is ever written.
+pub fn CopiedPage.refutes_a_hint(self) -> Bool {
+  not @is_explained()
+    and not @suspects.is_empty()
+    and @suspects.all(suspect => suspect.clue == :constant)
+}
+
 // Returns the suspects that can't be ruled out. No hint can speak for data that has no name, and on
-// a page that nothing explains, the writer could be any of them.
+// a page that nothing explains, the writer could be any of them that isn't a constant.
 pub fn CopiedPage.possible_writes(self, blocks: Blocks) -> List<Suspect> {
-  if not @is_explained() { return @suspects }
+  if @refutes_a_hint() { return @suspects }
+  if not @is_explained() {
+    return @suspects.filter(suspect => suspect.clue != :constant)
+  }
+
   @suspects.filter(
     suspect => suspect.clue.is_of_a_write() or blocks.all[suspect.block].is_unnamed()
   )
