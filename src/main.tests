@@ -974,6 +974,26 @@ test "`plan --compare` names the first five variables that given hints missed" w
   })
 }
 
+test "a constant that differs was missed, and one that doesn't is still a constant" with scenarios {
+  with_machine(() => {
+    write_library(store)
+    start_changed(1, 20, "cccc..", [0x2000])
+    hint_text = "changes frames\nconstant frames\nconstant prices\n"
+    write_file("hints", hint_text)
+    drafted = run_command("hints store.so --hints hints").stdout
+    unseen = "# page 0x3000 was copied, but no difference was seen\n"
+    expect drafted == "changes frames  # differs in 1 of 1 process\n{unseen}"
+
+    compared = run_command("plan store.so --compare --hints hints")
+    expect compared.stderr == unseen_note + missed_note("frames")
+    expect written_in(compared.stdout) == ["frames", "session"]
+
+    write_file("hints", hint_text + drafted)
+    expect run_command("hints store.so --hints hints").stdout == unseen
+    expect run_command("plan store.so --hints hints") == CommandResult { stdout: compared.stdout }
+  })
+}
+
 test "`plan --compare` doesn't take a namesake, or bytes with no name, as hinted" with scenarios {
   with_machine(() => {
     variables: List<(Text, Int, Int)> = [

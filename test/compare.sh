@@ -3,15 +3,6 @@
 set -eu
 . "$(dirname "$0")/relinking.inc"
 
-# Runs a command on the library that's loaded, and leaves what it prints in `out` and `notes`.
-run() {
-  command=$1
-  shift
-  "$PROGRAM" "$command" libold.so "$@" $chosen > out 2> notes || fail "$(cat notes)"
-}
-
-expect_text() { grep -qF -- "$2" "$1" || fail "expected '$2', but got: $(head -n 12 "$1")"; }
-
 # `hints` has to print just the lines on standard input, and `plan` has to accept them.
 expect_draft() {
   run hints "$@"
@@ -47,9 +38,6 @@ resident() {
       (ours || is_file) && /^(Rss|Anonymous):/' "/proc/$id/smaps"
   done
 }
-
-# Usage: address_of ' KIND NAME', as nm ends the symbol's line.
-address_of() { echo $((0x$(nm libold.so | sed -n "s/$1\$//p"))); }
 
 # Usage: counters KIND COUNTS. Prints the lines for the example's "sold" or "views".
 counters() {

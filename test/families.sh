@@ -26,8 +26,6 @@ measure() {
     fail "$(cat notes)"
 }
 
-expect_text() { grep -qF -- "$2" "$1" || fail "expected '$2', but got: $(head -n 3 "$1")"; }
-
 measure 3 1 before
 expect_text plan 'Measured 6 processes: 21 private copies of 7 pages, costing 84 KiB.'
 expect_text plan 'about 6 copies'

@@ -88,6 +88,18 @@ protections() {
     }' "/proc/$pid/maps" - | sort
 }
 
+# Runs a command on the library that's loaded, and leaves what it prints in `out` and `notes`.
+run() {
+  command=$1
+  shift
+  "$PROGRAM" "$command" libold.so "$@" $chosen > out 2> notes || fail "$(cat notes)"
+}
+
+expect_text() { grep -qF -- "$2" "$1" || fail "expected '$2', but got: $(head -n 12 "$1")"; }
+
+# Usage: address_of ' KIND NAME', as nm ends the symbol's line.
+address_of() { echo $((0x$(nm libold.so | sed -n "s/$1\$//p"))); }
+
 copies_in() { sed -n 's/^Measured .*: \([0-9]*\) private cop.*/\1/p' "$1"; }
 
 # Plans a layout, and sets $measured and $estimate. With no layout, they're the same.
