@@ -41,6 +41,10 @@ timeout 60 "$PROGRAM" plan liblarge.so --hints hints > plan
 head -n 3 plan
 grep -q 'saving .* (9[0-9]%)' plan
 
+# Calling all the others constant changes nothing, since the hints explain every page.
+{ echo 'constant *'; cat hints; } > all_hinted
+timeout 60 "$PROGRAM" plan liblarge.so --hints all_hinted | cmp plan -
+
 # Comparing finds just the variables that the hints name.
 timeout 120 "$PROGRAM" hints liblarge.so > drafted
 sed 's/$/  # differs in 50 of 50 processes/' hints | sort > expected
