@@ -24,6 +24,12 @@ pub data Hints {
 pub fn Hints.says(self, at: Size, behavior: Behavior) -> Bool { @behaviors.get(at) == behavior }
 
 pub fn Hints.state(edit self, positions: [Size], behavior: Behavior) {
+  // This takes the place of whatever was said of these blocks, and leaves all else alone.
+  claim identical(self, Hints { ..old self, behaviors: @behaviors })
+  claim every at: Size {
+    @behaviors.get(at) == if positions.has(at) { some(behavior) } else { (old @behaviors).get(at) }
+  }
+
   for at in positions { @behaviors[at] = behavior }
 }
 

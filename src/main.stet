@@ -162,12 +162,14 @@ fn hint_what_differs(
   blocks: Blocks,
   notes_missed: Bool,
 ) {
-  // Every hint stands, and a variable is added just if it differs and has a name.
+  // A variable is taken to change if it differs and has a name. Every other hint stands.
   claim identical(given, Hints { ..old given, behaviors: given.behaviors })
   claim every at, block in blocks.all {
-    given.says(at, :changes)
-      == ((old given).says(at, :changes)
-        or differences.by_block.has(at) and hints.first_label(block) is not none)
+    if differences.by_block.has(at) and hints.first_label(block) is not none {
+      given.behaviors.get(at) == :changes
+    } else {
+      given.behaviors.get(at) == (old given).behaviors.get(at)
+    }
   }
 
   missed = differences.named_missed_by(given, blocks)

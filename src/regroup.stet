@@ -10,7 +10,7 @@ import ./estimate
 import ./hints { Hints, allows_lowering }
 import ./layout { Layout, Need, are_apart }
 import ./spans { Address, Alignment, PageSize, Span }
-import ./suspects { CopiedPage }
+import ./suspects { CopiedPage, may_be_written }
 
 // The groups, from the farthest from that meeting point to the nearest.
 pub table Group | label: Str {
@@ -34,6 +34,14 @@ data Arrangement {
   starts_new_page: Bool = false,  // for the written blocks that are packed at the end of .data
 }
 
+spec fn may_be_written_on_any(at: Size, pages: [CopiedPage], blocks: Blocks) -> Bool {
+  any page in pages {
+    any suspect in page.suspects {
+      suspect.block == at and may_be_written(suspect, page, blocks)
+    }
+  }
+}
+
 fn groups_of(
   blocks: Blocks,
   hints: Hints,
@@ -41,8 +49,24 @@ fn groups_of(
   library: Library,
   page_size: PageSize,
 ) -> List<Group> {
+  claim result.size == blocks.all.size
+  claim every at, group in result {
+    (group is :written | :written_large) == may_be_written_on_any(at, pages, blocks)
+  }
+
+  // Any other constant is quiet, unless the loader writes to it.
+  claim every at, group in result {
+    if hints.behaviors.get(at) == :constant and not library.relocates(blocks.all[at].span) {
+      group == :quiet or may_be_written_on_any(at, pages, blocks)
+    }
+  }
+
   var written = Set<Size>()
-  for page in pages {
+  for done, page in pages {
+    invariant every at: Size {
+      written.has(at) == may_be_written_on_any(at, pages[..done], blocks)
+    }
+
     written.extend(page.possible_writes(blocks).map(suspect => suspect.block))
   }
 
@@ -334,6 +358,10 @@ pub fn propose(
         keeps_all_aligned(block.span, shift, library.sections[block.section])
       }
     }
+  }
+
+  claim if succeeds {
+    result.groups == groups_of(blocks, hints, pages, library, page_size)
   }
 
   groups = groups_of(blocks, hints, pages, library, page_size)

@@ -27,8 +27,14 @@ pub data CopiedPage {
   is_cleared_by_loader: Bool,
 }
 
+pub spec fn has_known_writer(page: CopiedPage) -> Bool {
+  page.is_cleared_by_loader or any suspect in page.suspects { suspect.clue is :hinted | :relocated }
+}
+
 // Returns whether something is known to write to the page. If not, the hints may be missing a name.
 pub fn CopiedPage.is_explained(self) -> Bool {
+  claim result == has_known_writer(self)
+
   @is_cleared_by_loader or @suspects.any(suspect => suspect.clue.is_of_a_write())
 }
 
@@ -39,9 +45,25 @@ pub fn CopiedPage.refutes_a_hint(self) -> Bool {
     and @suspects.all(suspect => suspect.clue == :constant)
 }
 
+pub spec fn may_be_written(suspect: Suspect, page: CopiedPage, blocks: Blocks) -> Bool {
+  if has_known_writer(page) {
+    suspect.clue is :hinted | :relocated
+      or blocks.all.get(suspect.block) is some(block) and block.symbols.size == 0
+  } else {
+    suspect.clue != :constant or every other in page.suspects { other.clue == :constant }
+  }
+}
+
 // Returns the suspects that can't be ruled out. No hint can speak for data that has no name, and on
 // a page that nothing explains, the writer could be any of them that isn't a constant.
 pub fn CopiedPage.possible_writes(self, blocks: Blocks) -> List<Suspect> {
+  claim every suspect: Suspect {
+    result.has(suspect) == (@suspects.has(suspect) and may_be_written(suspect, self, blocks))
+  }
+
+  // Whatever the hints say, a copy is never estimated away for want of anything to blame.
+  claim @is_cleared_by_loader or @suspects.is_empty() or not result.is_empty()
+
   if @refutes_a_hint() { return @suspects }
   if not @is_explained() {
     return @suspects.filter(suspect => suspect.clue != :constant)
