@@ -39,7 +39,7 @@ fn add_one_for_each<K: Key + Plain>(edit counts: Map<K, Int>, keys: Set<K>) {
 // Returns the blocks that differ and that the hints don't say change, in order of address.
 pub fn Differences.missed_by(self, hints: Hints) -> List<Size> {
   claim every block: Size {
-    result.has(block) == (@by_block.has(block) and not hints.says(block, :changes))
+    result.has(block) == (@by_block.has(block) and hints.behaviors.get(block) != :changes)
   }
 
   claim result.is_sorted()
@@ -51,7 +51,9 @@ pub fn Differences.missed_by(self, hints: Hints) -> List<Size> {
 pub fn Differences.named_missed_by(self, hints: Hints, blocks: Blocks) -> List<Size> {
   claim every at, block in blocks.all {
     result.has(at)
-      == (@by_block.has(at) and not hints.says(at, :changes) and first_label(block) is not none)
+      == (@by_block.has(at)
+        and hints.behaviors.get(at) != :changes
+        and first_label(block) is not none)
   }
 
   @missed_by(hints).filter(block => first_label(blocks.all[block]) is not none)
