@@ -107,3 +107,103 @@ These two aren't in README.md:
 - A stripped object's one-byte counter, for which check-layout.awk warned as README.md says.
 
 Not tried: real swap, btrfs or overlayfs, text relocations, 32-bit libraries, and any user but root.
+
+## 2027-01-09, a second review, at df3744f
+
+Three more bugs were seen. The code is as it was, so the four above still stand. Each library below
+was built with `cc -shared -fPIC -fdata-sections -fuse-ld=bfd`, and loaded by example/helper.c.
+
+### Bugs, worst first
+
+**5. README.md's command for the script moves `__bss_start` past the variables, so a library that
+uses it runs differently.** This is session.c, beside example/store.c:
+
+    #include <stdio.h>
+    #include <string.h>
+    #include "store.c"
+    __attribute__((visibility("hidden"))) extern char __bss_start[], _end[];
+    __attribute__((constructor)) static void new_session(void) {
+      action_views = 7;
+      memset(__bss_start, 0, _end - __bss_start);
+      fprintf(stderr, "views: %ld\n", action_views);
+    }
+
+- Input: plan with `changes *_sold` and `changes *_views`, and follow "By a script" in README.md:
+  `cc $flags -Wl,-T,layout.ld -o libplaced.so session.c`.
+- Right: it prints `views: 0`, as it did before. Rule 8 of NOTES.md says that a library that's
+  relinked as README.md says runs as it did.
+- Seen: `views: 7`, and neither `awk` warns. `nm` shows `__bss_start` after every variable of .bss. A
+  garbage collector that finds its roots that way would miss them all.
+- It's right if `-Wl,-T,layout.ld` comes after the source file. The drawn tests put it there, and
+  README.md puts it first. In a copy of test/drawn.sh with README.md's order, a helper died for 9 of
+  the 150 seeds, such as 45, 57 and 61.
+
+**6. For helpers that lock their memory, `plan` promises 90% and the script saves nothing.**
+
+    awk 'BEGIN { print "#include <sys/mman.h>"
+      for (i = 0; i < 40; i++) print "int count" i " = 1; char table" i "[3000] = {1};"
+      print "void browse(void) { mlockall(MCL_CURRENT);"
+      for (i = 0; i < 40; i++) print "count" i "++;"; print "}" }' > locked.c
+
+- Input: start three helpers, plan with `changes count*`, and apply the script. An audio helper might
+  call `mlockall` like this. The hint is right, and `hints` has nothing to add to it.
+- Right: no savings promised, or a warning, since the kernel copies every writable page that's
+  locked, wherever the variables are. Rule 9 says that the script saves at least the estimate, or
+  there's a warning.
+- Seen: 93 copies, `would leave about 9 copies, saving 336 KiB (90%)`, and 93 copies after relinking.
+  There's no note, and neither `awk` warns. `--compare` promises the same. Without the `mlockall`,
+  relinking does leave 9.
+
+**7. Buffers of less than a page, which only one helper writes, hide the savings for all the rest.**
+
+    awk 'BEGIN { print "#include <stdlib.h>"
+      for (i = 0; i < 40; i++) print "char names" i "[3000]; long count" i ";"
+      print "char gap[8192];"
+      for (i = 0; i < 40; i++) print "char buffer" i "[4088];"
+      print "void browse(void) {"
+      for (i = 0; i < 40; i++)
+        print "count" i "++; if (getenv(\"GPU\")) buffer" i "[0] = buffer" i "[4087] = 1;"
+      print "}" }' > roles.c
+
+- Input: start one helper with `GPU=1` and nine without, and plan with `changes count*` and
+  `changes buffer*`, or with `--compare`.
+- Right: a layout that gathers the counters, which is the job that SPEC.md gives. Declaring them
+  together by hand takes 351 copies to 61. No buffer shares a page with a counter, and no alignment is
+  stated, so the exceptions in rule 7 and in README.md's limits don't apply.
+- Seen: `Regrouping isn't expected to save anything, so no layout is proposed.`
+- With buffers of 3,000 bytes, the layout puts one counter after each buffer, and takes 340 copies to
+  310, where 50 is possible. With buffers of 5,000 bytes, it finds the savings: 352 to 62.
+
+### Gaps that could hurt, for the owner to decide
+
+Each was tried, and none is in README.md.
+- **Huge pages in .bss make true hints look wrong.** Forty counters lay among 8 MB of untouched
+  tables, with `MADV_HUGEPAGE`. The 3,132 copies were real, but `plan` estimated 3,015 where the script
+  left 6. With the tables rightly hinted `constant`, it said that `a hint must be wrong` on 1,003
+  pages. A kernel whose huge pages are set to `always` should do this unasked, which wasn't tried.
+- **A second `--hints` silently replaces the first.** With `align action_sold 256` in the first file,
+  the plan put it at 0xb578. The first file needn't even exist.
+- **Helpers that still run the last version get no note, if the upgrade changed a link.** Two had
+  loaded libv.so.1, which was then pointed from libv.so.1.0 to libv.so.1.1, and the old file was
+  removed. `pages libv.so.1` measured only the one new helper. Nor can a deleted library be given as
+  /proc/PID/map_files/RANGE, which the program's limits refuse.
+- **With gold, a static can get another file's name.** An object went through `strip -g`, and was
+  linked after ui.c. Its `hits` was drafted as `ui.c:hits`, and with GNU ld as `v.o:hits`.
+
+### What else was tried, with nothing wrong
+
+- The other drawn scripts with README.md's order of flags. They all pass once no library uses
+  `__bss_start`. `_edata` stays where it should.
+- The script with sorted sections, `--emit-relocs`, `-nostartfiles`, `-mcmodel=large`, a fixed base,
+  `-fsanitize=undefined` and versioned symbols. Each gave the savings or a warning.
+- Both recipes on 200,000 variables, in under 5 s a step. Measuring 300,000 variables with 900,000
+  relocations and a name of 20,000 characters, in under a second. Drafting for 20,000 changing statics
+  of one name takes 6 s, which grows as the square of their number.
+- 2,040 names with control characters, every Unicode space and format character, and bad UTF-8.
+  `plan` accepted the draft, and a second draft was empty.
+- A static 32-bit program, text relocations, a library on tmpfs, a path with a newline or bad UTF-8,
+  a helper under valgrind, a zombie, and huge pages across a fork.
+- Closed or full standard streams, an ignored SIGCHLD, no `dd`, and piping `hints` into `plan`.
+
+Not tried: real swap, page merging (KSM), btrfs or overlayfs, a 32-bit shared library, and any user
+but root.
