@@ -1,6 +1,6 @@
 # Reads a plan, and then what `nm` and `size -A` print for the relinked library. It warns of each
-# variable that isn't where the plan has it, and of any data that the script didn't place. The
-# linker itself says nothing of either.
+# variable that isn't where the plan has it, of any data that the script didn't place, and of a mark
+# that doesn't enclose .bss. The linker itself says nothing of those.
 function warn(problem) {
   print "warning: " problem ", so the savings may not be reached" > "/dev/stderr"
 }
@@ -32,12 +32,18 @@ $1 ~ /^0x/ && $NF != "(unnamed)" {
 NR != FNR && rows && NF == 3 && $1 ~ /^\./ {
   sub(/\.planned$/, "", $1)
   if ($2 > 0 && sections[$1]++) warn("the script didn't place all that's in " $1)
+  if ($2 > 0 && $1 == ".bss") {
+    if (!bss_end || $3 < bss_start) bss_start = $3
+    if ($3 + $2 > bss_end) bss_end = $3 + $2
+  }
+
   next
 }
 
 NR != FNR && rows && NF == 3 {
   address = hex($1)
   addresses[$3, address % page] = address
+  if ($3 ~ /^(__bss_start(__)?|_end|__?bss_end__)$/) marks[$3] = address  # Arm has more of them.
 }
 
 # A variable may be off by whole pages, so long as it keeps its neighbors on the page.
@@ -55,5 +61,12 @@ END {
     }
 
     if (!is_placed) warn(label[row] " isn't where the plan has it")
+  }
+
+  for (name in marks) {
+    if (bss_end && (name ~ /start/ ? marks[name] > bss_start : marks[name] < bss_end)) {
+      print "warning: " name " leaves out some of .bss, so the library may run differently" \
+        > "/dev/stderr"
+    }
   }
 }

@@ -4,7 +4,8 @@
 # If there are several `processes`, each write is made by just some of them. With `objects`, it
 # also has a file of C++. With `by_order`, it's for gold, and its alignments are in the source too.
 # With `only` set to "right" or "wrong", some variables are aligned in the source, as the file
-# `in_source` says, and most have a hint of that kind about all that they need.
+# `in_source` says, and most have a hint of that kind about all that they need. With `marks`, which
+# is their visibility, it always aborts if a variable is on the wrong side of a mark of the linker's.
 function below(n) {
   state = state * 48271 % 2147483647
   return state % n
@@ -31,7 +32,10 @@ function array(qualifiers, name, size,    first) {
   first = below(2)
   declare(qualifiers "volatile char " name "[" size "] = {" first "};")
   run("if (" name "[0] != " first ") abort();")
-  if (!first && uses_bounds) run("if (" name " < __bss_start || " name " >= _end) abort();")
+  if (!uses_bounds) return
+
+  if (first) run("if (" name " + " size " > _edata || _edata > __bss_start) abort();")
+  else run("if (" name " < __bss_start || " name " + " size " > _end) abort();")
 }
 
 # Returns the start of a statement that only some processes run. Each has its number in $ROLE.
@@ -180,8 +184,9 @@ BEGIN {
   printf "" > "in_source"
   hard_kind = below(3) ? "" : one_of("same name|common|.data|its_own")
   declare("#include <stdlib.h>")
-  declare("__attribute__((visibility(\"hidden\"))) extern char __bss_start[], _end[];")
-  uses_bounds = !below(8)  # as a garbage collector does, to find its roots
+  visibility = "__attribute__((visibility(\"" (marks ? marks : "hidden") "\")))"
+  declare(visibility " extern char _edata[], __bss_start[], _end[];")
+  uses_bounds = !below(8) || marks  # as a garbage collector does, to find its roots
   for (count = 2 + below(40); count > 0; count--) {
     kind = one_of("counter|counter|counter|list|list|list|list|table|pointers|constants")
     if (hard_kind && !below(3)) hard_variable(hard_kind, new_name())

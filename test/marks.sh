@@ -36,3 +36,11 @@ expect_cleared libplaced.so
 
 cc $flags -o liblast.so session.c -Wl,-T,layout.ld
 expect_cleared liblast.so
+
+# If a mark is ever misplaced, there has to be a warning.
+for assignment in "__bss_start = . + 8" "_end = ."; do
+  sed "s/\.bss\.planned : [^{]*{/& $assignment;/" layout.ld > wrong.ld
+  cc $flags -Wl,-T,wrong.ld -o libwrong.so session.c
+  { nm libwrong.so; size -A libwrong.so; } | awk -f "$example/check-layout.awk" plan - 2> warnings
+  expect_text warnings "${assignment%% *} leaves out some of .bss"
+done

@@ -38,12 +38,18 @@ fail() {
   exit 1
 }
 
-# Builds a library, with any other flags that follow its name, and starts its helpers.
+# Builds a library, with any other flag that follows its name, and starts its helpers. The flag comes
+# before the sources, as in README.md, unless $position is `between` or `last`.
 load() {
   stop
   [ -e objects.cc ] && cxx="objects.cc -lstdc++" || cxx=
-  cc -shared -fPIC -fdata-sections $flags ./*.c $cxx $last_object -o "$@" 2>> warnings ||
-    fail "$(cat warnings)"
+  case ${position:-first} in
+    first) inputs="${2:-} ./*.c $cxx $last_object" ;;
+    between) inputs="$cxx $last_object ${2:-} ./*.c" ;;
+    last) inputs="./*.c $cxx $last_object ${2:-}" ;;
+  esac
+
+  cc -shared -fPIC -fdata-sections $flags $inputs -o "$1" 2>> warnings || fail "$(cat warnings)"
   start_helpers "$1"
 }
 
