@@ -22,7 +22,8 @@
    copied page that also has a counter. The flags can't say which of those was written, so the
    estimate may stay cautious there, even if that means no layout.
 8. A library that's relinked as README.md says runs as it did before. What was writable stays
-   writable, and what was made read-only still is.
+   writable, and what was made read-only still is. `__bss_start` and `_end` still enclose all of
+   .bss. If the script's flag is elsewhere on the command line, that holds too, or there's a warning.
 9. If the hints are right, a library that's relinked by the script saves at least what the estimate
    says, or there's a warning that it may not.
 10. A way of applying a plan keeps the stated alignments, or README.md says beside it that it

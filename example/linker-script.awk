@@ -9,11 +9,11 @@ BEGIN {
   prefixes[".data"] = ".data .data.rel .data.rel.local"
   prefixes[".bss"] = ".bss"
 
-  # What each goes before, in ld's own script. To ld that means right after the previous section,
-  # so "before .data" can be inside what the loader makes read-only.
-  anchor[".data.rel.ro"] = ".dynamic"
-  anchor[".data"] = ".data1"
-  anchor[".bss"] = ".bss"
+  # Where each goes in ld's own script. To ld, "before" means right after the previous section. So
+  # before .data can be inside what the loader makes read-only, and before .bss is below __bss_start.
+  anchor[".data.rel.ro"] = "BEFORE .dynamic"
+  anchor[".data"] = "BEFORE .data1"
+  anchor[".bss"] = "AFTER .bss"
 }
 
 function warn(problem) {
@@ -68,9 +68,8 @@ function is_padding(row) {
 
 # The new .data keeps that name, so that ld still puts a library's own sections after it. A
 # section's alignment tells the loader where it may put the library.
-function place(name, first, last,    opening, row, unnamed) {
-  opening = name == ".bss" ? "PROVIDE(__bss_start = .); .bss.planned" : name
-  printf "SECTIONS { %s : ALIGN(%.0f) {\n", opening, widest[name]
+function place(name, first, last,    row, unnamed) {
+  printf "SECTIONS { %s : ALIGN(%.0f) {\n", name == ".bss" ? ".bss.planned" : name, widest[name]
   for (row = first; row <= last; row++) {
     if (is_the_runtimes(row)) print "  " skip_to(row) " " runtime "(" prefixes[name] ")"
     else if (variable[row] != "(unnamed)") print "  " skip_to(row) " " inputs_of(row)
@@ -84,7 +83,10 @@ function place(name, first, last,    opening, row, unnamed) {
 
   # A section that the script doesn't place starts wherever this one ends.
   if (last < rows && !(section[last + 1] in prefixes)) print "  " skip_to(last + 1)
-  print "} } INSERT BEFORE " anchor[name] ";"
+
+  # ld's own .bss is left empty, or what's in it would come between .data and the written variables.
+  if (name == ".bss") print "} .bss : { *(.dynbss .bss .bss.* .gnu.linkonce.b.* COMMON)"
+  print "} } INSERT " anchor[name] ";"
   if (unnamed) warn(unnamed " bytes of " name " have no name to place them by")
 }
 
