@@ -422,6 +422,66 @@ test "a table adds only its own copies to the estimate for the others" (
   expect both.estimated - alone.estimated <= both.measured - alone.measured
 }
 
+// Each of four processes may write one byte of a buffer, or its first and its last.
+type BufferWrite = one_byte(u16) | both_ends
+data DrawnBuffer { size: u16, count: u8, writes: [BufferWrite?; 4] }
+type DrawnBuffers = List<DrawnBuffer> where 1 <= it.size <= 4
+
+// Counters and price lists, and then buffers. A gap keeps those off the others' pages.
+data Shelf { counter_count: u8, list: u16, buffers: DrawnBuffers, is_zeros: Bool }
+type Shelves = List<Shelf> where 1 <= it.size <= 5
+
+// Returns a number from 1 to `most`. Small numbers are drawn most, so this spreads them out.
+fn spread(drawn: Int, most: Int) -> Int { 1 + (drawn + 1) * 1021 * 7 % most }
+
+fn DrawnBuffer.variables(self, is_zeros: Bool) -> List<Variable> {
+  size = spread(@size, 6000)
+  var writes = List<Write>()
+  for process, write in @writes {
+    offsets: List<Int> = match write else continue {
+      :one_byte(offset) => [spread(offset, size) - 1]
+      :both_ends => [0, size - 1]
+    }
+
+    writes += offsets.map(offset => Write { process, offset })
+  }
+
+  List.filled(spread(@count, 12), Variable { size, is_zeros, writes })
+}
+
+// A fifth process only writes the counters.
+fn Shelf.variables(self) -> List<Variable> {
+  is_zeros = @is_zeros
+  pair: List<Variable> = [
+    Variable {
+      size: 4,
+      is_zeros,
+      writes: List.filled_by(5, process => Write { process, offset: 0 }),
+    },
+    Variable { size: spread(@list, 6000), is_zeros },
+  ]
+
+  gap: List<Variable> = [Variable { size: 4096, is_zeros }]
+  buffers = @buffers.flat_map(buffer => buffer.variables(is_zeros))
+  List.filled(spread(@counter_count, 20), pair).join([]) + gap + buffers + gap
+}
+
+test "what only some write costs no more than it did, and all the counters cost a process one page" (
+  shelves: Shelves,
+) {
+  workload = Workload { process_count: 5, variables: shelves.flat_map(each => each.variables()) }
+  without_counters = Workload {
+    ..workload,
+    variables: workload.variables.map(variable => {
+      is_counter = variable.writes.any(write => write.process == 4)
+      if is_counter { Variable { ..variable, writes: [] } } else { variable }
+    }),
+  }
+
+  lasting = without_counters.replay(workload.starts()).sum(copied => copied.size)
+  expect plan(workload).estimated <= lasting + workload.process_count
+}
+
 // A buffer of whole pages, and the counter that follows it.
 type PageCount = Int where 1 <= it <= 4
 data Ring { page_count: PageCount, is_zeros: Bool, list: ListSize? }
