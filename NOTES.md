@@ -20,7 +20,9 @@
 7. A large variable that's written in a few places doesn't hide the savings from regrouping the
    others, unless a stated alignment stands in the way, or it's hinted and begins or ends on a
    copied page that also has a counter. The flags can't say which of those was written, so the
-   estimate may stay cautious there, even if that means no layout.
+   estimate may stay cautious there, even if that means no layout. Nor do variables that only some
+   processes write, whatever their size, hide the savings from gathering those that all of them
+   write. The estimate may stay cautious where they share a copied page today.
 8. A library that's relinked as README.md says runs as it did before. What was writable stays
    writable, and what was made read-only still is. `__bss_start` and `_end` still enclose all of
    .bss. If the script's flag is elsewhere on the command line, that holds too, or there's a warning.
@@ -92,8 +94,10 @@
   A layout leaves out code and constants, and takes it that any after the data move to make room.
 - The estimate takes a process to write only the parts of a variable on pages that it had copied.
   That includes the end of a hinted table on a page that a neighbor may have had copied.
-- A layout has gaps beyond what alignment needs only if a variable of more than a page was written,
-  and they lower the estimate.
+- A layout has gaps beyond what alignment needs only if they lower the estimate, and either a
+  variable of more than a page was written, or the processes haven't all copied the same pages.
+- If it lowers the estimate, the written variables are ordered by who copied their pages, and those
+  that the most did are nearest to where .data meets .bss.
 - If the estimate shows no savings, no layout is proposed, and the exit code is still 0. Applying
   such a plan changes nothing.
 - A process that has loaded the library twice is charged for both. Two that share all their memory,

@@ -4,6 +4,9 @@
 // The flags don't say where on a page a write was. So if a variable moves by part of a page, each
 // of its copied pages has to be counted as two. It avoids that if it's pinned, which means that it
 // keeps its offset within a page. But that takes a gap, so the estimate decides what to pin.
+//
+// A variable that only some processes write would cost the others a page if it came between theirs.
+// So the written ones may also be packed in circles, by who writes them.
 import ./blocks { Block, Blocks }
 import ./elf { Library, Section }
 import ./estimate
@@ -31,7 +34,8 @@ pub data Proposal {
 // One way to lay the blocks out.
 data Arrangement {
   pins: Set<Size> = Set(),
-  starts_new_page: Bool = false,  // for the written blocks that are packed at the end of .data
+  starts_new_page: Bool = false,     // for the written blocks that are packed at the end of .data
+  circles: Map<Size, Size> = Map(),  // each written block's, counting from the meeting point
 }
 
 spec fn may_be_written_on_any(at: Size, pages: [CopiedPage], blocks: Blocks) -> Bool {
@@ -180,25 +184,26 @@ fn is_sparse(span: Span, owners: [List<Address>], page_size: PageSize) -> Bool {
   runs > wholes
 }
 
-// Returns the arrangements that are worth estimating, with the plainest first.
-fn arrangements(
+fn can_pin(block: Block, need: Need, page_size: PageSize) -> Bool {
+  (block.span.start - need.offset) % min(need.alignment, page_size) == 0
+}
+
+// Returns the sets of blocks that are worth pinning if a large one was written.
+fn pins_for_large(
   blocks: Blocks,
   groups: [Group],
   needs: [Need],
   owners: [List<Address>],
   page_size: PageSize,
-) -> List<Arrangement> {
-  var found: List<Arrangement> = [Arrangement {}]
-  if not groups.has(:written_large) { return found }
+) -> List<Set<Size>> {
+  if not groups.has(:written_large) { return [] }
 
   // Pinning just the sparse blocks lets the other large ones be packed. Pinning all but the small
   // written ones keeps together whatever else shares a copied page now.
   in_order = owners.map(copied => copied.sorted())
   var sparse = Set<Size>(), all_but_small = Set<Size>()
   for at, block in blocks.all {
-    need = needs[at]
-    is_offset_allowed = (block.span.start - need.offset) % min(need.alignment, page_size) == 0
-    if groups[at] == :written or not is_offset_allowed { continue }
+    if groups[at] == :written or not can_pin(block, needs[at], page_size) { continue }
 
     _ = all_but_small.add(at)
     if groups[at] == :written_large and is_sparse(block.span, in_order, page_size) {
@@ -206,10 +211,67 @@ fn arrangements(
     }
   }
 
-  for pins in [sparse, all_but_small] {
-    if pins.is_empty() { continue }
+  [sparse, all_but_small].filter(pins => not pins.is_empty())
+}
+
+// The pages that the same owners have copied, as positions in the list of copied pages.
+data Circle { owner_count: Size, pages: List<Size> }
+
+// Returns the circles, with the most owners first.
+fn circles_of(owners: [List<Address>], pages: [CopiedPage]) -> List<Circle> {
+  var copiers = Map<Address, List<Size>>()
+  for owner, copied in owners {
+    for page in copied { copiers.get_or_insert(page, []).push(owner) }
+  }
+
+  var by_copiers = Map<List<Size>, List<Size>>()
+  for at, page in pages {
+    by_copiers.get_or_insert(copiers.get_or_insert(page.page, []), []).push(at)
+  }
+
+  circles = by_copiers.map((same, shared) => Circle { owner_count: same.size, pages: shared })
+  circles.sorted_by(circle => -circle.owner_count)
+}
+
+// Returns the arrangements that are worth estimating, with the plainest first.
+fn arrangements(
+  blocks: Blocks,
+  groups: [Group],
+  needs: [Need],
+  owners: [List<Address>],
+  pages: [CopiedPage],
+  page_size: PageSize,
+) -> List<Arrangement> {
+  var found: List<Arrangement> = [Arrangement {}]
+  for_large = pins_for_large(blocks, groups, needs, owners, page_size)
+  for pins in for_large {
     found.push(Arrangement { pins })
     found.push(Arrangement { pins, starts_new_page: true })
+  }
+
+  ranked = circles_of(owners, pages)
+  if ranked.size <= 1 { return found }
+
+  // A block is in the first circle that may write it. Pinning those that only some write keeps
+  // their cost as it is, however the writers overlap.
+  var circles = Map<Size, Size>(), written_by_some = Set<Size>()
+  for rank, circle in ranked {
+    for suspect in circle.pages.flat_map(page => pages[page].possible_writes(blocks)) {
+      at = suspect.block
+      _ = circles.get_or_insert(at, rank)
+      is_by_some = circle.owner_count < ranked[0].owner_count
+      if is_by_some and can_pin(blocks.all[at], needs[at], page_size) {
+        _ = written_by_some.add(at)
+      }
+    }
+  }
+
+  var choices: List<Set<Size>> = [Set()]
+  choices += for_large
+  for pins in copy choices { choices.push_unique(pins.union(written_by_some)) }
+  for pins in choices {
+    found.push(Arrangement { pins, circles })
+    found.push(Arrangement { pins, circles, starts_new_page: true })
   }
 
   found
@@ -291,8 +353,14 @@ fn place_section(
   layout.skip_to(layout.end.round_up(alignment))
   pinned = members.filter(at => arrangement.pins.has(at))
   packed = members.filter(at => not arrangement.pins.has(at))
+  written = packed.filter(at => groups[at] is :written | :written_large)
+  by_circle = written.group_by(at => arrangement.circles.get(at) else 0)
+  circles = by_circle.entry_list().sorted_by(circle => circle.key)
   if section.is_zero_filled {
-    pack_groups(edit layout, packed, groups, [:written, :written_large])
+    for circle in circles {
+      pack_groups(edit layout, circle.value, groups, [:written, :written_large])
+    }
+
     pin(edit layout, pinned, blocks, page_size)
     pack_groups(edit layout, packed, groups, [:may_change, :quiet])
     return
@@ -306,7 +374,9 @@ fn place_section(
     layout.skip_to(layout.end.round_up(page_size))
   }
 
-  pack_groups(edit layout, packed, groups, [:written_large, :written])
+  for circle in reverse circles {
+    pack_groups(edit layout, circle.value, groups, [:written_large, :written])
+  }
 }
 
 pub fn propose(
@@ -385,7 +455,7 @@ pub fn propose(
     alignments[at] == max(had, hints.alignments.get(at) else 1)
   }
 
-  proposals = arrangements(blocks, groups, needs, owners, page_size).map(arrangement => {
+  proposals = arrangements(blocks, groups, needs, owners, pages, page_size).map(arrangement => {
     var layout = Layout.new(needs)
     for position in 0..library.sections.size {
       place_section(edit layout, position, blocks, groups, arrangement, library, page_size)

@@ -478,8 +478,28 @@ test "what only some write costs no more than it did, and all the counters cost 
     }),
   }
 
+  // With no buffer written, a layout has no gaps, so the counters may cross into a second page.
+  is_alike = without_counters.variables.all(variable => variable.writes.is_empty())
   lasting = without_counters.replay(workload.starts()).sum(copied => copied.size)
-  expect plan(workload).estimated <= lasting + workload.process_count
+  expect plan(workload).estimated <= lasting + workload.process_count * (1 + Int(is_alike))
+}
+
+test "the counters are gathered though one helper is idle, and the buffers can't keep their offsets" {
+  counter = Variable { size: 8, is_zeros: each(false, true), writes: ten_write([0]) }
+  pair: List<Variable> = [counter, Variable { size: 3000, is_zeros: counter.is_zeros }]
+  buffer = Variable {
+    size: 3000,
+    is_zeros: counter.is_zeros,
+    stated_alignment: each(none, 1024),
+    writes: [Write { process: 0, offset: 0, size: 3000 }],
+  }
+
+  gap: List<Variable> = [Variable { size: 8192, is_zeros: counter.is_zeros }]
+  variables = List.filled(40, pair).join([]) + gap + List.filled(40, buffer) + gap
+
+  // Each has the loader's two pages and at most two more, and the buffers take 31.
+  outcome = plan(Workload { process_count: each(10, 11), variables })
+  expect outcome.measured >= 330 and outcome.estimated <= 11 * 4 + 31
 }
 
 // A buffer of whole pages, and the counter that follows it.
