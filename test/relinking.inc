@@ -210,3 +210,16 @@ check_script() {
   if [ -s obstacles ] && [ -s warnings ]; then expect_warning ""; else expect_savings; fi
   [ "$estimate" -ge "$measured" ] || expect_stated_alignments
 }
+
+# Skips the script unless a helper may lock all of its memory.
+require_locking() {
+  printf '#include <sys/mman.h>\nchar room[4 << 20]; int main(void) { return mlockall(1); }' |
+    cc -x c -o locker -
+  ./locker || { echo "it needs to lock 8 MiB of memory" > "$SKIP_FILE"; exit 0; }
+}
+
+# The notes have to count this many processes that have locked the library's data.
+expect_locked() {
+  found=$(sed -n "s/.*note: \([0-9]*\) process.* locked .*whether or not they're written.*/\1/p" notes)
+  [ "${found:-0}" = "$1" ] || fail "expected a note on $1 that are locked, but got: $(cat notes)"
+}
