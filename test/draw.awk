@@ -6,6 +6,7 @@
 # With `only` set to "right" or "wrong", some variables are aligned in the source, as the file
 # `in_source` says, and most have a hint of that kind about all that they need. With `marks`, which
 # is their visibility, it always aborts if a variable is on the wrong side of a mark of the linker's.
+# With `locks`, each process may lock some memory, and the file `locked` lists those where it's data.
 function below(n) {
   state = state * 48271 % 2147483647
   return state % n
@@ -175,6 +176,21 @@ function draw_objects(    count) {
   run("use_objects();")
 }
 
+function draw_locks(    role, statement) {
+  declare("#include <sys/mman.h>\nchar key[5000]" one_of("| = {1}") ";")
+  printf "" > "locked"
+  for (role = 1; role <= processes; role++) {
+    if (below(3)) {
+      statement = one_of("|mlock(malloc(64), 64)|mlock(padding, 1)")
+    } else {
+      statement = one_of("mlockall(MCL_CURRENT)|mlockall(MCL_CURRENT + MCL_ONFAULT)|mlock(key, 5000)")
+      print role > "locked"
+    }
+
+    run("if (atoi(getenv(\"ROLE\")) == " role ") " statement ";")
+  }
+}
+
 BEGIN {
   state = seed
   for (i = 0; i < 3; i++) below(2)  # Small seeds all start with small numbers.
@@ -203,6 +219,7 @@ BEGIN {
   }
 
   if (objects) draw_objects()
+  if (locks) draw_locks()
   declare("long browse(void) {\n" body "  return 0;\n}")
   packing = by_order ? "-Wl,--rosegment" : "-Wl,-z,noseparate-code"
   print hardening, one_of("|-O2|-fno-plt|-Wl,--gc-sections|" packing "|-Wl,-z,max-page-size=65536")
