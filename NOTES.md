@@ -94,6 +94,10 @@
   A layout leaves out code and constants, and takes it that any after the data move to make room.
 - The estimate takes a process to write only the parts of a variable on pages that it had copied.
   That includes the end of a hinted table on a page that a neighbor may have had copied.
+- A process has locked the library's data if it has locked any page of a writable segment, even one
+  that the loader made read-only, or with `MCL_ONFAULT`. Then the estimate keeps all of its copies, in
+  every load, and the forked ones that it shares. The layout is the one for the other copies, though
+  a variable is still called `written` for being a suspect on a page that only such a process copied.
 - A layout has gaps beyond what alignment needs only if they lower the estimate, and either a
   variable of more than a page was written, or the processes haven't all copied the same pages.
 - If it lowers the estimate, the written variables are ordered by who copied their pages, and those

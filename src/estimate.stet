@@ -40,7 +40,8 @@ fn moved_clearing(
   if file_end % page_size == 0 { none } else { file_end / page_size }
 }
 
-// `places` has each block's new place, and `pages` has each page that any of the owners copied.
+// `places` has each block's new place, and `pages` has each page that any of the owners copied. Any
+// other copies that it counts are taken to stay.
 pub fn copies_after(
   places: [Span],
   owners: [List<Address>],
@@ -62,7 +63,8 @@ pub fn copies_after(
     }
   }
 
-  owners.sum(copied => {
+  staying = pages.sum(page => page.copies) - owners.sum(copied => copied.size)
+  staying + owners.sum(copied => {
     if copied.is_empty() { return 0 }
 
     var after = copy new_for_all

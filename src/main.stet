@@ -191,7 +191,12 @@ fn plan_layout(named: cli.File, options: Plan) -> Text {
   owners = pagemap.copies_by_owner(survey.loads)
   pages = suspects.copied_pages(owners, survey.page_size, blocks, library, given)
   proposal = regroup.propose(
-    blocks, given, owners, pages, library, survey.page_size,
+    blocks,
+    given,
+    pagemap.unlocked_copies(survey.loads),
+    pages,
+    library,
+    survey.page_size,
   ) catch TooLarge(_) {
     fail Failure {
       trouble: :bad_input,

@@ -1,4 +1,4 @@
-// Reads /proc/PID/maps, and finds where the process has loaded a library.
+// Reads /proc/PID/maps and smaps, and finds where the process has loaded a library.
 import ./elf { Library, Segment }
 import ./spans { PageSize, Span }
 
@@ -65,6 +65,21 @@ pub fn parse(text: Str) -> List<Mapping> {
   }
 
   mappings
+}
+
+// Returns the mappings that smaps shows as locked. It has the lines of maps, each followed by
+// fields such as "VmFlags: rd wr lo".
+pub fn parse_locked(text: Str) -> List<Mapping> {
+  var locked = List<Mapping>(), header = ""
+  for line in text.split('\n') {
+    (name, rest) = line.cut(' ')
+    if not name.ends_with(":") { header = line }
+    if name == "VmFlags:" and rest is some(flags) and flags.words().has("lo") {
+      locked += parse(header)
+    }
+  }
+
+  locked
 }
 
 // On btrfs and overlayfs, maps can show another device than stat does, so the path will do instead.
@@ -135,6 +150,13 @@ fn has_data(mappings: [Mapping], file: FileIdentity, segment: Segment, base: Int
 
 fn Mapping.overlaps(self, segment: Segment, base: Int) -> Bool {
   @span.start < base + segment.span.end and base + segment.span.start < @span.end
+}
+
+// Returns whether any of these mappings has some of the load's data.
+pub fn hold_data(mappings: [Mapping], library: Library, base: Int) -> Bool {
+  library.segments.any(segment => {
+    segment.is_writable and mappings.any(mapping => mapping.overlaps(segment, base))
+  })
 }
 
 // One plain mapping of the whole file can have the data in the right place too. But it isn't

@@ -87,6 +87,7 @@ pub data Load {
   forked_copies: Set<Address> = Set(),
   in_swap: Set<Address> = Set(),
   unclear_count: Int = 0,
+  is_locked: Bool = false,  // its process has locked some data, of this load or another
 }
 
 // Returns the entry for a page of the segment. Any other page is taken to have no memory.
@@ -336,4 +337,20 @@ pub fn copies_by_owner(loads: [Load]) -> List<List<Address>> {
   }
 
   own + forked
+}
+
+// Returns each owner's copies, but for those that a locked process has or shares. The kernel copies
+// a locked page whether or not it's written, so no layout can be counted on to save one.
+pub fn unlocked_copies(loads: [Load]) -> List<List<Address>> {
+  var owners = List<List<Address>>()
+  for at, load in loads {
+    if not load.is_locked { owners.push(own_pages(at, loads).keys()) }
+  }
+
+  locked = forked_by_family(loads.filter(load => load.is_locked))
+  for base, pages in forked_by_family(loads) {
+    owners.push(pages.difference(locked.get(base) else Set()).keys())
+  }
+
+  owners
 }

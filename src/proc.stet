@@ -25,6 +25,7 @@ pub table Omission | message: Str {
 pub data Survey {
   page_size: PageSize,
   process_count: Int = 0,
+  locked_count: Int = 0,  // the processes that have locked any of the library's data
   loads: List<Load> = [],
   omitted: List<(Pid, Omission)> = [],
   differences: Differences? = none,  // none unless memory was compared
@@ -87,6 +88,17 @@ fn read_maps(folder: Path) -> List<maps.Mapping> {
   bytes = io.read("{folder}/maps") catch e { fail omission_for(e, folder) }
   maps.parse(system.decode_file_name(bytes)) catch e {
     fail Unreadable { message: "{folder}/maps has a line in an unknown form: {e.line}" }
+  }
+}
+
+// For smaps the kernel looks at every page, so it isn't read if the process has locked nothing.
+fn read_locked(folder: Path) -> List<maps.Mapping> {
+  status = io.read("{folder}/status") catch e { fail omission_for(e, folder) }
+  if status.split('\n').any(line => line.strip_prefix("VmLck:")?.trim() == "0 kB") { return [] }
+
+  bytes = io.read("{folder}/smaps") catch e { fail omission_for(e, folder) }
+  maps.parse_locked(system.decode_file_name(bytes)) catch e {
+    fail Unreadable { message: "{folder}/smaps has a line in an unknown form: {e.line}" }
   }
 }
 
@@ -198,6 +210,10 @@ fn measure(
     }
   }
 
+  locked = read_locked(folder) catch Omission(:gone) { fail Omission.changed }
+  is_locked = bases.any(base => maps.hold_data(locked, library, base))
+  for edit load in found.loads { load.is_locked = is_locked }
+
   // After an exit, an exec or a dlclose, what was read is missing, or it describes other memory.
   later_mappings = read_maps(folder) catch Omission(_) { fail Omission.changed }
   if maps.find_loads(later_mappings, file, library, page_size) != bases { fail Omission.changed }
@@ -227,6 +243,7 @@ pub fn survey(chosen: [Pid], file: FileIdentity, library: Library, original: Ori
     }
 
     found.process_count += 1
+    found.locked_count += Int(measured.loads.any(load => load.is_locked))
     found.loads += measured.loads
     if edit found.differences is some(differences) { differences.add_process(measured.differing) }
   }

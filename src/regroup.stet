@@ -226,7 +226,8 @@ fn circles_of(owners: [List<Address>], pages: [CopiedPage]) -> List<Circle> {
 
   var by_copiers = Map<List<Size>, List<Size>>()
   for at, page in pages {
-    by_copiers.get_or_insert(copiers.get_or_insert(page.page, []), []).push(at)
+    same = copiers.get(page.page) else panic("some owner has each page")
+    by_copiers.get_or_insert(same, []).push(at)
   }
 
   circles = by_copiers.map((same, shared) => Circle { owner_count: same.size, pages: shared })
@@ -379,6 +380,7 @@ fn place_section(
   }
 }
 
+// `pages` has every copy, and `owners` has those that a layout may save.
 pub fn propose(
   blocks: Blocks,
   hints: Hints,
@@ -455,10 +457,14 @@ pub fn propose(
     alignments[at] == max(had, hints.alignments.get(at) else 1)
   }
 
-  proposals = arrangements(blocks, groups, needs, owners, pages, page_size).map(arrangement => {
+  // The order goes by just the pages where there's something to save.
+  owned = Set.of(owners.join([]))
+  movable = pages.filter(page => owned.has(page.page))
+  order = groups_of(blocks, hints, movable, library, page_size)
+  proposals = arrangements(blocks, order, needs, owners, movable, page_size).map(arrangement => {
     var layout = Layout.new(needs)
     for position in 0..library.sections.size {
-      place_section(edit layout, position, blocks, groups, arrangement, library, page_size)
+      place_section(edit layout, position, blocks, order, arrangement, library, page_size)
     }
 
     places = layout.finish()

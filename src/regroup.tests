@@ -502,6 +502,20 @@ test "the counters are gathered though one helper is idle, and the buffers can't
   expect outcome.measured >= 330 and outcome.estimated <= 11 * 4 + 31
 }
 
+test "a process that has locked every page adds only its own copies to the estimate" (
+  pieces: Pieces,
+) {
+  workload = Workload { process_count: 3, variables: pieces.map(piece => piece.variable()) }
+  library = workload.library()
+  blocks = Blocks.of(library)
+  given = hints.parse(workload.hint_text(), blocks)
+  owners = workload.replay(workload.starts())
+  locked = List<Address>.filled_by(library.segments[0].span.page_count(4096), at => 3 + at)
+  pages = suspects.copied_pages(owners + [locked], 4096, blocks, library, given)
+  estimated = propose(blocks, given, owners, pages, library, 4096).copies_after
+  expect estimated == locked.size + plan(workload).estimated
+}
+
 // A buffer of whole pages, and the counter that follows it.
 type PageCount = Int where 1 <= it <= 4
 data Ring { page_count: PageCount, is_zeros: Bool, list: ListSize? }

@@ -234,6 +234,13 @@ pub fn caveats(survey: Survey, library: Library) -> List<Text> {
     notes.push("left out {denied.with_noun("process", "processes")} that this user may not inspect")
   }
 
+  if survey.locked_count > 0 {
+    notes.push(
+      "{survey.locked_count.with_noun("process has", "processes have")} locked some of the library's "
+        + "data, and locked pages are copied whether or not they're written, so the savings may fall short"
+    )
+  }
+
   if survey.loads.any(load => not load.forked_copies.is_empty()) {
     notes.push("a copy that forked processes still share is counted once")
   }
