@@ -16,7 +16,10 @@
    an `only` hint allows it, and never below one that's stated.
 5. If the hints are right, the same writes on the proposed layout save at least what the estimate
    says. Where forked processes still share copies, the estimate is only a rough one.
-6. Only processes that loaded this very file are measured, each once, and none of them is changed.
+6. Only processes that loaded this very file are measured, each once, and none of them is changed. A
+   process that has loaded it is measured, or the user is told why not, so long as enough is left to
+   suspect a load. A page where other memory can be seen to have taken its place is never counted or
+   compared.
 7. A large variable that's written in a few places doesn't hide the savings from regrouping the
    others, unless a stated alignment stands in the way, or it's hinted and begins or ends on a
    copied page that also has a counter. The flags can't say which of those was written, so the
@@ -106,6 +109,11 @@
   such a plan changes nothing.
 - A process that has loaded the library twice is charged for both. Two that share all their memory,
   as after vfork, are each charged for it.
+- A load that has lost pages is measured if it has code, and two mappings of the file that are each
+  within a segment, not both of them code, and none that runs on into another segment. If it lacks
+  just one of those three, it gets the note that too little is left.
+- A page that was only unmapped has no copy, and gets no note. Locking other memory that's in the
+  library's place isn't locking its data.
 - `--pid` takes a thread's ID for its process, which counts once however often it's named.
 - A process that can't be inspected, ends midway or runs an older copy of the library is left out
   with a note. If `--pid` named it, that's an error. The same goes for one whose memory is to be

@@ -91,10 +91,12 @@ fn with_machine(scene: fn()) {
   )
 }
 
-fn store_maps(base: Int) -> Text {
+fn store_file() -> Text {
   stat = io.stat("store.so") catch e { panic("{e}") }
-  loaded_maps(base, "00:00 {stat?.inode else 0} /here/store.so")
+  "00:00 {stat?.inode else 0} /here/store.so"
 }
+
+fn store_maps(base: Int) -> Text { loaded_maps(base, store_file()) }
 
 // `states` has a letter for each of the pages from 1 to 6, as `entries` takes them.
 fn write_memory(folder: Str, first_page: Int, states: Str) {
@@ -640,7 +642,8 @@ fn lock_page(family: Int, pid: Int, page: Int) {
   write_file("/proc/{pid}/status", "Tgid:\t{pid}\nVmLck:\t       4 kB\n")
   smaps = List.filled_by(9, at => {
     start = (family + at) * 4096
-    "{start.hex(1)}-{(start + 4096).hex(1)} rw-p 0 00:00 0 \nSize: 4 kB\n"
+    source = if at <= 4 { "{max(at - 1, 0)}000 {store_file()}" } else { "0 00:00 0 " }
+    "{start.hex(1)}-{(start + 4096).hex(1)} rw-p {source}\nSize: 4 kB\n"
       + "VmFlags: rd wr {if at == page { "lo " } else { "" }}ac \n"
   })
 
@@ -856,14 +859,13 @@ const overlaid_note =
 
 // Takes the occupants of pages 1 to 6. The helper has loaded the library at page 1.
 fn write_overlaid_maps(pid: Int, occupants: [Occupant; 6]) {
-  loaded = store_maps(4096).lines()
-  file = loaded[0].cut_text("r-xp 0 ").1 else panic("the code comes first")
+  file = store_file()
   lines = List.filled_by(6, at => {
     own = if at < 4 { "rw-p {at}000 {file}" } else { "rw-p 0 00:00 0" }
     "{at + 2}000-{at + 3}000 {occupants[at].line else own}\n"
   })
 
-  write_file("/proc/{pid}/maps", "{loaded[0]}\n{lines.join("")}")
+  write_file("/proc/{pid}/maps", "1000-2000 r-xp 0 {file}\n{lines.join("")}")
 }
 
 test "pages of other memory are neither counted nor compared, and all the rest are as they were" (
@@ -887,6 +889,21 @@ test "pages of other memory are neither counted nor compared, and all the rest a
     start_changed(1, 20, states.map(state => state.letter).join(""), changed)
     write_overlaid_maps(20, occupants)
     expect run_command(command) == expected
+  })
+}
+
+test "notes a process that has too little left, and locked memory that isn't the library's is no lock"
+    with scenarios {
+  with_machine(() => {
+    start_in_family(1, 20, "cccccc")
+    write_overlaid_maps(20, [:kept, :kept, :kept, :kept, :shared_memory, :kept])
+    write_file("/proc/20/status", "VmLck:\t       4 kB\n")
+    write_file("/proc/20/smaps", "6000-7000 rw-s 0 00:01 9 /dev/zero (deleted)\nVmFlags: lo\n")
+    start_in_family(1, 30, "cccccc")
+    write_overlaid_maps(30, [:private_memory; 6])
+    run = run_command("pages store.so")
+    expect run.stdout.starts_with("Measured 1 process: 5 private copies")
+    expect run.stderr == "spoilers: note: left out process 30, which {too_little}\n{overlaid_note}"
   })
 }
 

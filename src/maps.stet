@@ -1,6 +1,6 @@
 // Reads /proc/PID/maps and smaps, and finds where the process has loaded a library.
 import ./elf { Library, Segment }
-import ./spans { PageSize, Span }
+import ./spans { Address, PageSize, Span }
 
 pub data Mapping {
   span: Span,
@@ -152,21 +152,17 @@ fn Mapping.overlaps(self, segment: Segment, base: Int) -> Bool {
   @span.start < base + segment.span.end and base + segment.span.start < @span.end
 }
 
-// Returns whether any of these mappings has some of the load's data.
-pub fn hold_data(mappings: [Mapping], library: Library, base: Int) -> Bool {
-  library.segments.any(segment => {
-    segment.is_writable and mappings.any(mapping => mapping.overlaps(segment, base))
-  })
-}
-
 // One plain mapping of the whole file can have the data in the right place too. But it isn't
 // writable, and it doesn't have the code in a mapping of its own. A load has at least one of those,
 // even if the library has since made its data read-only, or moved its code.
 fn is_by_loader(mappings: [Mapping], file: FileIdentity, library: Library, base: Int) -> Bool {
   writable = library.segments.filter(segment => segment.is_writable)
   is_still_writable = writable.all(segment => {
-    library.relro is some(relro) and relro.covers(segment.span)
-      or mappings.any(mapping => mapping.is_writable and mapping.overlaps(segment, base))
+    library.relro is some(relro) and relro.covers(segment.span) or mappings.any(mapping => {
+      // Memory that's no file's may only happen to be where .bss would.
+      is_telling = mapping.is_of(file) or segment.file_size == 0
+      mapping.is_writable and is_telling and mapping.overlaps(segment, base)
+    })
   })
 
   is_still_writable or library.segments.any(code => {
@@ -181,15 +177,121 @@ fn is_loaded_at(mappings: [Mapping], file: FileIdentity, library: Library, base:
   library.segments.all(segment => {
     if segment.is_writable { return has_data(mappings, file, segment, base) }
 
-    // Code needn't come from the file, since some programs move it to huge pages.
     mapping = mapping_at(mappings, base + segment.span.start) else return false
-    mapping.is_executable or not segment.is_executable
+    if not segment.is_executable { return true }
+
+    // Code needn't come from the file, since some programs move it to huge pages. If it does, it's
+    // the right part, and its mapping only takes in the data if that's all been made writable.
+    has_data_too =
+      library.segments.any(other => other.is_writable and mapping.overlaps(other, base))
+    mapping.is_executable
+      and (not mapping.is_of(file)
+        or mapping.lines_up_with(file, segment, base) and (mapping.is_writable or not has_data_too))
   })
 }
 
-// Returns the base address of each load of the library. With dlmopen there can be several. It's
-// negative if the library was loaded below the address that it was linked for.
-pub fn find_loads(
+// Returns the bases that would put some of this mapping in a segment, where the loader would.
+fn Mapping.possible_bases(self, file: FileIdentity, library: Library) -> List<Int> {
+  if not @is_of(file) { return [] }
+
+  offset = @file_offset else return []
+  library.segments.filter_map(segment => {
+    base = @span.start - offset + segment.file_offset - segment.span.start
+    if @overlaps(segment, base) { base } else { none }
+  })
+}
+
+// The loader maps each segment by itself, so what's left of one is within its pages of the file.
+fn Mapping.is_piece_of(
+  self,
+  file: FileIdentity,
+  segment: Segment,
+  base: Int,
+  page_size: PageSize,
+) -> Bool {
+  @is_private
+    and (@is_executable or not segment.is_executable)
+    and @lines_up_with(file, segment, base)
+    and base + segment.span.start.round_down(page_size) <= @span.start
+    and @span.end <= base + segment.file_end().round_up(page_size)
+}
+
+// A plain mapping of the file runs on from one segment into the place of another.
+fn Mapping.runs_on(self, file: FileIdentity, library: Library, base: Int) -> Bool {
+  if not library.segments.any(segment => @lines_up_with(file, segment, base)) { return false }
+
+  covered = library.segments.filter(segment => @overlaps(segment, base))
+  covered.size > 1
+    or covered.any(segment => not segment.is_writable and not @lines_up_with(file, segment, base))
+}
+
+// Another library's code may only happen to be there, but then it would seldom start there too.
+fn has_moved_code(
+  mappings: [Mapping],
+  file: FileIdentity,
+  library: Library,
+  base: Int,
+  page_size: PageSize,
+) -> Bool {
+  library.segments.all(segment => {
+    if not segment.is_executable { return true }
+
+    start = base + segment.span.start.round_down(page_size)
+    mapping = mapping_at(mappings, start) else return false
+    mapping.is_executable
+      and not mapping.is_of(file)
+      and (mapping.inode == 0 or mapping.span.start == start)
+  })
+}
+
+type Verdict = loaded | unclear | not_loaded
+
+// A load that has lost some of its pages still has code and several pieces of the file, and no
+// mapping that runs on. If just one of those signs is missing, it may or may not be a load.
+table verdict_for(has_code: Bool, has_several_pieces: Bool, runs_on: Bool) -> Verdict {
+  true  | true  | false => :loaded
+  false | true  | false => :unclear
+  true  | false | false => :unclear
+  true  | true  | true  => :unclear
+  _     | _     | _     => :not_loaded
+}
+
+fn judge_remains(
+  mappings: [Mapping],
+  file: FileIdentity,
+  library: Library,
+  base: Int,
+  page_size: PageSize,
+) -> Verdict {
+  var code_pieces = 0, other_pieces = 0
+  for segment in library.segments {
+    pieces = mappings.count(mapping => mapping.is_piece_of(file, segment, base, page_size))
+    if segment.is_executable { code_pieces += pieces } else { other_pieces += pieces }
+  }
+
+  if code_pieces + other_pieces == 0 { return :not_loaded }
+
+  // A program may map the code a second time, so that alone is never enough.
+  verdict_for(
+    has_code: code_pieces > 0 or has_moved_code(mappings, file, library, base, page_size),
+    has_several_pieces: other_pieces > 0 and code_pieces + other_pieces > 1,
+    runs_on: mappings.any(mapping => mapping.runs_on(file, library, base)),
+  )
+}
+
+// Returns whether there's what may be left of a load, but too little to be sure of where it is.
+pub fn has_unclear_load(
+  mappings: [Mapping],
+  file: FileIdentity,
+  library: Library,
+  page_size: PageSize,
+) -> Bool {
+  bases = Set.of(mappings.flat_map(mapping => mapping.possible_bases(file, library)))
+  bases.any(base => judge_remains(mappings, file, library, base, page_size) == :unclear)
+}
+
+// Returns the bases at which all of the file's data is still in place.
+fn find_whole_loads(
   mappings: [Mapping],
   file: FileIdentity,
   library: Library,
@@ -219,4 +321,128 @@ pub fn find_loads(
   }
 
   bases
+}
+
+// Returns the base address of each load of the library. With dlmopen there can be several. It's
+// negative if the library was loaded below the address that it was linked for.
+pub fn find_loads(
+  mappings: [Mapping],
+  file: FileIdentity,
+  library: Library,
+  page_size: PageSize,
+) -> List<Int> {
+  claim result.all_distinct(base => base)
+
+  var bases = find_whole_loads(mappings, file, library, page_size), tried = Set<Int>()
+  for mapping in mappings {
+    for base in mapping.possible_bases(file, library) {
+      // Segments can share a page of the file, so a piece of one load can look like another's.
+      is_taken =
+        bases.any(found => library.segments.any(segment => mapping.overlaps(segment, found)))
+      if is_taken or not tried.add(base) { continue }
+      if judge_remains(mappings, file, library, base, page_size) == :loaded {
+        bases.push_unique(base)
+      }
+    }
+  }
+
+  bases
+}
+
+// A byte of the library's data is its own if it's from the file, as the loader would have mapped
+// it. Past the pages that have the file's bytes, any private memory that's no file's may be .bss.
+pub spec fn has_own_byte(
+  mapping: Mapping,
+  address: Int,
+  file: FileIdentity,
+  segment: Segment,
+  base: Int,
+  page_size: PageSize,
+) -> Bool {
+  is_past_file = segment.file_size == 0
+    or address >= (segment.span.start + segment.file_size).round_up(page_size)
+  segment.span.start <= address < segment.span.end
+    and mapping.span.start <= base + address < mapping.span.end
+    and (maps_byte(
+      [mapping],
+      base + address,
+      file,
+      segment.file_offset + address - segment.span.start,
+    ) or mapping.is_private and mapping.inode == 0 and is_past_file)
+}
+
+// Returns the bytes of the segment that this mapping has, by the library's addresses.
+fn Mapping.part_of(self, segment: Segment, base: Int) -> Span? {
+  if not @overlaps(segment, base) { return none }
+  Span {
+    start: max(@span.start - base, segment.span.start),
+    end: min(@span.end - base, segment.span.end),
+  }
+}
+
+// Returns those of them that aren't other memory.
+fn Mapping.own_part_of(
+  self,
+  file: FileIdentity,
+  segment: Segment,
+  base: Int,
+  page_size: PageSize,
+) -> Span? {
+  claim every address: Address {
+    (result is some(part) and part.start <= address < part.end)
+      == has_own_byte(self, address, file, segment, base, page_size)
+  }
+
+  part = try @part_of(segment, base)
+  if not @is_private { return none }
+  if @lines_up_with(file, segment, base) { return part }
+  if @inode != 0 { return none }
+  if segment.file_size == 0 { return part }
+
+  start = max(part.start, segment.file_end().round_up(page_size))
+  Span.sized(start, part.end - start)
+}
+
+// What a load has where the library's data should be.
+pub data Place {
+  base: Int,
+  own_parts: List<Span> = [],  // neighbors are joined, so a change of protection doesn't show
+  is_overlaid: Bool = false,   // other memory has taken the place of some of the data
+}
+
+pub fn Place.of(
+  mappings: [Mapping],
+  file: FileIdentity,
+  library: Library,
+  base: Int,
+  page_size: PageSize,
+) -> Place {
+  // Its parts are just the bytes that are still the library's own.
+  claim every address: Address {
+    (any part in result.own_parts { part.start <= address < part.end })
+      == any segment in library.segments {
+        segment.is_writable and any mapping in mappings {
+          has_own_byte(mapping, address, file, segment, base, page_size)
+        }
+      }
+  }
+
+  var place = Place { base }
+  for segment in library.segments {
+    if not segment.is_writable { continue }
+
+    for mapping in mappings {
+      own = mapping.own_part_of(file, segment, base, page_size)
+      if own != mapping.part_of(segment, base) { place.is_overlaid = true }
+
+      part = own else continue
+      if edit place.own_parts.last() is some(last) and last.end == part.start {
+        last = Span { start: last.start, end: part.end }
+      } else {
+        place.own_parts.push(part)
+      }
+    }
+  }
+
+  place
 }

@@ -4,6 +4,10 @@ const file = FileIdentity { device: 0xfe01, inode: 77, path: "/lib/my store.so" 
 
 fn loads(text: Str) -> List<Int> { find_loads(parse(text), file, Sample {}.library(), 4096) }
 
+fn is_unclear(text: Str) -> Bool {
+  has_unclear_load(parse(text), file, Sample {}.library(), 4096)
+}
+
 fn loaded(base: Int) -> Text { loaded_maps(base, "fe:01 77    /lib/my store.so") }
 
 test "reads each field of a line" {
@@ -50,13 +54,43 @@ test "notices a copy that has been replaced" {
 
 test "a mapping that the loader didn't make isn't a load" {
   permissions = each("r--p", "rw-p", "rwxs", "r-xp")
-  expect loads("10000-20000 {permissions} 0 fe:01 77 /lib/my store.so\n") == []
+  text = "10000-20000 {permissions} 0 fe:01 77 /lib/my store.so\n"
+  expect loads(text) == [] and not is_unclear(text)
 }
 
-test "a load has to be whole" {
+test "a load can lack any of its data, but without its code it's unclear" {
   lines = loaded(0x10000).lines()
   missing = each(0..4)
-  expect loads((lines[..missing] + lines[missing + 1..]).join("\n")) == []
+  text = (lines[..missing] + lines[missing + 1..]).join("\n")
+  if missing == 0 {
+    expect loads(text) == [] and is_unclear(text)
+  } else {
+    expect loads(text) == [0x10000]
+  }
+}
+
+test "a second mapping of the code isn't a second load" {
+  again = "50000-51000 r-xp 0 fe:01 77 /lib/my store.so\n51000-60000 rw-p 0 00:00 0\n"
+  expect loads(loaded(0x10000) + again) == [0x10000]
+}
+
+test "a load that isn't whole is found once, though all its segments share a page of the file" {
+  segments = List.filled_by(4, at => Segment {
+    span: Span { start: at * 0x1100, end: at * 0x1100 + if at == 3 { 0x2000 } else { 0x100 } },
+    file_offset: at * 0x100,
+    file_size: 0x100,
+    is_writable: at >= 2,
+    is_executable: at == 1,
+  })
+
+  var text = ""
+  for at, permissions in ["r--p", "r-xp", "r--p", each("rw-p", "rwxp")] {
+    text.add(line(0x10 + at, "{permissions} 0 fe:01 77 /lib/my store.so"))
+  }
+
+  text.add(line(0x14, "rw-s 0 00:01 9 /dev/zero (deleted)"))
+  library = Library { ..Sample {}.library(), segments, relro: none }
+  expect find_loads(parse(text), file, library, 4096) == [0x10000]
 }
 
 type PageNumber = Int where 0 <= it <= 100
@@ -109,6 +143,13 @@ test "a debugger's mapping of the file isn't a load, though other memory is all 
   // The first page stands where the loader would put the code, and the last two where .bss goes.
   text = line(0xf, "r-xp 0 00:00 0")
     + "10000-14000 {each("r--p", "r-xp", "r--s")} 0 fe:01 77 /lib/my store.so\n"
-    + "14000-16000 r--p 0 00:00 0\n"
+    + "14000-16000 {each("r--p", "rw-p")} 0 00:00 0\n"
+  expect loads(text) == []
+}
+
+test "nor is an executable mapping with a writable page, if the wrong part of it is the code" {
+  ours = "fe:01 77 /lib/my store.so"
+  text = line(0xf, "r-xp 5000 {ours}")
+    + "10000-12000 r-xp 0 {ours}\n12000-13000 rw-p 2000 {ours}\n13000-16000 r-xp 3000 {ours}\n"
   expect loads(text) == []
 }

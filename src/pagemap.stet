@@ -96,6 +96,32 @@ pub spec fn entry_for(page: Int, segment: Segment, entries: [u8], page_size: Pag
   if 0 <= at < entries.size / 8 { entries.le64(8 * at) else 0 } else { 0 }
 }
 
+// Returns a segment's entries, with no memory on any page that none of these parts touches.
+pub fn entries_within(
+  parts: [Span],
+  segment: Segment,
+  entries: [u8],
+  page_size: PageSize,
+) -> List<u8> {
+  require entries.size == segment.span.page_count(page_size) * entry_size
+  claim result.size == entries.size
+  claim every at, byte in result {
+    page = segment.span.start / page_size + at / 8
+    is_kept = any part in parts { part.start / page_size <= page <= (part.end - 1) / page_size }
+    byte == if is_kept { entries[at] } else { 0 }
+  }
+
+  first_page = segment.span.first_page(page_size)
+  var kept = List.filled(entries.size, u8(0))
+  for part in parts {
+    start = max(part.first_page(page_size) - first_page, 0) * entry_size
+    end = min((part.last_page(page_size) + 1 - first_page) * entry_size, entries.size)
+    for at in start..end { kept[at] = entries[at] }
+  }
+
+  kept
+}
+
 // Takes the pagemap's entries for the pages of a segment.
 pub fn Load.add_segment(edit self, segment: Segment, entries: [u8], page_size: PageSize) {
   require entries.size == segment.span.page_count(page_size) * entry_size

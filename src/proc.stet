@@ -7,7 +7,7 @@ import unix { Process }
 import ./blocks { Blocks }
 import ./compare { Differences, Row }
 import ./elf { Library, Segment }
-import ./maps { FileIdentity }
+import ./maps { FileIdentity, Place }
 import ./pagemap { Load, entry_size }
 import ./spans { PageSize, Span }
 
@@ -17,6 +17,7 @@ pub type Pid = Int where 1 <= it <= 0x7fff_ffff
 pub table Omission | message: Str {
   not_loaded       | "hasn't loaded the library"
   older_copy       | "has loaded an older copy of the library, which has since been replaced"
+  too_little_left  | "may have loaded the library, but too little of it is left to tell where"
   denied           | "may not be inspected by this user"
   gone             | "isn't running"
   changed          | "ended or moved the library while it was being measured"
@@ -25,7 +26,8 @@ pub table Omission | message: Str {
 pub data Survey {
   page_size: PageSize,
   process_count: Int = 0,
-  locked_count: Int = 0,  // the processes that have locked any of the library's data
+  locked_count: Int = 0,    // the processes that have locked any of the library's data
+  overlaid_count: Int = 0,  // those that have other memory in place of any
   loads: List<Load> = [],
   omitted: List<(Pid, Omission)> = [],
   differences: Differences? = none,  // none unless memory was compared
@@ -35,7 +37,7 @@ pub data Survey {
 pub data Original { file: read io.File, blocks: read Blocks }
 
 // What's been found in one process.
-data Measurement { loads: List<Load> = [], differing: Set<Row> = Set() }
+data Measurement { is_overlaid: Bool, loads: List<Load> = [], differing: Set<Row> = Set() }
 
 pub data Unreadable { message: Text }
 
@@ -162,17 +164,19 @@ fn read_original(file: io.File, segment: Segment, piece: Span) -> List<u8> {
 fn Measurement.add_load(
   edit self,
   folder: Path,
-  base: Int,
+  place: Place,
   library: Library,
   page_size: PageSize,
   original: Original?,
 ) {
+  base = place.base
   var load = Load { base }
   for segment in library.segments {
     if not segment.is_writable { continue }
 
     skip = (base + segment.span.start) / page_size * entry_size
-    entries = read_part("{folder}/pagemap", skip, segment.span.page_count(page_size) * entry_size)
+    flags = read_part("{folder}/pagemap", skip, segment.span.page_count(page_size) * entry_size)
+    entries = pagemap.entries_within(place.own_parts, segment, flags, page_size)
     load.add_segment(segment, entries, page_size)
 
     Original { file, blocks } = original else continue
@@ -189,6 +193,16 @@ fn Measurement.add_load(
   @loads.push(load)
 }
 
+fn find_places(
+  mappings: [maps.Mapping],
+  file: FileIdentity,
+  library: Library,
+  page_size: PageSize,
+) -> List<Place> {
+  bases = maps.find_loads(mappings, file, library, page_size)
+  bases.map(base => Place.of(mappings, file, library, base, page_size))
+}
+
 fn measure(
   pid: Pid,
   file: FileIdentity,
@@ -197,26 +211,32 @@ fn measure(
   original: Original?,
 ) -> Measurement {
   (folder, mappings) = find_memory(pid)
-  bases = maps.find_loads(mappings, file, library, page_size)
-  if bases.is_empty() {
-    fail if maps.has_older_copy(mappings, file) { Omission.older_copy } else { Omission.not_loaded }
+  places = find_places(mappings, file, library, page_size)
+  if places.is_empty() {
+    if maps.has_older_copy(mappings, file) { fail Omission.older_copy }
+    if maps.has_unclear_load(mappings, file, library, page_size) { fail Omission.too_little_left }
+    fail Omission.not_loaded
   }
 
-  var found = Measurement {}, failure: Unreadable? = none
-  for base in bases {
-    found.add_load(folder, base, library, page_size, original) catch Unreadable(e) {
+  var found = Measurement { is_overlaid: places.any(place => place.is_overlaid) }
+  var failure: Unreadable? = none
+  for place in places {
+    found.add_load(folder, place, library, page_size, original) catch Unreadable(e) {
       failure = e
       break
     }
   }
 
   locked = read_locked(folder) catch Omission(:gone) { fail Omission.changed }
-  is_locked = bases.any(base => maps.hold_data(locked, library, base))
+  is_locked = places.any(place => {
+    not Place.of(locked, file, library, place.base, page_size).own_parts.is_empty()
+  })
+
   for edit load in found.loads { load.is_locked = is_locked }
 
   // After an exit, an exec or a dlclose, what was read is missing, or it describes other memory.
   later_mappings = read_maps(folder) catch Omission(_) { fail Omission.changed }
-  if maps.find_loads(later_mappings, file, library, page_size) != bases { fail Omission.changed }
+  if find_places(later_mappings, file, library, page_size) != places { fail Omission.changed }
   if failure is some(reason) {
     if reason.is_refusal() { fail Omission.denied }
     fail reason
@@ -244,6 +264,7 @@ pub fn survey(chosen: [Pid], file: FileIdentity, library: Library, original: Ori
 
     found.process_count += 1
     found.locked_count += Int(measured.loads.any(load => load.is_locked))
+    found.overlaid_count += Int(measured.is_overlaid)
     found.loads += measured.loads
     if edit found.differences is some(differences) { differences.add_process(measured.differing) }
   }

@@ -224,7 +224,7 @@ pub fn drafted_hints(
 pub fn caveats(survey: Survey, library: Library) -> List<Text> {
   var notes = List<Text>()
   for (pid, reason) in survey.omitted {
-    if reason is :older_copy | :changed {
+    if reason is :older_copy | :too_little_left | :changed {
       notes.push("left out process {pid}, which {reason.message}")
     }
   }
@@ -232,6 +232,13 @@ pub fn caveats(survey: Survey, library: Library) -> List<Text> {
   denied = survey.omitted.count(((_, reason)) => reason == :denied)
   if denied > 0 {
     notes.push("left out {denied.with_noun("process", "processes")} that this user may not inspect")
+  }
+
+  if survey.overlaid_count > 0 {
+    notes.push(
+      "{survey.overlaid_count.with_noun("process has", "processes have")} other memory in place of "
+        + "some of the library's data. That's neither counted nor compared, so an estimate may be off"
+    )
   }
 
   if survey.locked_count > 0 {

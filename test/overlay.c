@@ -65,9 +65,12 @@ static int overlay(struct dl_phdr_info *loaded, size_t size, void *path) {
 static void map_whole(char *path) {
   int protections[] = {PROT_READ, WRITABLE, PROT_READ | PROT_EXEC}, file = open(path, O_RDONLY);
   long pages = (lseek(file, 0, SEEK_END) + PAGE - 1) / PAGE;
-  char *bytes = mmap(0, pages * PAGE, protections[rand() % 3], MAP_PRIVATE, file, 0);
+  int protection = protections[rand() % 3];
+  char *bytes = mmap(0, pages * PAGE, protection, MAP_PRIVATE, file, 0);
   char *page = bytes + rand() % pages * PAGE;
-  if (rand() % 2 && !mprotect(page, PAGE, WRITABLE)) page[9]++;
+
+  // Code that's followed by a writable page can have just the maps of a load.
+  if (rand() % 2 && !(protection & PROT_EXEC) && !mprotect(page, PAGE, WRITABLE)) page[9]++;
 }
 
 int main(int argc, char **argv) {
