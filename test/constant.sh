@@ -135,3 +135,24 @@ expect_same drafted
 run_with plan 'constant before' 'constant after' 'constant lock'
 expect_rows written before lock after
 expect_estimate 12 9
+
+begin "a constant label in a structure that changes" 3 -fuse-ld=bfd
+{
+  for i in 1 2 3 4 5; do
+    echo "int hits$i = 1; struct { int n; char label[60]; } state$i = {1}; char prices$i[6000] = {1};"
+    echo "__asm__(\".globl label$i; .set label$i, state$i + 4; .size label$i, 60\");"
+  done
+  echo "void browse(void) {"
+  for i in 1 2 3 4 5; do echo "hits$i++; state$i.n++;"; done
+  echo "}"
+} > store.c
+printf 'changes hits*\nchanges state*\n' > hints
+plan
+expect_plan 21 6
+run_with plan 'changes hits*' 'changes state*' 'constant state*'
+expect_rows quiet 'state., label.'
+run_with plan 'changes hits*' 'changes state*' 'constant label*'
+expect_rows written 'state., label.'
+expect_same plan
+apply_script
+expect_savings
