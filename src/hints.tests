@@ -130,3 +130,37 @@ test "a drafted name is accepted, and names its variable and just as many others
     expect named.has(at) and named.size == 1 + naming.other_count
   }
 }
+
+// Names may overlap in any way. Each is a letter and its position, so a wildcard can match several.
+type Byte = Int where 0 <= it <= 7
+data DrawnName { is_a: Bool, first: Byte, last: Byte }
+type DrawnNames = List<DrawnName> where 1 <= it.size <= 6
+data DrawnLine { behavior: Behavior, name: u8, by_letter: Bool }
+
+test "a variable is constant only if one line says so of every byte, and changes if any does" (
+  drawn: DrawnNames,
+  lines: List<DrawnLine>,
+) {
+  variables = List.filled_by(drawn.size, at => {
+    DrawnName { is_a, first, last } = drawn[at]
+    ("{if is_a { "a" } else { "b" }}{at}", 0x2000 + min(first, last), (last - first).abs() + 1)
+  })
+
+  blocks = Blocks.of(Sample { variables }.library())
+  var text = "", expected = Map<Size, Behavior>()
+  for line in lines {
+    name = variables[Int(line.name) % variables.size].0
+    prefix = if line.by_letter { name[..1] } else { name[..] }
+    text.add("{line.behavior.name} {prefix}{if line.by_letter { "*" } else { "" }}\n")
+
+    matched = variables.filter(each => each.0.starts_with(prefix))
+    spoken_for = matched.flat_map(((_, start, size)) => List.filled_by(size, at => start + at))
+    for at, block in blocks.all {
+      count = Set.of(spoken_for).count(byte => block.span.has(byte))
+      least = if line.behavior == :constant { block.span.size() } else { 1 }
+      if count >= least { expected[at] = line.behavior }
+    }
+  }
+
+  expect parse(text, blocks).behaviors == expected
+}
