@@ -42,7 +42,8 @@
     page into it, except that one that leaves RAM just after its flags were read may be brought
     back. Without `hints` or `--compare`, no process's memory is read.
 15. A variable that's hinted `constant` is still listed on every copied page that it touches, and no
-    such hint changes a count of today's copies.
+    such hint changes a count of today's copies. A `constant` line counts for a variable only if the
+    names that it matches cover all of the variable's bytes.
 16. Hints that have no `constant` line get the answers that they did before there was such a hint.
 
 ## Other rules
@@ -56,8 +57,8 @@
 - Variables that the hints don't mention are taken not to change, unless they're on a copied page
   that nothing else explains. Then the estimate takes all of that page as written, but for what's
   hinted `constant`. If every suspect there is hinted so, a hint is wrong, and they all count.
-- Of the `changes` and `constant` lines that name a variable, by any of its names, the last one
-  wins. `align` lines take no part in that.
+- Of the `changes` and `constant` lines that count for a variable, the last one wins. `align` lines
+  take no part in that. Two `constant` lines that each cover a part don't add up.
 - The clue `constant` doesn't explain a page, and gives way to `relocated` on any page where the
   loader writes to the variable. For this, the loader writes all of one that's copied into a
   program, in whichever section.
@@ -78,8 +79,8 @@
   been counted. That's too few if relatives each have their own there, which is the side to err on.
   There's a note if a load that has relatives has any page in swap.
 - Thread-local variables aren't listed.
-- Symbols that overlap are one variable with several names. It moves whole, and a hint about any of
-  its names applies to all of it.
+- Symbols that overlap are one variable with several names. It moves whole, and `changes` or
+  `align` by any of its names applies to all of it.
 - Bytes with no symbol are listed as `(unnamed)` and keep their room in a layout. On a copied page,
   they count as written. A gap that the next variable's alignment explains is padding, and is
   dropped, unless it's relocated, a symbol points into it, or the library is stripped. That goes for

@@ -8,7 +8,7 @@
 // A NAME can be "file.c:name" for a static variable, and can have the wildcards * and ?.
 import glob
 import ./blocks { Block, Blocks }
-import ./spans { Alignment }
+import ./spans { Alignment, Span }
 
 // Whether the library's code writes a variable. The loader may, either way.
 pub type Behavior = changes | constant
@@ -110,15 +110,44 @@ fn Hints.align(edit self, pattern: Str, digits: Str, is_only: Bool, index: Index
   }
 }
 
-fn Hints.add_line(edit self, line: Str, index: Index) {
+// Returns whether the parts leave out none of these bytes.
+fn cover(parts: [Span], whole: Span) -> Bool {
+  claim result == every byte in whole.start..whole.end {
+    any part in parts { part.start <= byte < part.end }
+  }
+
+  in_order = parts.sorted_by(part => part.start)
+  var end = whole.start
+  for at, next in in_order {
+    invariant end >= whole.start and every done in in_order[..at] { done.end <= end }
+    invariant every byte in whole.start..end {
+      any part in parts { part.start <= byte < part.end }
+    }
+
+    if next.start > end { break }
+    end = max(end, next.end)
+  }
+
+  prove every part in parts { not (part.start <= end < part.end) }
+  end >= whole.end
+}
+
+// Returns the blocks that these names speak for all of. The rest of any other may still change.
+fn covered_blocks(names: [Name], blocks: Blocks) -> List<Size> {
+  names.group_by(name => name.block).filter_map((at, own) => {
+    block = blocks.all[at]
+
+    // No drafted line could take the hint back for a name that's empty.
+    if own.all(name => name.is_empty) { return none }
+    if cover(own.map(name => block.symbols[name.symbol].span), block.span) { at } else { none }
+  })
+}
+
+fn Hints.add_line(edit self, line: Str, index: Index, blocks: Blocks) {
   match line.cut('#').0.words().list() {
     [] => {}
     ["changes", pattern] => @state(index.find(pattern).map(name => name.block), :changes)
-    ["constant", pattern] => {
-      // No drafted line could take the hint back for a name that's empty.
-      named = index.find(pattern).filter(name => not name.is_empty)
-      @state(named.map(name => name.block), :constant)
-    }
+    ["constant", pattern] => @state(covered_blocks(index.find(pattern), blocks), :constant)
     ["constant", ..] => fail Problem.bad_constant
     ["align", pattern, digits] => @align(pattern, digits, is_only: false, index)
     ["align", pattern, digits, "only"] => @align(pattern, digits, is_only: true, index)
@@ -130,7 +159,9 @@ pub fn parse(text: Str, blocks: Blocks) -> Hints {
   index = Index.of(blocks)
   var hints = Hints {}
   for at, line in text.lines() {
-    hints.add_line(line, index) catch problem { fail BadHint { line_number: at + 1, problem } }
+    hints.add_line(line, index, blocks) catch problem {
+      fail BadHint { line_number: at + 1, problem }
+    }
   }
 
   hints

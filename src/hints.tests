@@ -30,7 +30,7 @@ test "finds variables by name, by file and by wildcard" {
 }
 
 test "`constant` finds variables as `changes` does, and has its errors" {
-  pattern = each("count", "ui.c:count", "net.c:*", "net*", "config_flag?", "*")
+  pattern = each("count", "ui.c:count", "net.c:*", "net*", "confi?", "*")
   expect constant("  constant\t{pattern}  # a comment") == changing("changes {pattern}")
   expect changing("constant {pattern}") == []
   expect parse_sample("\nconstant cuont") fails BadHint { line_number: 2, problem: :no_such_name }
@@ -39,12 +39,14 @@ test "`constant` finds variables as `changes` does, and has its errors" {
   ) fails BadHint { line_number: 1, problem: :bad_constant }
 }
 
-test "the last of `changes` and `constant` wins, by whichever of a variable's names" {
+test "the last of `changes` and `constant` wins, though `constant` has to name the whole" {
   expect changing("changes *\nconstant count") == [3, 4]
   expect constant("changes *\nconstant count") == [1, 2]
   expect constant("constant count\nchanges *") == []
   expect constant("changes *\nconstant count\nchanges ui.c:*") == [1]
-  expect constant("changes config\nconstant config_flags") == [4]
+  expect constant("changes config_flags\nconstant config") == [4]
+  expect changing("changes config\nconstant config_flags") == [4]
+  expect parse_sample("constant config_flags") == Hints {}
   expect changing("constant config\nchanges config_flags") == [4]
 }
 
