@@ -1,9 +1,7 @@
 # Notes
 
 ## Open questions about the spec
-1. Should a variable that's hinted `constant` stay `written` where the loader writes to it, as it
-   does to a table of pointers? The hint is true, since it only speaks of the library's code, but
-   calling the variable `quiet` would break rule 5. So today that part keeps the clue `relocated`.
+None.
 
 ## Rules that must always hold
 1. A page that's still shared with the file, or that nobody touched, is never reported as copied.
@@ -44,7 +42,8 @@
 15. A variable that's hinted `constant` is still listed on every copied page that it touches, and no
     such hint changes a count of today's copies. A `constant` line counts for a variable only if the
     names that it matches cover all of the variable's bytes.
-16. Hints that have no `constant` line get the answers that they did before there was such a hint.
+16. A constant that the loader writes to, as it does to a table of pointers, stays `relocated` and
+    `written`. The hint only speaks of the library's code.
 
 ## Other rules
 - A symbol table states no alignment. So a hint can state one, and every variable also keeps the
@@ -65,8 +64,9 @@
 - A variable that's hinted `constant` and differs was missed by the hints. `hints` drafts its line,
   and `plan --compare` takes it as changing.
 - The plan's line on unexplained pages only speaks of constants if some variable is still hinted so,
-  after any later lines and `--compare`. Only a line that begins with `constant` gets an error that
-  gives that form.
+  after any later lines and `--compare`.
+- A malformed line that begins with `constant` gets an error that gives just that form. Any other
+  gets all three.
 - The flags don't say which forked processes share a copy, and root gets no other rule. Loads at one
   address are one family. A copy that relatives still share counts once for each family that has it,
   and the estimate takes each family's writes apart. A .bss page in that state isn't counted, as it

@@ -51,7 +51,7 @@ pub fn Hints.lowers(self, at: Size, block: Block) -> Bool {
 }
 
 pub table Problem | message: Str {
-  bad_form        | "expected `changes NAME` or `align NAME BYTES`, which may end with `only`"
+  bad_form        | "expected `changes NAME`, `constant NAME` or `align NAME BYTES`, which may end with `only`"
   bad_constant    | "expected `constant NAME`"
   bad_alignment   | "an alignment has to be a power of two"
   no_such_name    | "no writable variable has that name"

@@ -453,7 +453,7 @@ test "refuses a library, a hint or an option that's wrong" with scenarios {
     expect run_command("pages nothing") == failure(2, "nothing: no such file or folder")
     expect run_command("pages store.so --hints notes") == failure(
       2,
-      "notes:1: expected `changes NAME` or `align NAME BYTES`, which may end with `only`",
+      "notes:1: expected `changes NAME`, `constant NAME` or `align NAME BYTES`, which may end with `only`",
     )
     write_file("hints", "changes frames\nalign frames {each("3 only", "4 exactly")}\n")
     refused = run_command("plan store.so --hints hints")
@@ -968,6 +968,10 @@ test "every command refuses a `constant` line that's wrong, and gives its number
     (line, message) = each(
       ("constant", "expected `constant NAME`"),
       ("constant prices 64", "expected `constant NAME`"),
+      (
+        "const x",
+        "expected `changes NAME`, `constant NAME` or `align NAME BYTES`, which may end with `only`",
+      ),
       ("constant no_such_thing", "no writable variable has that name"),
     )
 
