@@ -11,7 +11,7 @@ import ./blocks { Block, Blocks }
 import ./elf { Library, Section }
 import ./estimate
 import ./hints { Hints, allows_lowering }
-import ./layout { Layout, Need, are_apart }
+import ./layout { Layout, Need, are_apart, fits }
 import ./spans { Address, Alignment, PageSize, Span }
 import ./suspects { CopiedPage, may_be_written }
 
@@ -333,6 +333,8 @@ fn place_section(
   library: Library,
   page_size: PageSize,
 ) {
+  claim layout.needs == (old layout).needs
+
   section = library.sections[position]
   var members = List<Size>(), alignment = section.alignment
   for at, block in blocks.all {
@@ -378,6 +380,58 @@ fn place_section(
   for circle in reverse circles {
     pack_groups(edit layout, circle.value, groups, [:written_large, :written])
   }
+}
+
+// Returns the pages that any of these owners has copied.
+fn pages_of(owners: [List<Address>], pages: [CopiedPage]) -> List<CopiedPage> {
+  var owned = Set<Address>()
+  for copied in owners { owned.extend(copied) }
+  pages.filter(page => owned.has(page.page))
+}
+
+spec fn is_valid(places: [Span], needs: [Need]) -> Bool {
+  places.size == needs.size
+    and (every at, place in places { fits(place, needs[at]) })
+    and every i, a in places {
+      every j, b in places {
+        if i != j { are_apart(a, b) }
+      }
+    }
+}
+
+// Returns the places of the arrangement that has the lowest estimate, and that estimate.
+fn best_layout(
+  needs: [Need],
+  blocks: Blocks,
+  hints: Hints,
+  owners: [List<Address>],
+  pages: [CopiedPage],
+  library: Library,
+  page_size: PageSize,
+) -> (List<Span>, Int) {
+  claim if succeeds { is_valid(result.0, needs) }
+
+  // The order goes by just the pages where there's something to save.
+  movable = pages_of(owners, pages)
+  groups = groups_of(blocks, hints, movable, library, page_size)
+  var best: (List<Span>, Int)? = none
+  for arrangement in arrangements(blocks, groups, needs, owners, movable, page_size) {
+    invariant if best is some((places, _)) { is_valid(places, needs) }
+
+    var layout = Layout.new(needs)
+    for position in 0..library.sections.size {
+      place_section(edit layout, position, blocks, groups, arrangement, library, page_size)
+    }
+
+    places = layout.finish()
+    copies = estimate.copies_after(places, owners, pages, blocks, library, page_size)
+
+    // The first wins a tie, so nothing is pinned unless that saves something.
+    if best is some((_, fewest)) and fewest <= copies { continue }
+    best = (places, copies)
+  }
+
+  best else panic("there's always an arrangement")
 }
 
 // `pages` has every copy, and `owners` has those that a layout may save.
@@ -457,21 +511,6 @@ pub fn propose(
     alignments[at] == max(had, hints.alignments.get(at) else 1)
   }
 
-  // The order goes by just the pages where there's something to save.
-  owned = Set.of(owners.join([]))
-  movable = pages.filter(page => owned.has(page.page))
-  order = groups_of(blocks, hints, movable, library, page_size)
-  proposals = arrangements(blocks, order, needs, owners, movable, page_size).map(arrangement => {
-    var layout = Layout.new(needs)
-    for position in 0..library.sections.size {
-      place_section(edit layout, position, blocks, order, arrangement, library, page_size)
-    }
-
-    places = layout.finish()
-    copies_after = estimate.copies_after(places, owners, pages, blocks, library, page_size)
-    Proposal { places, alignments, groups, copies_after }
-  })
-
-  // The first wins a tie, so nothing is pinned unless that saves something.
-  proposals.min_by(proposal => proposal.copies_after) else panic("there's always an arrangement")
+  (places, copies_after) = best_layout(needs, blocks, hints, owners, pages, library, page_size)
+  Proposal { places, alignments, groups, copies_after }
 }
