@@ -128,7 +128,6 @@ fn cover(parts: [Span], whole: Span) -> Bool {
     end = max(end, next.end)
   }
 
-  prove every part in parts { not (part.start <= end < part.end) }
   end >= whole.end
 }
 

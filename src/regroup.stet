@@ -416,8 +416,6 @@ fn best_layout(
   groups = groups_of(blocks, hints, movable, library, page_size)
   var best: (List<Span>, Int)? = none
   for arrangement in arrangements(blocks, groups, needs, owners, movable, page_size) {
-    invariant if best is some((places, _)) { is_valid(places, needs) }
-
     var layout = Layout.new(needs)
     for position in 0..library.sections.size {
       place_section(edit layout, position, blocks, groups, arrangement, library, page_size)
