@@ -13,7 +13,9 @@ None.
    The alignment is kept even for a variable among bytes that have no name. It's lowered only where
    an `only` hint allows it, and never below one that's stated.
 5. If the hints are right, the same writes on the proposed layout save at least what the estimate
-   says. Where forked processes still share copies, the estimate is only a rough one.
+   says. Where forked processes still share copies, the estimate is only a rough one. Where a
+   process has locked any of the library's data, it counts on no saving in that process, and a note
+   says that the savings may fall short.
 6. Only processes that loaded this very file are measured, each once, and none of them is changed. A
    process that has loaded it is measured, or the user is told why not, so long as enough is left to
    suspect a load. A page where other memory can be seen to have taken its place is never counted or
@@ -26,7 +28,8 @@ None.
    write. The estimate may stay cautious where they share a copied page today.
 8. A library that's relinked as README.md says runs as it did before. What was writable stays
    writable, and what was made read-only still is. `__bss_start` and `_end` still enclose all of
-   .bss. If the script's flag is elsewhere on the command line, that holds too, or there's a warning.
+   .bss. If the script's flag is elsewhere on the command line, that holds too, or there's a
+   warning.
 9. If the hints are right, a library that's relinked by the script saves at least what the estimate
    says, or there's a warning that it may not.
 10. A way of applying a plan keeps the stated alignments, or README.md says beside it that it
@@ -79,8 +82,8 @@ None.
   been counted. That's too few if relatives each have their own there, which is the side to err on.
   There's a note if a load that has relatives has any page in swap.
 - Thread-local variables aren't listed.
-- Symbols that overlap are one variable with several names. It moves whole, and `changes` or
-  `align` by any of its names applies to all of it.
+- Symbols that overlap are one variable with several names. It moves whole, and `changes` or `align`
+  by any of its names applies to all of it.
 - Bytes with no symbol are listed as `(unnamed)` and keep their room in a layout. On a copied page,
   they count as written. A gap that the next variable's alignment explains is padding, and is
   dropped, unless it's relocated, a symbol points into it, or the library is stripped. That goes for
@@ -99,9 +102,10 @@ None.
 - The estimate takes a process to write only the parts of a variable on pages that it had copied.
   That includes the end of a hinted table on a page that a neighbor may have had copied.
 - A process has locked the library's data if it has locked any page of a writable segment, even one
-  that the loader made read-only, or with `MCL_ONFAULT`. Then the estimate keeps all of its copies, in
-  every load, and the forked ones that it shares. The layout is the one for the other copies, though
-  a variable is still called `written` for being a suspect on a page that only such a process copied.
+  that the loader made read-only, or with `MCL_ONFAULT`. Then the estimate keeps all of its copies,
+  in every load, and the forked ones that it shares. The layout is the one for the other copies,
+  though a variable is still called `written` for being a suspect on a page that only such a process
+  copied.
 - A layout has gaps beyond what alignment needs only if they lower the estimate, and either a
   variable of more than a page was written, or the processes haven't all copied the same pages.
 - If it lowers the estimate, the written variables are ordered by who copied their pages, and those

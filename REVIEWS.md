@@ -1,5 +1,8 @@
 # Reviews
 
+Bugs 1, 5, 6 and 7 below have since been fixed, and 2, 3 and 4 still stand. So do the gaps, except
+that it's now a rule that a constant that the loader writes stays `written`.
+
 ## 2027-01-09, at 525be72
 
 Four bugs were seen. Each library below was built with `cc -shared -fPIC`, and loaded by

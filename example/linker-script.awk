@@ -10,7 +10,8 @@ BEGIN {
   prefixes[".bss"] = ".bss"
 
   # Where each goes in ld's own script. To ld, "before" means right after the previous section. So
-  # before .data can be inside what the loader makes read-only, and before .bss is below __bss_start.
+  # before .data can be inside what the loader makes read-only, and before .bss is below its mark,
+  # __bss_start.
   anchor[".data.rel.ro"] = "BEFORE .dynamic"
   anchor[".data"] = "BEFORE .data1"
   anchor[".bss"] = "AFTER .bss"

@@ -237,14 +237,16 @@ pub fn caveats(survey: Survey, library: Library) -> List<Text> {
   if survey.overlaid_count > 0 {
     notes.push(
       "{survey.overlaid_count.with_noun("process has", "processes have")} other memory in place of "
-        + "some of the library's data. That's neither counted nor compared, so an estimate may be off"
+        + "some of the library's data. That's neither counted nor compared, so an estimate may be "
+        + "off"
     )
   }
 
   if survey.locked_count > 0 {
     notes.push(
-      "{survey.locked_count.with_noun("process has", "processes have")} locked some of the library's "
-        + "data, and locked pages are copied whether or not they're written, so the savings may fall short"
+      "{survey.locked_count.with_noun("process has", "processes have")} locked some of the "
+        + "library's data, and locked pages are copied whether or not they're written, so the "
+        + "savings may fall short"
     )
   }
 

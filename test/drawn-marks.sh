@@ -1,6 +1,6 @@
 #!/bin/sh
-# Does what drawn.sh does, wherever the script's flag is, with libraries that check that each of their
-# variables is on the right side of _edata, __bss_start and _end.
+# Does what drawn.sh does, wherever the script's flag is, with libraries that check that each of
+# their variables is on the right side of _edata, __bss_start and _end.
 set -eu
 . "$(dirname "$0")/relinking.inc"
 
