@@ -1,7 +1,9 @@
 #!/bin/sh
 # Applies plans to chosen libraries, in the ways that README.md gives.
 set -eu
-. "$(dirname "$0")/relinking.inc"
+. "$(dirname "$0")/harness.inc"
+. "$tests/relinking.inc"
+require ld.gold
 
 copy_example() {
   cp "$example/store.c" .
@@ -23,19 +25,20 @@ write_store() {
 begin "the example, hardened" 3 "-fuse-ld=bfd -Wl,-z,now"
 copy_example
 plan
-expect_plan 33 6
+expect_estimate plan 33 6
 apply_script
 expect_savings
-is_aligned action_sold 64 || fail "action_sold isn't aligned"
+expect_aligned action_sold 64
 
 begin "the store, hardened" 10 "-fuse-ld=bfd -Wl,-z,now"
 write_store
 plan
-expect_plan 420 220
+expect_estimate plan 420 220
 apply_script
 expect_savings
-grep -qx '\.got r--p' after || fail "its table of addresses isn't read-only"
-[ "$(grep -cE '^(counter[0-9]+|prices[0-9]+|cache) rw-p$' after)" = 41 ] || fail "it's read-only"
+protections | grep -qx '\.got r--p' || fail "its table of addresses isn't read-only"
+[ "$(protections | grep -cE '^(counter[0-9]+|prices[0-9]+|cache) rw-p$')" = 41 ] ||
+  fail "a variable is read-only"
 
 for hardening in "" -Wl,-z,norelro; do
   begin "the store" 10 "-fuse-ld=bfd $hardening"
@@ -43,7 +46,7 @@ for hardening in "" -Wl,-z,norelro; do
   plan
   apply_script
   expect_savings
-  [ "$left" -le 220 ] || fail "$left copies are left"
+  [ "$(copies_in relinked)" -le 220 ] || fail "$(head -n 1 relinked)"
 done
 
 # Each table begins and ends on a counter's page, so there's no layout, and nothing to apply.
@@ -56,7 +59,7 @@ begin "tables between counters" 10 -fuse-ld=bfd
 } > store.c
 printf 'changes counter*\nchanges table*\n' > hints
 plan
-expect_plan 620 620
+expect_estimate plan 620 620
 grep -q 'no layout is proposed' plan || fail "there's a layout"
 apply_script
 expect_savings
@@ -87,7 +90,7 @@ for way in script order; do
   begin "the same name, by the $way" 10 -fuse-ld=$linker
   write_states state
   plan
-  expect_plan 120 30
+  expect_estimate plan 120 30
   apply_$way
   expect_warning 'file[0-9]*\.c:state'
 
@@ -136,8 +139,8 @@ for linker in bfd gold; do
   : > hints
   plan
   grep -q 'is stripped' notes || fail "there's no note that names are missing"
-  "$PROGRAM" pages libold.so $chosen > pages 2> notes
-  [ "$(grep -c ' \.data  .*(unnamed)$' pages)" = 20 ] || fail "a counter isn't listed"
+  measure pages
+  [ "$(grep -c ' \.data  .*(unnamed)$' out)" = 20 ] || fail "a counter isn't listed"
 done
 
 # A prebuilt object may have lost its private names, though the rest of the library has them.
@@ -159,7 +162,7 @@ __attribute__((constructor)) static void hit(void) {
 }
 C
 plan
-expect_all_writes_known
+expect_all_writes_known plan
 
 begin "a section of its own" 10 -fuse-ld=bfd
 write_store
@@ -208,7 +211,7 @@ echo "extern int action_sold __attribute__((aligned(64)));" | cat - "$example/st
 plan
 apply_order
 expect_savings
-is_aligned action_sold 64 || fail "action_sold isn't aligned as its source says"
+expect_aligned action_sold 64
 
 # gold lists hidden variables after the C runtime's file, but the script mustn't take them for its.
 begin "hidden variables, measured as gold linked them" 3 -fuse-ld=gold
@@ -217,7 +220,6 @@ sed -i 's/static long name/__attribute__((visibility("hidden"))) long name/' sto
 sed -i 's/store\.c://' hints
 plan
 flags=-fuse-ld=bfd
-load libold.so
-protections libold.so > before  # The two linkers define different symbols of their own.
+load libold.so  # The two linkers define different symbols of their own.
 apply_script
-[ "$left" -le "$estimate" ] || fail "$left copies are left, but $estimate were estimated"
+[ "$(copies_in relinked)" -le "$(estimate_in plan)" ] || fail "$(head -n 1 relinked)"

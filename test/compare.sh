@@ -1,20 +1,21 @@
 #!/bin/sh
 # Compares real helpers' memory with their libraries, and drafts hints from what differs.
 set -eu
-. "$(dirname "$0")/relinking.inc"
+. "$(dirname "$0")/harness.inc"
+. "$tests/relinking.inc"
 
 # `hints` has to print just the lines on standard input, and `plan` has to accept them.
 expect_draft() {
-  run hints "$@"
-  diff - out > changes || fail "the draft is wrong: $(cat changes)"
+  measure hints "$@"
+  expect_same - out
   expect_text notes "note: a write that leaves the bytes as they were isn't seen"
   cp out drafted
-  run plan --hints drafted
+  measure plan --hints drafted
 }
 
 # Usage: expect_differs NAME COUNT. That's the DIFFERS of each of its rows, and it has at least one.
 expect_differs() {
-  run pages --compare
+  measure pages --compare
   found=$(awk -v name="$1" '/ DIFFERS / { column = index($0, "DIFFERS") }
     /^  0x/ && $NF == name { cell = substr($0, column, 7); gsub(/ /, "", cell); print "[" cell "]" }
     ' out | sort -u)
@@ -23,12 +24,11 @@ expect_differs() {
 
 # Usage: expect_same_plan HINTS COPIES ESTIMATE. That's the plan with those hints, and with none.
 expect_same_plan() {
-  run plan --hints "$1"
+  measure plan --hints "$1"
   mv out hinted
-  run plan --compare
-  diff hinted out > changes || fail "the plans differ: $(cat changes)"
-  expect_text out ": $2 private copies"
-  expect_text out "about $3 copies"
+  measure plan --compare
+  expect_same hinted out
+  expect_estimate out "$2" "$3"
 }
 
 # Prints what each helper has in RAM of the library's mappings, and of the .bss that follows them.
@@ -66,31 +66,21 @@ resident | diff untouched - || fail "comparing changed what the helpers have in 
 
 title="a helper that doesn't browse"
 sed 's/^  browse();//' "$example/helper.c" | cc -x c -o idler - -ldl
-./idler ./libold.so 60 > ready &
-started="$started $!"
-read -r pid < ready
-chosen="$chosen --pid $pid"
+start ./idler ./libold.so 60
 resident > untouched
 all_counters "3 of 4" | expect_draft
 expect_differs puzzle_sold 3
-run plan --compare
+measure plan --compare
 resident | diff untouched - || fail "comparing changed what the helpers have in RAM"
 
 # Reading a page that a family shares mustn't give anyone a copy of their own.
 if [ "$(cat /proc/sys/kernel/randomize_va_space)" != 0 ]; then
   stop
-  title="forked helpers" chosen=
-  cc -o family "$tests/family.c" -ldl
-  for _ in 1 2 3; do
-    ./family ./libold.so 1 before > ready &
-    started="$started $!"
-    read -r options < ready || fail "a helper died"
-    chosen="$chosen $options"
-  done
-
+  title="forked helpers"
+  for _ in 1 2 3; do start_family libold.so 1 before; done
   all_counters "6 of 6" | expect_draft
   for option in "" --compare ""; do
-    run pages $option
+    measure pages $option
     expect_text out ': 21 private copies'
   done
 fi
@@ -105,9 +95,10 @@ begin "forgotten hints" 10 -fuse-ld=bfd
 echo 'changes counter*' > hints
 plan
 apply_script
-[ "$estimate $left" = "20 50" ] || fail "$estimate copies were estimated, and $left are left"
+expect_text plan 'about 20 copies'
+expect_text relinked ': 50 private copies'
 load libold.so
-run plan --hints hints --compare
+measure plan --hints hints --compare
 expect_text notes ': missed1; missed2; missed3; missed4; missed5; and 5 more'
 expect_text out 'about 20 copies'
 mv out plan
@@ -127,7 +118,7 @@ expect_differs lock ""
 expect_same_plan hints 12 9
 echo 'changes lock' > hints
 : | expect_draft --hints hints
-run plan --compare --hints hints
+measure plan --compare --hints hints
 grep -q ' written  *lock$' out || fail "the lock isn't written"
 
 begin "pointers" 1 -fuse-ld=bfd
@@ -142,8 +133,7 @@ begin "awkward names" 1 -fuse-ld=bfd
 echo 'int state = 1; long peek(void), hit(void); long browse(void) { return state++ + peek() + hit(); }' > main.c
 echo 'static volatile int state = 1; long peek(void) { return state; }' > net.c
 echo 'static int hits = 1; long hit(void) { return hits++; }' > 'my shop.c'
-cc -shared -fPIC -fdata-sections $flags main.c net.c 'my shop.c' -o libold.so
-start_helpers libold.so
+load libold.so main.c net.c 'my shop.c'
 expect_draft <<'HINTS'
 changes state  # differs in 1 of 1 process; also names 1 more
 changes my?shop.c:hits  # differs in 1 of 1 process
@@ -167,12 +157,11 @@ char key[4096] __attribute__((aligned(4096)));
 long browse(void) { key[9] = 1; return mprotect(key, sizeof key, PROT_NONE); }
 C
 load libold.so
-base=$(awk -F- '/\/libold\.so$/ { print $1; exit }' "/proc/$pid/maps")
-key=$((0x$base + $(address_of ' B key')))
+key=$(($(base_address) + $(address_of ' B key')))
 if dd if="/proc/$pid/mem" bs=1 skip=$key count=1 > /dev/null 2>&1; then
   echo 'changes key  # differs in 1 of 1 process' | expect_draft
 else
-  "$PROGRAM" hints libold.so $chosen > out 2> notes && fail "it wasn't refused"
+  expect_exit 1 hints libold.so $chosen
   expect_text notes 'may not be inspected by this user'
 fi
 
@@ -188,13 +177,10 @@ extern int list[8];
 int total;
 int main(void) { total = table[7] + list[7]; printf("%d\n", getpid()); fflush(stdout); sleep(60); }
 C
-stop
 cc -o program program.c ./libtables.so
-./program > ready &
-started=$!
-read -r pid < ready
-"$PROGRAM" hints program --pid "$pid" > out 2> notes || fail "$(cat notes)"
-echo 'changes total  # differs in 1 of 1 process' | diff - out
+start ./program
+run hints program $chosen
+echo 'changes total  # differs in 1 of 1 process' | expect_same - out
 
 if [ "$(uname -m)" = x86_64 ]; then
   begin "a thread-local variable's descriptor" 1 "-fuse-ld=bfd -mtls-dialect=gnu2"
@@ -210,4 +196,4 @@ long browse(void) { for (long at = 0; at < sizeof cache; at += 4096) cache[at] =
 C
 load libold.so
 timeout 10 "$PROGRAM" hints libold.so $chosen > out 2> notes || fail "it failed, or took 10 seconds"
-echo 'changes cache  # differs in 20 of 20 processes' | diff - out
+echo 'changes cache  # differs in 20 of 20 processes' | expect_same - out

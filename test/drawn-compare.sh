@@ -4,30 +4,26 @@
 # in a row that `plan --compare` calls written. That has to hold too if all is first hinted constant,
 # whether it's the right hints or comparing that takes that back.
 set -eu
-. "$(dirname "$0")/relinking.inc"
-command -v c++ > /dev/null || { echo "it needs a C++ compiler" > "$SKIP_FILE"; exit 0; }
+. "$(dirname "$0")/harness.inc"
+require ld.gold c++
 
-lld=$(find_lld)
+lld=$(lld_flags)
 for seed in ${SEEDS:-$(seq 7001 7020)}; do
-  for linker in bfd gold ${lld:+lld}; do
-    begin "seed $seed" 3 "-fuse-ld=$linker"
-    [ $linker != lld ] || flags="-B$(dirname "$lld") $flags"
+  for linker in -fuse-ld=bfd -fuse-ld=gold ${lld:+"$lld"}; do
+    begin "seed $seed" 3 "$linker"
     flags="$flags $(awk -v seed="$seed" -v processes=3 -v objects=$((seed % 3 == 0)) \
-      -v by_order="$([ $linker = bfd ] || echo 1)" -f "$tests/draw.awk")"
+      -v by_order="$([ "$linker" = -fuse-ld=bfd ] || echo 1)" -f "$tests/draw.awk")"
+    [ ! -e objects.cc ] || inputs="$inputs objects.cc -lstdc++"
     load libold.so
 
-    "$PROGRAM" hints libold.so --hints hints $chosen > drafted 2> notes || fail "$(cat notes)"
-    [ ! -s drafted ] || fail "more was drafted than changes: $(cat drafted)"
-
-    "$PROGRAM" plan libold.so --compare $chosen > plan 2> notes || fail "$(cat notes)"
-    expect_all_writes_known
+    measure hints --hints hints
+    [ ! -s out ] || fail "more was drafted than changes: $(cat out)"
 
     echo 'constant *' > wrong
     cat wrong hints > right
-    for options in "--hints right" "--hints wrong --compare"; do
-      run plan $options
-      mv out plan
-      expect_all_writes_known
+    for options in --compare "--hints right" "--hints wrong --compare"; do
+      measure plan $options
+      expect_all_writes_known out
     done
   done
 done

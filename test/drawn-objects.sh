@@ -1,8 +1,9 @@
 #!/bin/sh
 # Does what drawn.sh does, with three processes, and libraries that are partly in C++.
 set -eu
-. "$(dirname "$0")/relinking.inc"
-command -v c++ > /dev/null || { echo "it needs a C++ compiler" > "$SKIP_FILE"; exit 0; }
+. "$(dirname "$0")/harness.inc"
+. "$tests/relinking.inc"
+require c++
 
 for seed in ${SEEDS:-$(seq 2001 2050)}; do
   begin "seed $seed" 3 -fuse-ld=bfd

@@ -3,12 +3,12 @@
 # hints have to do as well as any others. Wrong ones may lose the savings, but never an alignment
 # that the source gives.
 set -eu
-. "$(dirname "$0")/relinking.inc"
+. "$(dirname "$0")/harness.inc"
+. "$tests/relinking.inc"
+require ld.gold
 
 expect_source_alignments() {
-  while read -r name bytes; do
-    is_aligned "$name" "$bytes" || fail "$name isn't aligned to $bytes, as its source says"
-  done < in_source
+  while read -r name bytes; do expect_aligned "$name" "$bytes"; done < in_source
 }
 
 for seed in ${SEEDS:-$(seq 6001 6020)}; do

@@ -3,8 +3,9 @@
 # library has to run, be protected as it was, and keep the alignments in its source. Its variables
 # have to be in the plan's order, unless there's an obstacle that README.md names.
 set -eu
-. "$(dirname "$0")/relinking.inc"
-command -v c++ > /dev/null || { echo "it needs a C++ compiler" > "$SKIP_FILE"; exit 0; }
+. "$(dirname "$0")/harness.inc"
+. "$tests/relinking.inc"
+require ld.gold c++
 
 for seed in ${SEEDS:-$(seq 3001 3075)}; do
   begin "seed $seed" 3 -fuse-ld=gold

@@ -2,7 +2,8 @@
 # Draws libraries that also have a prebuilt object, whose one variable has no name. Wherever that
 # falls, and even if it's taken for padding, there have to be the savings or a warning.
 set -eu
-. "$(dirname "$0")/relinking.inc"
+. "$(dirname "$0")/harness.inc"
+. "$tests/relinking.inc"
 
 for seed in ${SEEDS:-$(seq 4001 4040)}; do
   begin "seed $seed" 1 -fuse-ld=bfd
@@ -10,7 +11,7 @@ for seed in ${SEEDS:-$(seq 4001 4040)}; do
   write_prebuilt "int hits = $((seed % 2))"
 
   # The object is linked before the drawn file, or after it.
-  [ $((seed / 2 % 2)) = 0 ] && flags="$flags prebuilt.o" || last_object=prebuilt.o
+  [ $((seed / 2 % 2)) = 0 ] && flags="$flags prebuilt.o" || inputs="$inputs prebuilt.o"
   plan
   apply_script
   if [ -s warnings ]; then expect_warning ""; else expect_savings; fi

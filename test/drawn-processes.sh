@@ -1,7 +1,8 @@
 #!/bin/sh
 # Does what drawn.sh does, with three processes that each write to different places.
 set -eu
-. "$(dirname "$0")/relinking.inc"
+. "$(dirname "$0")/harness.inc"
+. "$tests/relinking.inc"
 
 for seed in ${SEEDS:-$(seq 1001 1060)}; do
   begin "seed $seed" 3 -fuse-ld=bfd

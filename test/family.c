@@ -1,6 +1,6 @@
 // family LIBRARY WORKERS WHEN: loads the library, and forks that many workers. If WHEN is "before",
-// it browses once before it forks, and otherwise they all browse afterward. Then it prints the
-// options that choose them all, and waits. The workers end when it does.
+// it browses once before it forks, and otherwise they all browse afterward. Then it prints all of
+// their IDs, and waits. The workers end when it does.
 #include <dlfcn.h>
 #include <signal.h>
 #include <stdio.h>
@@ -28,11 +28,11 @@ int main(int argc, char **argv) {
 
     char byte;
     if (worker < 0 || read(ready[0], &byte, 1) != 1) return 1;
-    printf("--pid %d ", worker);
+    printf("%d ", worker);
   }
 
   if (!is_before) browse();
-  printf("--pid %d\n", getpid());
+  printf("%d\n", getpid());
   fflush(stdout);
   sleep(60);
 }

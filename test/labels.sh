@@ -2,7 +2,8 @@
 # However a library hides its variables, none is put down to a file that doesn't define it, and
 # each static one has its file.
 set -eu
-. "$(dirname "$0")/relinking.inc"
+. "$(dirname "$0")/harness.inc"
+require ld.gold
 
 echo '{ global: browse; local: *; };' > exports
 for linker in bfd gold; do
@@ -17,8 +18,8 @@ for linker in bfd gold; do
     echo 'int use_a(void), use_b(void); __attribute__((visibility("default")))
       long browse(void) { return use_a() + use_b(); }' >> b.c
     load libold.so
-    "$PROGRAM" pages libold.so $chosen > pages 2> notes || fail "$(cat notes)"
-    awk '$1 ~ /^0x/ && $NF ~ /:/ { print $NF }' pages > labels
+    measure pages
+    awk '$1 ~ /^0x/ && $NF ~ /:/ { print $NF }' out > labels
     [ "$(grep -cxE 'a\.c:a_static|b\.c:b_static' labels)" = 2 ] || fail "a static one has no file"
     right='([ab])\.c:(\1_.*|completed_by_\1)|crtstuff\.c:completed\.[0-9]+'
     if grep -vxE "$right" labels > wrong; then fail "these have the wrong file:" $(cat wrong); fi

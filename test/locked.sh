@@ -1,7 +1,8 @@
 #!/bin/sh
 # Plans for three helpers that may lock their memory, which has the kernel copy it.
 set -eu
-. "$(dirname "$0")/relinking.inc"
+. "$(dirname "$0")/harness.inc"
+. "$tests/relinking.inc"
 require_locking
 
 # Usage: check STATEMENT LOCKED ESTIMATE. Each helper runs the statement before it counts.
@@ -17,10 +18,10 @@ check() {
   echo 'changes count*' > hints
 
   plan
-  expect_plan 93 "$3"
+  expect_estimate plan 93 "$3"
   expect_locked "$2"
   for command in pages hints; do
-    run $command
+    measure $command
     expect_locked "$2"
   done
 }

@@ -1,7 +1,7 @@
 #!/bin/sh
 # Relinks a library that clears its own .bss, from one of the linker's marks to the other.
 set -eu
-. "$(dirname "$0")/relinking.inc"
+. "$(dirname "$0")/harness.inc"
 
 # The commands for the script, as README.md gives them. Only the files' names are changed.
 sed -n '/^### By a script/,/^### Limits/s/^    //p' "$example/../README.md" |
@@ -26,7 +26,7 @@ expect_cleared() {
   [ "$(cat views)" = 0 ] || fail "$1 has $(cat views) views"
 }
 
-plan 2> /dev/null
+plan
 expect_text plan 'The layout below'
 expect_cleared libold.so
 

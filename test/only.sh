@@ -1,7 +1,8 @@
 #!/bin/sh
 # Plans layouts for a library whose counters each start a page by chance, after an aligned buffer.
 set -eu
-. "$(dirname "$0")/relinking.inc"
+. "$(dirname "$0")/harness.inc"
+. "$tests/relinking.inc"
 
 begin "counters after rings" 10 -fuse-ld=bfd
 {
@@ -20,8 +21,8 @@ plan_with() {
   plan
 }
 
-# Usage: expect_alignment NAME BYTES. That has to be the variable's ALIGN, and divide its NEW.
-expect_alignment() {
+# Usage: expect_planned_alignment NAME BYTES. That has to be its ALIGN, and divide its NEW.
+expect_planned_alignment() {
   row=$(grep -E "^  0x.* $1(,|\$)" plan) || fail "$1 isn't in the layout"
   echo "$row" | { read -r new _ _ alignment _ && [ "$alignment $((new % $2))" = "$2 0" ]; } ||
     fail "expected an alignment of $2, but got: $row"
@@ -35,34 +36,34 @@ expect_note() {
 expect_no_note() { [ ! -s notes ] || fail "there was a note: $(cat notes)"; }
 
 plan_with
-expect_plan 120 120
+expect_estimate plan 120 120
 grep -q 'no layout is proposed' plan || fail "there's a layout"
 expect_note 'counter1; counter2; counter3; counter4; counter5; and 5 more'
 
 plan_with 'align counter* 4 only'
 expect_no_note
-[ "$estimate" -le 30 ] || fail "$estimate copies were estimated"
+[ "$(estimate_in plan)" -le 30 ] || fail "$(head -n 3 plan)"
 for i in $(seq 10); do
-  expect_alignment "counter$i" 4
-  expect_alignment "ring$i" 4096
+  expect_planned_alignment "counter$i" 4
+  expect_planned_alignment "ring$i" 4096
 done
 apply_script
 expect_savings
 
 plan_with 'align counter* 4 only' 'align counter3 64'
-expect_alignment counter3 64
+expect_planned_alignment counter3 64
 plan_with 'align counter3 64' 'align counter* 4 only'
-expect_alignment counter3 64
+expect_planned_alignment counter3 64
 apply_script
 expect_savings
-is_aligned counter3 64 || fail "counter3 isn't aligned"
+expect_aligned counter3 64
 
 echo 'extern int first_hit __attribute__((alias("counter1")));' >> store.c
 plan_with 'align counter* 4 only'
-expect_alignment counter1 4096
+expect_planned_alignment counter1 4096
 expect_note 'counter1, first_hit'
 plan_with 'align counter* 4 only' 'align first_hit 4 only'
-expect_alignment counter1 4
+expect_planned_alignment counter1 4
 expect_no_note
 apply_script
 expect_savings
@@ -79,7 +80,7 @@ for value in 0 1; do
   } > store.c
   printf 'changes counter*\nalign * 4 only\n' > hints
   plan
-  expect_alignment ring 4
+  expect_planned_alignment ring 4
   apply_script
-  is_aligned ring $((1 << 20)) || fail "the buffer isn't aligned as its source says"
+  expect_aligned ring $((1 << 20))
 done

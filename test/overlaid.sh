@@ -1,11 +1,11 @@
 #!/bin/sh
 # Measures helpers that have put other memory in place of some of the library's.
 set -eu
-. "$(dirname "$0")/relinking.inc"
+. "$(dirname "$0")/harness.inc"
 
 # Usage: expect_pages SUMMARY OVERLAID
 expect_pages() {
-  run pages
+  measure pages
   expect_text out "Measured $1"
   expect_text notes "note: $2 other memory in place of"
 }
@@ -25,8 +25,8 @@ void browse(void) {
 C
   load libold.so
   expect_pages "3 processes: 6 private copies of 2 pages" "2 processes have"
-  run hints
-  echo 'changes counter  # differs in 3 of 3 processes' | diff - out
+  measure hints
+  echo 'changes counter  # differs in 3 of 3 processes' | expect_same - out
   chosen="--pid $pid"
   expect_pages "1 process: 2 private copies" "1 process has"
 done
@@ -47,7 +47,7 @@ load libold.so
 expect_pages "3 processes: 9 private copies of 3 pages" "3 processes have"
 if grep -w hot out; then fail "it's listed"; fi
 
-title="a process that has only mapped the file" chosen=
+title="a process that has only mapped the file"
 cc -x c -o mapper - <<'C'
 #include <fcntl.h>
 #include <stdio.h>
@@ -63,10 +63,9 @@ int main(void) {
   sleep(60);
 }
 C
-./mapper > ready &
-started="$started $!"
-read -r pid < ready
+start ./mapper
+chosen=
 expect_pages "3 processes: 9 private copies of 3 pages" "3 processes have"
-if grep "process $pid" notes; then fail "it's noted"; fi
-"$PROGRAM" pages libold.so --pid "$pid" > out 2> notes && fail "it was measured"
+expect_no_text notes "process $pid"
+expect_exit 1 pages libold.so --pid "$pid"
 expect_text notes "hasn't loaded the library"

@@ -1,7 +1,8 @@
 #!/bin/sh
 # Plans for ten helpers that all write 40 counters, while only some of them write 40 buffers.
 set -eu
-. "$(dirname "$0")/relinking.inc"
+. "$(dirname "$0")/harness.inc"
+. "$tests/relinking.inc"
 
 # Usage: check BYTES FIRST_WRITERS LAST_WRITERS COPIES MOST. The writers of each half of the buffers
 # are a condition on the helper's role. If they differ, there's a gap between the halves.
@@ -26,10 +27,9 @@ check() {
   printf 'changes count*\nchanges buffer*\n' > hints
 
   plan
-  [ "$measured" = "$4" ] && [ "$estimate" -le "$5" ] ||
-    fail "$measured were measured, and $estimate estimated"
-  run plan --compare
-  diff plan out > changes || fail "comparing gives another plan: $(head -n 8 changes)"
+  [ "$(copies_in plan)" = "$4" ] && [ "$(estimate_in plan)" -le "$5" ] || fail "$(head -n 3 plan)"
+  measure plan --compare
+  expect_same plan out
   apply_script
   expect_savings
 }
