@@ -2,28 +2,12 @@
 # Applies plans to chosen libraries, in the ways that README.md gives.
 set -eu
 . "$(dirname "$0")/harness.inc"
+. "$tests/libraries.inc"
 . "$tests/relinking.inc"
 require ld.gold
 
-copy_example() {
-  cp "$example/store.c" .
-  cp "$example/store.hints" hints
-}
-
-# Twenty counters that are each followed by a price list, and a cache that's written in 20 places.
-write_store() {
-  {
-    for i in $(seq 20); do echo "int counter$i = 1; char prices$i[6000] = {1};"; done
-    echo "char cache[1 << 20];"
-    echo "long browse(void) {"
-    for i in $(seq 20); do echo "counter$i++; cache[$i * 16384]++;"; done
-    echo "return 0; }"
-  } > store.c
-  printf 'changes counter*\nchanges cache\n' > hints
-}
-
 begin "the example, hardened" 3 "-fuse-ld=bfd -Wl,-z,now"
-copy_example
+write_example
 plan
 expect_estimate plan 33 6
 apply_script
@@ -174,7 +158,7 @@ expect_warning "in the section shelves"
 # A script renames .bss, so that's what a later plan for the same library finds.
 echo "SECTIONS { .bss.planned : { *(.bss .bss.*) } } INSERT BEFORE .bss;" > earlier.ld
 begin "a second plan" 3 "-fuse-ld=bfd -Wl,-T,earlier.ld"
-copy_example
+write_example
 plan
 flags=-fuse-ld=bfd
 apply_script
@@ -189,7 +173,7 @@ expect_warning "counter7 isn't where"
 
 # Nothing here has larger pages, but a plan that says so gets its offsets within them.
 begin "pages of 16 KiB" 3 "-fuse-ld=bfd -Wl,-z,now"
-copy_example
+write_example
 plan
 sed -i 's/costing 132 KiB/costing 528 KiB/' plan
 apply_script
@@ -198,7 +182,7 @@ grep -q ' 16384)' layout.ld || fail "the script is for other pages"
 
 # An order can't keep an alignment that only a hint states, so README.md has to say so beside it.
 begin "the example, by the order" 3 -fuse-ld=gold
-copy_example
+write_example
 plan
 apply_order
 is_aligned action_sold 64 ||
@@ -215,7 +199,7 @@ expect_aligned action_sold 64
 
 # gold lists hidden variables after the C runtime's file, but the script mustn't take them for its.
 begin "hidden variables, measured as gold linked them" 3 -fuse-ld=gold
-copy_example
+write_example
 sed -i 's/static long name/__attribute__((visibility("hidden"))) long name/' store.c
 sed -i 's/store\.c://' hints
 plan

@@ -2,6 +2,7 @@
 # Compares real helpers' memory with their libraries, and drafts hints from what differs.
 set -eu
 . "$(dirname "$0")/harness.inc"
+. "$tests/libraries.inc"
 . "$tests/relinking.inc"
 
 # `hints` has to print just the lines on standard input, and `plan` has to accept them.
@@ -50,7 +51,7 @@ counters() {
 all_counters() { counters sold "$1" && counters views "$1"; }
 
 begin "the example" 3 -fuse-ld=bfd
-cp "$example/store.c" .
+write_example
 load libold.so
 resident > untouched
 all_counters "3 of 3" | expect_draft
@@ -106,15 +107,11 @@ apply_script
 expect_savings
 
 begin "a lock" 3 -fuse-ld=bfd
-cat > store.c <<'C'
-char before[8192] = {1}; volatile int lock = 1; char after[8192] = {1};
-long browse(void) { lock++; lock--; return 0; }
-C
+write_released_lock
 load libold.so
 page=$(printf '0x%x' $(($(address_of ' D lock') / 4096 * 4096)))
 echo "# page $page was copied, but no difference was seen" | expect_draft
 expect_differs lock ""
-: > hints
 expect_same_plan hints 12 9
 echo 'changes lock' > hints
 : | expect_draft --hints hints

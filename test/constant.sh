@@ -2,6 +2,7 @@
 # Measures real helpers with hints that say which variables are constant.
 set -eu
 . "$(dirname "$0")/harness.inc"
+. "$tests/libraries.inc"
 . "$tests/relinking.inc"
 
 # Usage: measure_with COMMAND LINE... Measures with these hints.
@@ -30,7 +31,7 @@ keep_page_of() {
 }
 
 begin "the example" 3 -fuse-ld=bfd
-cp "$example/store.c" .
+write_example
 load libold.so
 shelves=$(printf 'changes %s_*\n' action puzzle racing sports strategy)
 constants=$(printf 'constant *_%s\n' prices spare)
@@ -108,10 +109,7 @@ apply_script
 expect_savings
 
 begin "a lock" 3 -fuse-ld=bfd
-cat > store.c <<'C'
-char before[8192] = {1}; volatile int lock = 1; char after[8192] = {1};
-long browse(void) { lock++; lock--; return 0; }
-C
+write_released_lock
 load libold.so
 measure_with plan ""
 expect_estimate out 12 9

@@ -5,15 +5,14 @@
 # whether it's the right hints or comparing that takes that back.
 set -eu
 . "$(dirname "$0")/harness.inc"
+. "$tests/libraries.inc"
 require ld.gold c++
 
 lld=$(lld_flags)
 for seed in ${SEEDS:-$(seq 7001 7020)}; do
   for linker in -fuse-ld=bfd -fuse-ld=gold ${lld:+"$lld"}; do
     begin "seed $seed" 3 "$linker"
-    flags="$flags $(awk -v seed="$seed" -v processes=3 -v objects=$((seed % 3 == 0)) \
-      -v by_order="$([ "$linker" = -fuse-ld=bfd ] || echo 1)" -f "$tests/draw.awk")"
-    [ ! -e objects.cc ] || inputs="$inputs objects.cc -lstdc++"
+    draw "$seed" -v objects=$((seed % 3 == 0)) -v by_order="$([ "$linker" = -fuse-ld=bfd ] || echo 1)"
     load libold.so
 
     measure hints --hints hints

@@ -3,7 +3,7 @@
 # changed has to be in a row that the plan calls written.
 set -eu
 . "$(dirname "$0")/harness.inc"
-. "$tests/relinking.inc"
+. "$tests/libraries.inc"
 require c++
 
 lld=$(lld_flags)
@@ -11,5 +11,5 @@ lld=$(lld_flags)
 
 for seed in ${SEEDS:-$(seq 5001 5040)}; do
   begin "seed $seed" 3 "$lld"
-  draw -v objects=$((seed % 3 == 0))
+  plan_drawn "$seed" -v objects=$((seed % 3 == 0))
 done

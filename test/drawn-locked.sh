@@ -3,6 +3,7 @@
 # lock any of the data, and the others have to give all of the savings by themselves.
 set -eu
 . "$(dirname "$0")/harness.inc"
+. "$tests/libraries.inc"
 . "$tests/relinking.inc"
 require_locking
 
@@ -17,10 +18,10 @@ copies_of_unlocked() {
 
 for seed in ${SEEDS:-$(seq 9001 9030)}; do
   begin "seed $seed" 3 -fuse-ld=bfd
-  draw -v locks=1
+  plan_drawn "$seed" -v locks=1
   expect_locked "$(grep -c . locked || :)"
   before=$(copies_of_unlocked)
   apply_script
   after=$(copies_of_unlocked)
-  if [ -s obstacles ] && [ -s warnings ]; then expect_warning ""; else expect_savings $((before - after)); fi
+  expect_savings_or_warning $((before - after))
 done

@@ -2,11 +2,12 @@
 # Does what drawn.sh does, with three processes, and libraries that are partly in C++.
 set -eu
 . "$(dirname "$0")/harness.inc"
+. "$tests/libraries.inc"
 . "$tests/relinking.inc"
 require c++
 
 for seed in ${SEEDS:-$(seq 2001 2050)}; do
   begin "seed $seed" 3 -fuse-ld=bfd
-  draw -v objects=1
+  plan_drawn "$seed" -v objects=1
   check_script
 done

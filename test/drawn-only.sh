@@ -4,6 +4,7 @@
 # that the source gives.
 set -eu
 . "$(dirname "$0")/harness.inc"
+. "$tests/libraries.inc"
 . "$tests/relinking.inc"
 require ld.gold
 
@@ -13,18 +14,19 @@ expect_source_alignments() {
 
 for seed in ${SEEDS:-$(seq 6001 6020)}; do
   begin "seed $seed, right" 2 -fuse-ld=bfd
-  draw -v only=right
+  plan_drawn "$seed" -v only=right
   check_script
   expect_source_alignments
 
   begin "seed $seed, wrong" 2 -fuse-ld=bfd
-  draw -v only=wrong
+  plan_drawn "$seed" -v only=wrong
+  echo "wrong hints" >> obstacles
   apply_script
   expect_source_alignments
-  if [ -s warnings ]; then expect_warning ""; else expect_savings; fi
+  expect_savings_or_warning
 
   begin "seed $seed, wrong, by the order" 2 -fuse-ld=gold
-  draw -v only=wrong -v by_order=1
+  plan_drawn "$seed" -v only=wrong -v by_order=1
   apply_order
   expect_source_alignments
 done

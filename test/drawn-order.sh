@@ -4,12 +4,13 @@
 # have to be in the plan's order, unless there's an obstacle that README.md names.
 set -eu
 . "$(dirname "$0")/harness.inc"
+. "$tests/libraries.inc"
 . "$tests/relinking.inc"
 require ld.gold c++
 
 for seed in ${SEEDS:-$(seq 3001 3075)}; do
   begin "seed $seed" 3 -fuse-ld=gold
-  draw -v by_order=1 -v objects=$((seed % 3 == 0))
+  plan_drawn "$seed" -v by_order=1 -v objects=$((seed % 3 == 0))
   apply_order
   expect_stated_alignments
 

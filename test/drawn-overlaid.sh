@@ -4,6 +4,7 @@
 # that or the reason will do. A process that has only mapped the file is never measured.
 set -eu
 . "$(dirname "$0")/harness.inc"
+. "$tests/libraries.inc"
 require ld.gold
 cc -o overlay "$tests/overlay.c" -ldl
 
@@ -34,8 +35,7 @@ lld=$(lld_flags)
 for seed in ${SEEDS:-$(seq 10001 10008)}; do
   for linker in -fuse-ld=bfd -fuse-ld=gold ${lld:+"$lld"}; do
     begin "seed $seed" 1 "$linker"
-    flags="$flags $(awk -v seed="$seed" -v processes=1 \
-      -v by_order="$([ "$linker" = -fuse-ld=bfd ] || echo 1)" -f "$tests/draw.awk")"
+    draw "$seed" -v by_order="$([ "$linker" = -fuse-ld=bfd ] || echo 1)"
     [ $((seed % 4)) != 0 ] || echo 'int hits = 1; void browse(void) { hits++; }' > drawn.c
     load libold.so
 

@@ -68,6 +68,12 @@ expect_warning() {
     fail "there's no warning of '$1': $(cat warnings)"
 }
 
+# Usage: expect_savings_or_warning [SAVED]. A warning will only do if the file `obstacles` gives a
+# reason for one, as draw.awk has it do.
+expect_savings_or_warning() {
+  if [ -s obstacles ] && [ -s warnings ]; then expect_warning ""; else expect_savings "$@"; fi
+}
+
 # The named variables of .data and .bss have to be in the plan's order.
 expect_order() {
   misplaced=$(nm -n -f sysv libnew.so | tr '|' ' ' | awk 'NR == FNR { rank[$NF, $1] = NR; next }
@@ -96,27 +102,12 @@ expect_stated_alignments() {
   done < hints
 }
 
-# Usage: write_prebuilt DECLARATION. Makes prebuilt.o, which writes to a `hits` that has no symbol.
-write_prebuilt() {
-  echo "static $1; __attribute__((constructor)) static void hit(void) { hits++; }" |
-    cc -c -fPIC -x c -o prebuilt.o -
-  strip -x prebuilt.o
-}
-
-# Draws the library for $seed, with any other options for draw.awk, and plans its layout.
-draw() {
-  flags="$flags $(awk -v seed="$seed" -v processes="$processes" "$@" -f "$tests/draw.awk")"
-  [ ! -e objects.cc ] || inputs="$inputs objects.cc -lstdc++"
-  plan
-  expect_all_writes_known plan
-}
-
 # Usage: check_script [INPUT]... Applies a drawn library's plan by the script. Whatever the plan
 # says, the library has to run, and all that's in it has to be just as writable as it was. It also
 # has to give the savings, unless there's an obstacle that README.md names, and a warning of it. And
 # each variable that a script can place has to get the alignment that a hint states.
 check_script() {
   apply_script "$@"
-  if [ -s obstacles ] && [ -s warnings ]; then expect_warning ""; else expect_savings; fi
+  expect_savings_or_warning
   [ "$(estimate_in plan)" -ge "$(copies_in plan)" ] || expect_stated_alignments
 }
