@@ -180,11 +180,15 @@ apply_script
 expect_savings
 grep -q ' 16384)' layout.ld || fail "the script is for other pages"
 
-# An order can't keep an alignment that only a hint states, so README.md has to say so beside it.
 begin "the example, by the order" 3 -fuse-ld=gold
 write_example
 plan
+expect_text plan 'Measured 3 processes'
+[ $(($(estimate_in plan) * 3)) -le "$(copies_in plan)" ] || fail "$(head -n 3 plan)"
 apply_order
+expect_savings
+
+# An order can't keep an alignment that only a hint states, so README.md has to say so beside it.
 is_aligned action_sold 64 ||
   sed -n '/^### By the order/,/^### By a script/p' "$example/../README.md" |
   grep -q "doesn't keep an alignment that only a hint states" ||

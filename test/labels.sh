@@ -1,10 +1,34 @@
 #!/bin/sh
-# However a library hides its variables, none is put down to a file that doesn't define it, and
-# each static one has its file.
+# Checks the names that real libraries' variables are given.
 set -eu
 . "$(dirname "$0")/harness.inc"
+. "$tests/libraries.inc"
 require ld.gold
 
+begin "a stripped library has lost the names of its static variables" 1 -s
+write_example
+load libold.so
+measure pages
+expect_text notes 'is stripped'
+expect_text out racing_sold
+
+begin "one that has only lost its debugging information still has them" 1 ""
+write_example
+build libold.so
+strip -g libold.so
+start_helpers libold.so
+measure pages
+expect_text out racing_views
+expect_no_text notes 'is stripped'
+
+begin "a hidden variable isn't the C runtime's, though gold lists it after that file" 1 -fuse-ld=gold
+write_example
+load libold.so -Dstatic='__attribute__((visibility("hidden")))' store.c
+measure pages
+expect_text out '  racing_views'
+
+# However a library hides its variables, none is put down to a file that doesn't define it, and
+# each static one has its file.
 echo '{ global: browse; local: *; };' > exports
 for linker in bfd gold; do
   for hiding in "" -fvisibility=hidden -Wl,--version-script=exports \

@@ -2,11 +2,9 @@
 # Measures 50 processes that have loaded a library with 200,000 variables, in 45 MB of data,
 # and a cache of 64 MiB.
 set -eu
+. "$(dirname "$0")/harness.inc"
 
-if ! command -v cc > /dev/null || [ "$(getconf PAGESIZE)" != 4096 ]; then
-  echo "it needs a C compiler and pages of 4 KiB" > "$SKIP_FILE"
-  exit 0
-fi
+begin "a large library" 50 -fno-data-sections
 
 # Every 200th variable changes, and the cache is written in 32 places.
 awk 'BEGIN {
@@ -20,17 +18,7 @@ awk 'BEGIN {
   for (i = 0; i < 200000; i += 200) { print "v" i "[0]++;"; print "changes v" i > "hints" }
   print "}"
 }' > large.c
-cc -shared -fPIC -o liblarge.so large.c
-cc -o helper "$(dirname "$0")/../example/helper.c" -ldl
-
-started=
-trap 'kill $started 2> /dev/null || :' EXIT
-mkfifo ready
-for _ in $(seq 50); do
-  ./helper ./liblarge.so 300 > ready &
-  started="$started $!"
-  read -r _ < ready
-done
+load liblarge.so
 
 timeout 60 "$PROGRAM" pages liblarge.so --hints hints > pages
 grep -q '^Measured 50 processes' pages
