@@ -33,6 +33,22 @@ for hardening in "" -Wl,-z,norelro; do
   [ "$(copies_in relinked)" -le 220 ] || fail "$(head -n 1 relinked)"
 done
 
+begin "a hinted variable that nobody writes" 3 -fuse-ld=bfd
+cat > store.c <<'C'
+int hits1 = 1; char a[8192] = {1}; int idle = 1; char b[8192] = {1};
+int hits2 = 1; char c[8192] = {1}; int hits3 = 1; char d[8192] = {1};
+void browse(void) { hits1++; hits2++; hits3++; }
+C
+printf 'changes hits*\nchanges idle\n' > hints
+plan
+expect_estimate plan 15 6
+expect_rows quiet a b c d
+expect_rows "may change" idle
+expect_rows written hits1 hits2 hits3
+expect_sequence '([a-d] ){4}idle .*hits. .*hits. .*hits.'
+apply_script
+expect_text relinked ': 6 private copies'
+
 # Each table begins and ends on a counter's page, so there's no layout, and nothing to apply.
 begin "tables between counters" 10 -fuse-ld=bfd
 {

@@ -14,16 +14,6 @@ measure_with() {
   measure "$command" --hints hints
 }
 
-# Usage: expect_rows WORD NAME... Each has to be listed, and only with that clue or in that group.
-expect_rows() {
-  word=$1
-  shift
-  for name in "$@"; do
-    found=$(sed -n "s/^  0x.* \.[a-z.]*  *\([a-z ]*\)  $name\$/[\1]/p" out | tr -d ' ' | sort -u)
-    [ "$found" = "[$word]" ] || fail "expected [$word] for $name, but got: $found"
-  done
-}
-
 # Leaves just the page that lists this variable in `out`.
 keep_page_of() {
   awk -v RS= -v name=" $1\n" 'index($0 "\n", name)' out > page
@@ -147,3 +137,23 @@ expect_rows written 'state., label.'
 expect_same plan out
 apply_script
 expect_savings
+
+begin "two names that each cover half of a table" 3 -fuse-ld=bfd
+cat > store.c <<C
+$(numbered 3 'int hits@ = 1; char pair@[6000] = {1};')
+__asm__(".globl half_a; .set half_a, pair1; .size half_a, 3000");
+__asm__(".globl half_b; .set half_b, pair1 + 3000; .size half_b, 3000");
+void browse(void) { hits1++; hits2++; hits3++; }
+C
+load libold.so
+
+# Usage: expect_clue_of_pair CLUE. It has to have that on both of its pages.
+expect_clue_of_pair() {
+  [ "$(grep -c ' pair1, ' out)" = 2 ] || fail "pair1 isn't on two pages"
+  expect_rows "$1" 'pair1, .*'
+}
+
+measure_with pages 'changes *' 'constant half_*'
+expect_clue_of_pair constant
+measure_with pages 'changes *' 'constant half_a' 'constant half_b'
+expect_clue_of_pair changes

@@ -150,6 +150,23 @@ expect_estimate() {
     fail "expected $2 copies and an estimate of $3, but got: $(head -n 3 "$1")"
 }
 
+# Usage: expect_rows WORD NAME... Each has to be listed in `out`, and only with that clue or in that
+# group.
+expect_rows() {
+  word=$1
+  shift
+  for name in "$@"; do
+    found=$(sed -n "s/^  0x.* \.[a-z.]*  *\([a-z ]*\)  $name\$/[\1]/p" out | sed 's/ *]/]/' | sort -u)
+    [ "$found" = "[$word]" ] || fail "expected [$word] for $name, but got: $found"
+  done
+}
+
+# Usage: expect_sequence PATTERN. The names in `plan`, joined by spaces, have to match somewhere.
+expect_sequence() {
+  found=$(awk '$1 ~ /^0x/ { printf " %s", $NF }' plan)
+  echo "$found " | grep -qE " $1 " || fail "expected the order $1, but got:$found"
+}
+
 # Usage: expect_locked COUNT. The notes have to count that many processes that have locked the data.
 expect_locked() {
   found=$(sed -n "s/.*note: \([0-9]*\) process.* locked .*whether or not they're written.*/\1/p" notes)

@@ -28,6 +28,12 @@ return 0; }
 C
 }
 
+# The example, with hints that say no more than what changes.
+write_plain_example() {
+  write_example
+  printf 'changes *_sold\nchanges *_views\n' > hints
+}
+
 # A lock between two tables is taken and released, so its bytes are as they were. It has no hints.
 write_released_lock() {
   cat > store.c <<'C'

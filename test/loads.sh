@@ -63,3 +63,39 @@ write_example
 load libhigh.so
 run pages libhigh.so
 expect_text out racing_views
+
+begin "a process that has loaded the library twice" 0 -fuse-ld=bfd
+write_plain_example
+build libtwice.so
+cc -x c -o twice - -ldl <<'C'
+#define _GNU_SOURCE
+#include <dlfcn.h>
+#include <stdio.h>
+#include <unistd.h>
+int main(void) {
+  for (int i = 0; i < 2; i++) {
+    ((long (*)(void))dlsym(dlmopen(LM_ID_NEWLM, "./libtwice.so", RTLD_NOW), "browse"))();
+  }
+  printf("%d\n", getpid());
+  fflush(stdout);
+  sleep(60);
+}
+C
+start ./twice
+run plan libtwice.so --hints hints
+expect_text out 'Measured 1 process: 22 private copies of 11 pages'
+expect_estimate out 22 4
+run hints libtwice.so
+[ "$(wc -l < out) $(grep -c '^changes .* differs in 1 of 1 process$' out)" = "10 10" ] ||
+  fail "the draft is wrong: $(cat out)"
+
+begin "a process that has unloaded the library" 2 -fuse-ld=bfd
+write_plain_example
+load libclosed.so
+sed 's/^  browse();/& dlclose(library);/' "$example/helper.c" | cc -x c -o closer - -ldl
+start ./closer ./libclosed.so 60
+expect_exit 1 pages libclosed.so --pid "$pid"
+expect_text notes "hasn't loaded the library"
+run pages libclosed.so
+expect_text out 'Measured 2 processes: 22 private copies'
+expect_no_text notes "process $pid"
