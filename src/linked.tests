@@ -1,5 +1,6 @@
 // Models how the common linkers lay out a drawn library, and every write that the loader and three
 // processes make to it. The result is an ELF file, so a test sees just what the program would.
+import ./drawing { spread }
 import ./samples { Area, Sample }
 import ./spans { Address, Span }
 
@@ -50,9 +51,6 @@ pub data Linked {
   end: Int,
 }
 
-// Small numbers are drawn most, so this spreads them out.
-fn choose(drawn: Int, count: Int) -> Int { drawn * 1021 % count }
-
 fn Linked.loader_writes(edit self, word: Int) {
   @writes += [Write { address: word }, Write { address: word + @sample.word_size - 1 }]
 }
@@ -89,7 +87,7 @@ fn Linked.add_table(edit self, name: Str, words: Int, first_relocated: Int = 0) 
 }
 
 fn Linked.add_variable(edit self, drawn: DrawnVariable, section: Str) {
-  alignment = 1 << choose(drawn.compiled, 6)
+  alignment = 1 << spread(drawn.compiled, 6)
   start = @end.round_up(alignment)
   @compiled.push((start, alignment))
   @end = start + drawn.size
@@ -107,7 +105,7 @@ fn Linked.add_variable(edit self, drawn: DrawnVariable, section: Str) {
     if section.ends_with("bss") {
       @copy_into(start, @end)
     } else {
-      @relocate(start + choose(at, room + 1))
+      @relocate(start + spread(at, room + 1))
     }
   }
 
@@ -118,13 +116,13 @@ fn Linked.add_variable(edit self, drawn: DrawnVariable, section: Str) {
 
   for process, write in drawn.writes {
     byte = write else continue
-    @writes.push(Write { address: start + choose(byte, drawn.size), process })
+    @writes.push(Write { address: start + spread(byte, drawn.size), process })
     if drawn.is_named { @hint_text.add("changes {name}\n") }
   }
 }
 
 fn Linked.add_section(edit self, name: Str, variables: [DrawnVariable]) {
-  alignment = variables.map(drawn => 1 << choose(drawn.compiled, 6)).max() else 1
+  alignment = variables.map(drawn => 1 << spread(drawn.compiled, 6)).max() else 1
   start = @end.round_up(alignment)
   @end = start
   for drawn in variables { @add_variable(drawn, name) }
@@ -173,7 +171,7 @@ fn Linked.add_dynamic(edit self, drawn: DrawnLibrary) {
 
 pub fn DrawnLibrary.link(self) -> Linked {
   word = if @is_32_bits { 4 } else { 8 }
-  first = 0x1000 + 32 * choose(@offset, 128)
+  first = 0x1000 + 32 * spread(@offset, 128)
   var linked = Linked {
     sample: Sample {
       word_size: word,

@@ -1,5 +1,6 @@
 // These tests run the real main on a simulated machine, whose /proc is made of plain files.
 import server/scenarios { CommandResult, run_command, write_file }
+import ./drawing { Slot, laid_out }
 import ./samples { Area, Sample, entries, loaded_maps }
 
 const store = Sample {
@@ -510,10 +511,10 @@ test "a process counts once if any of its threads is alive, whichever of them ar
 type Length = Int where 1 <= it <= 6000
 type Power = Int where 0 <= it <= 13
 type Order = first | last  // where a `constant` line comes, if there's a `changes` line too
-data Drawn { gap: u8, size: Length, is_hinted: Bool, constant: Order?, stated: Power? }
-type DrawnList = List<Drawn> where it.size <= 20
+data HintedVariable { gap: u8, size: Length, is_hinted: Bool, constant: Order?, stated: Power? }
+type HintedVariables = List<HintedVariable> where it.size <= 20
 
-fn Drawn.clue(self) -> Str {
+fn HintedVariable.clue(self) -> Str {
   if @is_hinted and @constant != :last { return "changes" }
   if @constant is none { "" } else { "constant" }
 }
@@ -538,14 +539,10 @@ fn start_all(helpers: [Helper]) {
 }
 
 // Writes a library that has as many of these variables as fit, and its hints. Returns those.
-fn write_drawn(drawn: [Drawn]) -> List<(Text, Int, Int)> {
-  var variables = List<(Text, Int, Int)>(), hint_text = "", start = 0x2000
-  for at, each in drawn {
-    start += each.gap
-    if start < 0x4800 < start + each.size { start = 0x4800 }
-    if start + each.size > 0x7000 { break }
-    variables.push(("v{at}", start, each.size))
-    start += each.size
+fn write_drawn(drawn: [HintedVariable]) -> List<(Text, Int, Int)> {
+  variables = laid_out(drawn.map(each => Slot { gap: each.gap, size: each.size }))
+  var hint_text = ""
+  for at, each in drawn[..variables.size] {
     if each.constant == :first { hint_text.add("constant v{at}\n") }
     if each.is_hinted { hint_text.add("changes v{at}\n") }
     if each.constant == :last { hint_text.add("constant v{at}\n") }
@@ -569,7 +566,7 @@ fn model_copies(helpers: [Helper], page: Int) -> Int {
 fn single_spaced(line: Str) -> Text { line.words().list().join(" ") }
 
 test "each copied page is printed with its copies, and with just the variables that touch it" (
-  drawn: DrawnList,
+  drawn: HintedVariables,
   helpers: Helpers,
 ) with scenarios {
   with_machine(() => {
@@ -708,13 +705,13 @@ test "a process that has locked one of its two loads saves nothing in either" wi
 }
 
 test "a printed layout has each variable once, with its size and alignments, and none overlap" (
-  drawn: DrawnList,
+  drawn: HintedVariables,
 ) with scenarios {
   with_machine(() => {
     // A counter on each of pages 2, 3 and 4 makes sure that there's something to save.
-    counter = Drawn { gap: 0, size: 32, is_hinted: true, constant: none, stated: none }
-    spacer = Drawn { ..counter, size: 4064, is_hinted: false }
-    shelves: List<Drawn> = [counter, spacer, counter, spacer, counter]
+    counter = HintedVariable { gap: 0, size: 32, is_hinted: true, constant: none, stated: none }
+    spacer = HintedVariable { ..counter, size: 4064, is_hinted: false }
+    shelves: List<HintedVariable> = [counter, spacer, counter, spacer, counter]
     all = shelves + drawn
     variables = write_drawn(all)
     start_helper(20, "sccc..")
@@ -1008,7 +1005,7 @@ fn addresses_of(places: [Place], variables: [(Text, Int, Int)]) -> List<Int> {
 // Writes a drawn library and starts its helpers. Returns its variables, and for each helper the
 // bytes that it changed, that are on a page that may be read, and that the loader doesn't write.
 fn start_writers(
-  drawn: [Drawn],
+  drawn: [HintedVariable],
   relocated: [Place],
   writers: [Writer],
 ) -> (List<(Text, Int, Int)>, List<List<Int>>) {
@@ -1035,7 +1032,7 @@ fn model_differs(seen: [List<Int>], start: Int, end: Int) -> Int {
 }
 
 test "a variable is drafted, and has a DIFFERS, just if a byte of its own was seen to change" (
-  drawn: DrawnList,
+  drawn: HintedVariables,
   relocated: Places,
   writers: Writers,
 ) with scenarios {
@@ -1077,7 +1074,7 @@ test "a variable is drafted, and has a DIFFERS, just if a byte of its own was se
 }
 
 test "`plan --compare` prints just what it would with a hint for each variable that differs" (
-  drawn: DrawnList,
+  drawn: HintedVariables,
   relocated: Places,
   writers: Writers,
 ) with scenarios {

@@ -1,19 +1,30 @@
+import ./drawing { Slot, laid_out, spread }
 import ./hints
 import ./linked { DrawnLibrary, DrawnVariable, Hardening, Linker }
 import ./samples { Area, Sample }
 import ./suspects
 import ./workloads { Variable, Workload, Write }
 
-// Returns each variable's new place.
-fn regroup(sample: Sample, hint_text: Str, owners: [List<Address>]) -> Map<Text, Span> {
-  library = sample.library()
+// Takes a library through each step to its proposal. No layout can save the copies of `locked`.
+fn proposal_for(
+  library: Library,
+  hint_text: Str,
+  unlocked: [List<Address>],
+  locked: [List<Address>] = [],
+) -> (Blocks, Proposal) {
   blocks = Blocks.of(library)
   given = hints.parse(hint_text, blocks)
-  pages = suspects.copied_pages(owners, 4096, blocks, library, given)
-  places = propose(blocks, given, owners, pages, library, 4096).places
+  pages = suspects.copied_pages(unlocked + locked, 4096, blocks, library, given)
+  proposal = propose(blocks, given, unlocked, pages, library, 4096)
+  (blocks, proposal)
+}
+
+// Returns each variable's new place.
+fn regroup(sample: Sample, hint_text: Str, owners: [List<Address>]) -> Map<Text, Span> {
+  (blocks, proposal) = proposal_for(sample.library(), hint_text, owners)
   var by_name = Map<Text, Span>()
   for at, block in blocks.all {
-    for symbol in block.symbols { by_name[symbol.name] = places[at] }
+    for symbol in block.symbols { by_name[symbol.name] = proposal.places[at] }
   }
 
   by_name
@@ -45,11 +56,10 @@ test "small variables aren't spread out by the alignments that they happened to 
 test "a table that has lost its name is still aligned, though a flag ends just before it" {
   variables: List<(Text, Int, Int)> = [("flag", 0x2000, 1), ("pair", 0x3000, 2)]
   library = Sample { variables, is_stripped: true }.library()
-  blocks = Blocks.of(library)
-  places = propose(blocks, hints.parse("changes flag", blocks), [], [], library, 4096).places
+  (blocks, proposal) = proposal_for(library, "changes flag", [])
   for table_start in [0x2020, 0x3020] {
     at = blocks.all.find_where(block => block.span.has(table_start)) else panic("it's kept")
-    expect (table_start - blocks.all[at].span.start + places[at].start) % 32 == 0
+    expect (table_start - blocks.all[at].span.start + proposal.places[at].start) % 32 == 0
   }
 }
 
@@ -57,24 +67,19 @@ type Length = Int where 1 <= it <= 5000
 type Power = Int where 0 <= it <= 13
 
 // A variable, and which of its bytes each of three processes writes, if any.
-data Drawn { size: Length, gap: u8, stated: Power?, writes: [u16?; 3] }
+data WrittenVariable { size: Length, gap: u8, stated: Power?, writes: [u16?; 3] }
 
-// Lays the variables out in order, until the sections are full.
-fn laid_out(drawn: [Drawn]) -> List<(Text, Int, Int)> {
-  var variables = List<(Text, Int, Int)>(), start = 0x2000
-  for at, each in drawn {
-    start += each.gap
-    if start < 0x4800 < start + each.size { start = 0x4800 }
-    if start + each.size > 0x7000 { break }
-    variables.push(("v{at}", start, each.size))
-    start += each.size
-  }
-
-  variables
+fn variables_of(drawn: [WrittenVariable]) -> List<(Text, Int, Int)> {
+  laid_out(drawn.map(each => Slot { gap: each.gap, size: each.size }))
 }
 
 // The pages that a process copies, if the variables start here and .data ends there.
-fn written_pages(drawn: [Drawn], process: Size, starts: [Int], data_end: Int) -> List<Address> {
+fn written_pages(
+  drawn: [WrittenVariable],
+  process: Size,
+  starts: [Int],
+  data_end: Int,
+) -> List<Address> {
   var pages = Set<Address>()
   if data_end % 4096 != 0 { _ = pages.add(data_end / 4096) }
   for at, start in starts {
@@ -87,22 +92,19 @@ fn written_pages(drawn: [Drawn], process: Size, starts: [Int], data_end: Int) ->
 }
 
 test "replaying the writes on the new layout copies no more than was estimated" (
-  drawn: List<Drawn>,
+  drawn: List<WrittenVariable>,
 ) {
-  variables = laid_out(drawn)
+  variables = variables_of(drawn)
   var hint_text = ""
   for at in 0..variables.size {
     if drawn[at].writes.any(write => write is not none) { hint_text.add("changes v{at}\n") }
     if drawn[at].stated is some(power) { hint_text.add("align v{at} {1 << power}\n") }
   }
 
-  library = Sample { variables }.library()
-  blocks = Blocks.of(library)
-  given = hints.parse(hint_text, blocks)
   old_starts = variables.map(variable => variable.1)
   owners = List.filled_by(3, process => written_pages(drawn, process, old_starts, 0x4800))
-  pages = suspects.copied_pages(owners, 4096, blocks, library, given)
-  places = propose(blocks, given, owners, pages, library, 4096).places
+  (blocks, proposal) = proposal_for(Sample { variables }.library(), hint_text, owners)
+  places = proposal.places
 
   var starts = List<Int>(), data_end = 0
   for at, block in blocks.all {
@@ -118,18 +120,14 @@ test "replaying the writes on the new layout copies no more than was estimated" 
   }
 
   replayed = [0, 1, 2].sum(process => written_pages(drawn, process, starts, data_end).size)
-  expect replayed <= estimate.copies_after(places, owners, pages, blocks, library, 4096)
+  expect replayed <= proposal.copies_after
 }
 
 fn check_plan(drawn: DrawnLibrary) {
   linked = drawn.link()
   library = linked.sample.library()
-  blocks = Blocks.of(library)
-  spans = blocks.all.map(block => block.span)
-  given = hints.parse(linked.hint_text, blocks)
-  owners = linked.replay(spans, spans)
-  pages = suspects.copied_pages(owners, 4096, blocks, library, given)
-  proposal = propose(blocks, given, owners, pages, library, 4096)
+  spans = Blocks.of(library).all.map(block => block.span)
+  (blocks, proposal) = proposal_for(library, linked.hint_text, linked.replay(spans, spans))
   places = proposal.places
   expect linked.replay(spans, places).sum(copied => copied.size) <= proposal.copies_after
 
@@ -157,24 +155,21 @@ test "however it was linked, the loader's writes and the processes' cost no more
 }
 
 test "hints that only say what's constant make those quiet, and hide no other's writes" (
-  drawn: List<Drawn>,
+  drawn: List<WrittenVariable>,
 ) {
-  variables = laid_out(drawn)
+  variables = variables_of(drawn)
   var hint_text = ""
   for at in 0..variables.size {
     if drawn[at].writes.all(write => write is none) { hint_text.add("constant v{at}\n") }
   }
 
-  library = Sample { variables }.library()
-  blocks = Blocks.of(library)
-  given = hints.parse(hint_text, blocks)
   old_starts = variables.map(variable => variable.1)
   owners = List.filled_by(3, process => written_pages(drawn, process, old_starts, 0x4800))
-  pages = suspects.copied_pages(owners, 4096, blocks, library, given)
-  groups = propose(blocks, given, owners, pages, library, 4096).groups
+  (blocks, proposal) = proposal_for(Sample { variables }.library(), hint_text, owners)
+  groups = proposal.groups
   for at, start in old_starts {
     block = blocks.all.find_where(each => each.span.start == start) else panic("each is a block")
-    if given.says(block, :constant) { expect groups[block] == :quiet }
+    if drawn[at].writes.all(write => write is none) { expect groups[block] == :quiet }
 
     // The loader explains page 4, so a write there that has no hint is missed.
     is_seen = drawn[at].writes.any(write => {
@@ -221,12 +216,8 @@ data Outcome { measured: Int, estimated: Int, starts: List<Int> }
 
 // Plans a layout, and checks that replaying the writes on it copies no more than was estimated.
 fn plan(workload: Workload) -> Outcome {
-  library = workload.library()
-  blocks = Blocks.of(library)
-  given = hints.parse(workload.hint_text(), blocks)
   owners = workload.replay(workload.starts())
-  pages = suspects.copied_pages(owners, 4096, blocks, library, given)
-  proposal = propose(blocks, given, owners, pages, library, 4096)
+  (blocks, proposal) = proposal_for(workload.library(), workload.hint_text(), owners)
   estimated = proposal.copies_after
   starts = workload.starts().map(start => {
     at = blocks.all.find_where(block => block.span.start == start) else panic("each is a block")
@@ -360,7 +351,7 @@ fn written_whole(size: Int, is_zeros: Bool) -> Variable {
 
 fn DrawnTable.variable(self) -> Variable {
   writes = @writes.map(write => {
-    offset = Int(write.offset) * 1021 % @size  // Small numbers are drawn most, so spread them out.
+    offset = spread(write.offset, @size)
     Write { process: write.process, offset, size: min(write.size, @size - offset) }
   })
 
@@ -431,22 +422,22 @@ type DrawnBuffers = List<DrawnBuffer> where 1 <= it.size <= 4
 data Shelf { counter_count: u8, list: u16, buffers: DrawnBuffers, is_zeros: Bool }
 type Shelves = List<Shelf> where 1 <= it.size <= 5
 
-// Returns a number from 1 to `most`. Small numbers are drawn most, so this spreads them out.
-fn spread(drawn: Int, most: Int) -> Int { 1 + (drawn + 1) * 1021 * 7 % most }
+// Returns a number from 1 to `most`, which is seldom small even if `drawn` is 0.
+fn up_to(drawn: Int, most: Int) -> Int { 1 + spread(7 * (drawn + 1), most) }
 
 fn DrawnBuffer.variables(self, is_zeros: Bool) -> List<Variable> {
-  size = spread(@size, 6000)
+  size = up_to(@size, 6000)
   var writes = List<Write>()
   for process, write in @writes {
     offsets: List<Int> = match write else continue {
-      :one_byte(offset) => [spread(offset, size) - 1]
+      :one_byte(offset) => [up_to(offset, size) - 1]
       :both_ends => [0, size - 1]
     }
 
     writes += offsets.map(offset => Write { process, offset })
   }
 
-  List.filled(spread(@count, 12), Variable { size, is_zeros, writes })
+  List.filled(up_to(@count, 12), Variable { size, is_zeros, writes })
 }
 
 // A fifth process only writes the counters.
@@ -458,12 +449,12 @@ fn Shelf.variables(self) -> List<Variable> {
       is_zeros,
       writes: List.filled_by(5, process => Write { process, offset: 0 }),
     },
-    Variable { size: spread(@list, 6000), is_zeros },
+    Variable { size: up_to(@list, 6000), is_zeros },
   ]
 
   gap: List<Variable> = [Variable { size: 4096, is_zeros }]
   buffers = @buffers.flat_map(buffer => buffer.variables(is_zeros))
-  List.filled(spread(@counter_count, 20), pair).join([]) + gap + buffers + gap
+  List.filled(up_to(@counter_count, 20), pair).join([]) + gap + buffers + gap
 }
 
 test "what only some write costs no more than it did, and all the counters cost a process one page" (
@@ -507,13 +498,10 @@ test "a process that has locked every page adds only its own copies to the estim
 ) {
   workload = Workload { process_count: 3, variables: pieces.map(piece => piece.variable()) }
   library = workload.library()
-  blocks = Blocks.of(library)
-  given = hints.parse(workload.hint_text(), blocks)
   owners = workload.replay(workload.starts())
   locked = List<Address>.filled_by(library.segments[0].span.page_count(4096), at => 3 + at)
-  pages = suspects.copied_pages(owners + [locked], 4096, blocks, library, given)
-  estimated = propose(blocks, given, owners, pages, library, 4096).copies_after
-  expect estimated == locked.size + plan(workload).estimated
+  (_, proposal) = proposal_for(library, workload.hint_text(), owners, [locked])
+  expect proposal.copies_after == locked.size + plan(workload).estimated
 }
 
 // A buffer of whole pages, and the counter that follows it.
@@ -583,8 +571,7 @@ test "an alignment is the largest that's stated, and is lowered only if every na
 
   area = Area { name: ".data", start: 0x2000, size: 0x12000, file_size: 0x12000, alignment: 0x2000 }
   library = Sample { segments: [area], sections: [area], relro: (0, 0), variables }.library()
-  blocks = Blocks.of(library)
-  proposal = propose(blocks, hints.parse(hint_text.join(""), blocks), [], [], library, 4096)
+  (blocks, proposal) = proposal_for(library, hint_text.join(""), [])
   for at, block in blocks.all {
     var expected = block.span.start.gcd(0x2000)
     if not block.is_unnamed() {
