@@ -223,7 +223,7 @@ fn run(command: Command) {
   }
 }
 
-fn main() -> u8 {
+pub fn main() -> u8 {
   command = cli.read<Command>("spoilers") catch e { return cli.report(e) }
   run(command) catch e {
     return io.report(e.trouble.exit_code, "spoilers: {system.unquoted_line(e.message)}")
