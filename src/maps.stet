@@ -1,6 +1,6 @@
 // Reads /proc/PID/maps and smaps, and finds where the process has loaded a library.
 import ./elf { Library, Segment }
-import ./spans { Address, PageSize, Span }
+import ./spans { PageSize, Span }
 
 pub data Mapping {
   span: Span,
@@ -125,7 +125,7 @@ pub spec fn maps_segment(
 }
 
 // Returns whether this maps the file at the addresses that the loader would give the segment.
-fn Mapping.lines_up_with(self, file: FileIdentity, segment: Segment, base: Int) -> Bool {
+pub fn Mapping.lines_up_with(self, file: FileIdentity, segment: Segment, base: Int) -> Bool {
   @is_of(file) and @file_offset == segment.file_offset + @span.start - base - segment.span.start
 }
 
@@ -148,7 +148,7 @@ fn has_data(mappings: [Mapping], file: FileIdentity, segment: Segment, base: Int
   true
 }
 
-fn Mapping.overlaps(self, segment: Segment, base: Int) -> Bool {
+pub fn Mapping.overlaps(self, segment: Segment, base: Int) -> Bool {
   @span.start < base + segment.span.end and base + segment.span.start < @span.end
 }
 
@@ -347,102 +347,4 @@ pub fn find_loads(
   }
 
   bases
-}
-
-// A byte of the library's data is its own if it's from the file, as the loader would have mapped
-// it. Past the pages that have the file's bytes, any private memory that's no file's may be .bss.
-pub spec fn has_own_byte(
-  mapping: Mapping,
-  address: Int,
-  file: FileIdentity,
-  segment: Segment,
-  base: Int,
-  page_size: PageSize,
-) -> Bool {
-  is_past_file = segment.file_size == 0
-    or address >= (segment.span.start + segment.file_size).round_up(page_size)
-  segment.span.start <= address < segment.span.end
-    and mapping.span.start <= base + address < mapping.span.end
-    and (maps_byte(
-      [mapping],
-      base + address,
-      file,
-      segment.file_offset + address - segment.span.start,
-    ) or mapping.is_private and mapping.inode == 0 and is_past_file)
-}
-
-// Returns the bytes of the segment that this mapping has, by the library's addresses.
-fn Mapping.part_of(self, segment: Segment, base: Int) -> Span? {
-  if not @overlaps(segment, base) { return none }
-  Span {
-    start: max(@span.start - base, segment.span.start),
-    end: min(@span.end - base, segment.span.end),
-  }
-}
-
-// Returns those of them that aren't other memory.
-fn Mapping.own_part_of(
-  self,
-  file: FileIdentity,
-  segment: Segment,
-  base: Int,
-  page_size: PageSize,
-) -> Span? {
-  claim every address: Address {
-    (result is some(part) and part.start <= address < part.end)
-      == has_own_byte(self, address, file, segment, base, page_size)
-  }
-
-  part = try @part_of(segment, base)
-  if not @is_private { return none }
-  if @lines_up_with(file, segment, base) { return part }
-  if @inode != 0 { return none }
-  if segment.file_size == 0 { return part }
-
-  start = max(part.start, segment.file_end().round_up(page_size))
-  Span.sized(start, part.end - start)
-}
-
-// What a load has where the library's data should be.
-pub data Place {
-  base: Int,
-  own_parts: List<Span> = [],  // neighbors are joined, so a change of protection doesn't show
-  is_overlaid: Bool = false,   // other memory has taken the place of some of the data
-}
-
-pub fn Place.of(
-  mappings: [Mapping],
-  file: FileIdentity,
-  library: Library,
-  base: Int,
-  page_size: PageSize,
-) -> Place {
-  // Its parts are just the bytes that are still the library's own.
-  claim every address: Address {
-    (any part in result.own_parts { part.start <= address < part.end })
-      == any segment in library.segments {
-        segment.is_writable and any mapping in mappings {
-          has_own_byte(mapping, address, file, segment, base, page_size)
-        }
-      }
-  }
-
-  var place = Place { base }
-  for segment in library.segments {
-    if not segment.is_writable { continue }
-
-    for mapping in mappings {
-      own = mapping.own_part_of(file, segment, base, page_size)
-      if own != mapping.part_of(segment, base) { place.is_overlaid = true }
-
-      part = own else continue
-      if edit place.own_parts.last() is some(last) and last.end == part.start {
-        last = Span { start: last.start, end: part.end }
-      } else {
-        place.own_parts.push(part)
-      }
-    }
-  }
-
-  place
 }

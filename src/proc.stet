@@ -7,7 +7,8 @@ import unix { Process }
 import ./blocks { Blocks }
 import ./compare { Differences, Row }
 import ./elf { Library, Segment }
-import ./maps { FileIdentity, Place }
+import ./maps { FileIdentity }
+import ./own_data { OwnData }
 import ./pagemap { Load, entry_size }
 import ./spans { PageSize, Span }
 
@@ -164,19 +165,19 @@ fn read_original(file: io.File, segment: Segment, piece: Span) -> List<u8> {
 fn Measurement.add_load(
   edit self,
   folder: Path,
-  place: Place,
+  own: OwnData,
   library: Library,
   page_size: PageSize,
   original: Original?,
 ) {
-  base = place.base
+  base = own.base
   var load = Load { base }
   for segment in library.segments {
     if not segment.is_writable { continue }
 
     skip = (base + segment.span.start) / page_size * entry_size
     flags = read_part("{folder}/pagemap", skip, segment.span.page_count(page_size) * entry_size)
-    entries = pagemap.entries_within(place.own_parts, segment, flags, page_size)
+    entries = pagemap.entries_within(own.parts, segment, flags, page_size)
     load.add_segment(segment, entries, page_size)
 
     Original { file, blocks } = original else continue
@@ -193,14 +194,14 @@ fn Measurement.add_load(
   @loads.push(load)
 }
 
-fn find_places(
+fn own_data_by_load(
   mappings: [maps.Mapping],
   file: FileIdentity,
   library: Library,
   page_size: PageSize,
-) -> List<Place> {
+) -> List<OwnData> {
   bases = maps.find_loads(mappings, file, library, page_size)
-  bases.map(base => Place.of(mappings, file, library, base, page_size))
+  bases.map(base => OwnData.of(mappings, file, library, base, page_size))
 }
 
 fn measure(
@@ -211,32 +212,31 @@ fn measure(
   original: Original?,
 ) -> Measurement {
   (folder, mappings) = find_memory(pid)
-  places = find_places(mappings, file, library, page_size)
-  if places.is_empty() {
+  owned = own_data_by_load(mappings, file, library, page_size)
+  if owned.is_empty() {
     if maps.has_older_copy(mappings, file) { fail Omission.older_copy }
     if maps.has_unclear_load(mappings, file, library, page_size) { fail Omission.too_little_left }
     fail Omission.not_loaded
   }
 
-  var found = Measurement { is_overlaid: places.any(place => place.is_overlaid) }
+  var found = Measurement { is_overlaid: owned.any(own => own.is_overlaid) }
   var failure: Unreadable? = none
-  for place in places {
-    found.add_load(folder, place, library, page_size, original) catch Unreadable(e) {
+  for own in owned {
+    found.add_load(folder, own, library, page_size, original) catch Unreadable(e) {
       failure = e
       break
     }
   }
 
+  // Locking other memory that's in the library's place copies none of its pages, so only a lock on
+  // its own bytes counts.
   locked = read_locked(folder) catch Omission(:gone) { fail Omission.changed }
-  is_locked = places.any(place => {
-    not Place.of(locked, file, library, place.base, page_size).own_parts.is_empty()
-  })
-
+  is_locked = owned.any(own => own_data.is_in_any(locked, file, library, own.base, page_size))
   for edit load in found.loads { load.is_locked = is_locked }
 
   // After an exit, an exec or a dlclose, what was read is missing, or it describes other memory.
   later_mappings = read_maps(folder) catch Omission(_) { fail Omission.changed }
-  if find_places(later_mappings, file, library, page_size) != places { fail Omission.changed }
+  if own_data_by_load(later_mappings, file, library, page_size) != owned { fail Omission.changed }
   if failure is some(reason) {
     if reason.is_refusal() { fail Omission.denied }
     fail reason
