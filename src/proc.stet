@@ -7,6 +7,7 @@ import unix { Process }
 import ./blocks { Blocks }
 import ./compare { Differences, Row }
 import ./elf { Library, Segment }
+import ./locate
 import ./maps { FileIdentity }
 import ./own_data { OwnData }
 import ./pagemap { Load, entry_size }
@@ -194,14 +195,21 @@ fn Measurement.add_load(
   @loads.push(load)
 }
 
-fn own_data_by_load(
+// Returns what each load has of the library's data, or fails with the reason that there's none.
+fn find_loads(
   mappings: [maps.Mapping],
   file: FileIdentity,
   library: Library,
   page_size: PageSize,
 ) -> List<OwnData> {
-  bases = maps.find_loads(mappings, file, library, page_size)
-  bases.map(base => OwnData.of(mappings, file, library, base, page_size))
+  found = locate.search(mappings, file, library, page_size)
+  if found.bases.is_empty() {
+    if maps.has_older_copy(mappings, file) { fail Omission.older_copy }
+    if found.has_unclear_load { fail Omission.too_little_left }
+    fail Omission.not_loaded
+  }
+
+  found.bases.map(base => OwnData.of(mappings, file, library, base, page_size))
 }
 
 fn measure(
@@ -212,13 +220,7 @@ fn measure(
   original: Original?,
 ) -> Measurement {
   (folder, mappings) = find_memory(pid)
-  owned = own_data_by_load(mappings, file, library, page_size)
-  if owned.is_empty() {
-    if maps.has_older_copy(mappings, file) { fail Omission.older_copy }
-    if maps.has_unclear_load(mappings, file, library, page_size) { fail Omission.too_little_left }
-    fail Omission.not_loaded
-  }
-
+  owned = find_loads(mappings, file, library, page_size)
   var found = Measurement { is_overlaid: owned.any(own => own.is_overlaid) }
   var failure: Unreadable? = none
   for own in owned {
@@ -235,8 +237,11 @@ fn measure(
   for edit load in found.loads { load.is_locked = is_locked }
 
   // After an exit, an exec or a dlclose, what was read is missing, or it describes other memory.
-  later_mappings = read_maps(folder) catch Omission(_) { fail Omission.changed }
-  if own_data_by_load(later_mappings, file, library, page_size) != owned { fail Omission.changed }
+  later = find_loads(read_maps(folder), file, library, page_size) catch Omission(_) {
+    fail Omission.changed
+  }
+
+  if later != owned { fail Omission.changed }
   if failure is some(reason) {
     if reason.is_refusal() { fail Omission.denied }
     fail reason
