@@ -22,9 +22,9 @@ pub data Arrangement {
 // Returns whether a block is likely to cost less pinned than packed. Packing adds a page to each
 // run of copied pages, while pinning may add one for an owner that copied all of the block.
 // Each owner's pages have to be in order.
-fn is_sparse(span: Span, owners: [List<Address>], page_size: PageSize) -> Bool {
+fn is_sparse(span: Span, unlocked: [List<Address>], page_size: PageSize) -> Bool {
   var runs = 0, wholes = 0
-  for copied in owners {
+  for copied in unlocked {
     first = copied.partition_point(page => page < span.first_page(page_size))
     end = copied.partition_point(page => page <= span.last_page(page_size))
     if end - first == span.page_count(page_size) {
@@ -49,14 +49,14 @@ fn pins_for_large(
   blocks: Blocks,
   groups: [Group],
   needs: [Need],
-  owners: [List<Address>],
+  unlocked: [List<Address>],
   page_size: PageSize,
 ) -> List<Set<Size>> {
   if not groups.has(:written_large) { return [] }
 
   // Pinning just the sparse blocks lets the other large ones be packed. Pinning all but the small
   // written ones keeps together whatever else shares a copied page now.
-  in_order = owners.map(copied => copied.sorted())
+  in_order = unlocked.map(copied => copied.sorted())
   var sparse = Set<Size>(), all_but_small = Set<Size>()
   for at, block in blocks.all {
     if groups[at] == :written or not can_pin(block, needs[at], page_size) { continue }
@@ -74,9 +74,9 @@ fn pins_for_large(
 data Circle { owner_count: Size, pages: List<Size> }
 
 // Returns the circles, with the most owners first.
-fn circles_of(owners: [List<Address>], pages: [CopiedPage]) -> List<Circle> {
+fn circles_of(unlocked: [List<Address>], pages: [CopiedPage]) -> List<Circle> {
   var copiers = Map<Address, List<Size>>()
-  for owner, copied in owners {
+  for owner, copied in unlocked {
     for page in copied { copiers.get_or_insert(page, []).push(owner) }
   }
 
@@ -90,45 +90,70 @@ fn circles_of(owners: [List<Address>], pages: [CopiedPage]) -> List<Circle> {
   circles.sorted_by(circle => -circle.owner_count)
 }
 
-// Returns the arrangements that are worth estimating, with the plainest first.
-pub fn worth_trying(
+// An order for the written blocks, and those that may be worth pinning along with it. With no
+// circles, they're all packed together.
+data Order { circles: Map<Size, Size> = Map(), written_by_some: Set<Size> = Set() }
+
+// A block is in the first circle that may write it. Pinning those that only some write keeps their
+// cost as it is, however the writers overlap.
+fn order_by(
+  ranked: [Circle],
   blocks: Blocks,
-  groups: [Group],
   needs: [Need],
-  owners: [List<Address>],
   pages: [CopiedPage],
   page_size: PageSize,
-) -> List<Arrangement> {
-  var found: List<Arrangement> = [Arrangement {}]
-  for_large = pins_for_large(blocks, groups, needs, owners, page_size)
-  for pins in for_large {
-    found.push(Arrangement { pins })
-    found.push(Arrangement { pins, starts_new_page: true })
-  }
-
-  ranked = circles_of(owners, pages)
-  if ranked.size <= 1 { return found }
-
-  // A block is in the first circle that may write it. Pinning those that only some write keeps
-  // their cost as it is, however the writers overlap.
-  var circles = Map<Size, Size>(), written_by_some = Set<Size>()
+) -> Order {
+  var order = Order {}
   for rank, circle in ranked {
     for suspect in circle.pages.flat_map(page => pages[page].possible_writes(blocks)) {
       at = suspect.block
-      _ = circles.get_or_insert(at, rank)
+      _ = order.circles.get_or_insert(at, rank)
       is_by_some = circle.owner_count < ranked[0].owner_count
       if is_by_some and can_pin(blocks.all[at], needs[at], page_size) {
-        _ = written_by_some.add(at)
+        _ = order.written_by_some.add(at)
       }
     }
   }
 
-  var choices: List<Set<Size>> = [Set()]
-  choices += for_large
-  for pins in copy choices { choices.push_unique(pins.union(written_by_some)) }
-  for pins in choices {
-    found.push(Arrangement { pins, circles })
-    found.push(Arrangement { pins, circles, starts_new_page: true })
+  order
+}
+
+// Returns each order with each set of pins, with and without a new page, and with the plainest
+// first. `unlocked` has each owner's copies that a layout may save, and `pages` has just their
+// pages.
+pub fn worth_trying(
+  blocks: Blocks,
+  groups: [Group],
+  needs: [Need],
+  unlocked: [List<Address>],
+  pages: [CopiedPage],
+  page_size: PageSize,
+) -> List<Arrangement> {
+  var orders: List<Order> = [Order {}]
+  ranked = circles_of(unlocked, pages)
+  if ranked.size > 1 {
+    orders.push(order_by(ranked, blocks, needs, pages, page_size))
+  }
+
+  var for_any_order: List<Set<Size>> = [Set()]
+  for_any_order += pins_for_large(blocks, groups, needs, unlocked, page_size)
+
+  var found = List<Arrangement>()
+  for order in orders {
+    var pin_sets = copy for_any_order
+    if not order.written_by_some.is_empty() {
+      for pins in for_any_order { pin_sets.push_unique(pins.union(order.written_by_some)) }
+    }
+
+    for pins in pin_sets {
+      // The plainest has no gaps, since nothing is pinned and nobody's writes have to be kept
+      // apart.
+      is_plainest = found.is_empty()
+      found.push(Arrangement { pins, circles: order.circles })
+      if not is_plainest {
+        found.push(Arrangement { pins, circles: order.circles, starts_new_page: true })
+      }
+    }
   }
 
   found

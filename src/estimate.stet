@@ -40,11 +40,11 @@ fn moved_clearing(
   if file_end % page_size == 0 { none } else { file_end / page_size }
 }
 
-// `places` has each block's new place, and `pages` has each page that any of the owners copied. Any
-// other copies that it counts are taken to stay.
+// `places` has each block's new place, `pages` has every copy, and `unlocked` has each owner's that
+// a layout may save. The others are taken to stay.
 pub fn copies_after(
   places: [Span],
-  owners: [List<Address>],
+  unlocked: [List<Address>],
   pages: [CopiedPage],
   blocks: Blocks,
   library: Library,
@@ -63,8 +63,8 @@ pub fn copies_after(
     }
   }
 
-  staying = pages.sum(page => page.copies) - owners.sum(copied => copied.size)
-  staying + owners.sum(copied => {
+  staying = pages.sum(page => page.copies) - unlocked.sum(copied => copied.size)
+  staying + unlocked.sum(copied => {
     if copied.is_empty() { return 0 }
 
     var after = copy new_for_all

@@ -16,14 +16,14 @@ import ./suspects { CopiedPage }
 pub data Proposal {
   places: List<Span>,
   alignments: List<Alignment>,
-  groups: List<Group>,
-  copies_after: Int,  // the estimate
+  printed_groups: List<Group>,  // by every copied page, so not always those that gave the order
+  copies_after: Int,            // the estimate
 }
 
-// Returns the pages that any of these owners has copied.
-fn pages_of(owners: [List<Address>], pages: [CopiedPage]) -> List<CopiedPage> {
+// Returns the pages that have a copy that a layout may save.
+fn savable_pages(unlocked: [List<Address>], pages: [CopiedPage]) -> List<CopiedPage> {
   var owned = Set<Address>()
-  for copied in owners { owned.extend(copied) }
+  for copied in unlocked { owned.extend(copied) }
   pages.filter(page => owned.has(page.page))
 }
 
@@ -42,25 +42,28 @@ fn best_layout(
   needs: [Need],
   blocks: Blocks,
   hints: Hints,
-  owners: [List<Address>],
+  unlocked: [List<Address>],
   pages: [CopiedPage],
   library: Library,
   page_size: PageSize,
 ) -> (List<Span>, Int) {
   claim if succeeds { is_valid(result.0, needs) }
 
-  // The order goes by just the pages where there's something to save.
-  movable = pages_of(owners, pages)
-  groups = groups_of(blocks, hints, movable, library, page_size)
+  // The order goes by just the pages where there's something to save. So a block that's written on
+  // a page that only a locked process has copied is ordered as if that page were still shared.
+  savable = savable_pages(unlocked, pages)
+  ordering_groups = groups_of(blocks, hints, savable, library, page_size)
+  candidates =
+    arrangements.worth_trying(blocks, ordering_groups, needs, unlocked, savable, page_size)
   var best: (List<Span>, Int)? = none
-  for arrangement in arrangements.worth_trying(blocks, groups, needs, owners, movable, page_size) {
+  for arrangement in candidates {
     var layout = Layout.new(needs)
     for position in 0..library.sections.size {
-      place_section(edit layout, position, blocks, groups, arrangement, library, page_size)
+      place_section(edit layout, position, blocks, ordering_groups, arrangement, library, page_size)
     }
 
     places = layout.finish()
-    copies = estimate.copies_after(places, owners, pages, blocks, library, page_size)
+    copies = estimate.copies_after(places, unlocked, pages, blocks, library, page_size)
 
     // The first wins a tie, so nothing is pinned unless that saves something.
     if best is some((_, fewest)) and fewest <= copies { continue }
@@ -70,11 +73,11 @@ fn best_layout(
   best else panic("there's always an arrangement")
 }
 
-// `pages` has every copy, and `owners` has those that a layout may save.
+// `pages` has every copy, and `unlocked` has each owner's that a layout may save.
 pub fn propose(
   blocks: Blocks,
   hints: Hints,
-  owners: [List<Address>],
+  unlocked: [List<Address>],
   pages: [CopiedPage],
   library: Library,
   page_size: PageSize,
@@ -123,12 +126,12 @@ pub fn propose(
   }
 
   claim if succeeds {
-    result.groups == groups_of(blocks, hints, pages, library, page_size)
+    result.printed_groups == groups_of(blocks, hints, pages, library, page_size)
   }
 
-  groups = groups_of(blocks, hints, pages, library, page_size)
+  printed_groups = groups_of(blocks, hints, pages, library, page_size)
   needs = needs_of(blocks, hints, library)
   alignments = alignments_of(blocks, hints)
-  (places, copies_after) = best_layout(needs, blocks, hints, owners, pages, library, page_size)
-  Proposal { places, alignments, groups, copies_after }
+  (places, copies_after) = best_layout(needs, blocks, hints, unlocked, pages, library, page_size)
+  Proposal { places, alignments, printed_groups, copies_after }
 }

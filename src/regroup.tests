@@ -166,7 +166,7 @@ test "hints that only say what's constant make those quiet, and hide no other's 
   old_starts = variables.map(variable => variable.1)
   owners = List.filled_by(3, process => written_pages(drawn, process, old_starts, 0x4800))
   (blocks, proposal) = proposal_for(Sample { variables }.library(), hint_text, owners)
-  groups = proposal.groups
+  groups = proposal.printed_groups
   for at, start in old_starts {
     block = blocks.all.find_where(each => each.span.start == start) else panic("each is a block")
     if drawn[at].writes.all(write => write is none) { expect groups[block] == :quiet }

@@ -135,7 +135,7 @@ fn layout_table(proposal: Proposal, blocks: Blocks, library: Library) -> Text {
       "{proposal.places[at].size()}",
       "{proposal.alignments[at]}",
       library.sections[block.section].name,
-      proposal.groups[at].label,
+      proposal.printed_groups[at].label,
       names(block, block.span),
     ])
   }
@@ -316,7 +316,7 @@ pub fn chance_alignments(
 ) -> Text? {
   var found = List<Size>()
   for at, block in blocks.all {
-    if proposal.groups[at] != :written or block.is_unnamed() { continue }
+    if proposal.printed_groups[at] != :written or block.is_unnamed() { continue }
 
     alignment = proposal.alignments[at]
     if block.span.size() < page_size <= alignment and hints.alignments.get(at) != alignment {
