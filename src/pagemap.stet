@@ -321,7 +321,8 @@ fn forked_by_family(loads: [Load]) -> Map<Int, Set<Address>> {
 }
 
 // Returns the pages that each owner has copied. The flags don't say which relatives share a forked
-// copy, so all of a family's count as one owner's, which is the least that they can cost.
+// copy, so all of a family's count as one owner's, which is the least that they can cost. The
+// loads come first, and then the families, in the order of their first loads.
 pub fn copies_by_owner(loads: [Load]) -> List<List<Address>> {
   // Each load owns its own copies, each later owner has one family's forked ones, and none has a
   // page twice.
@@ -368,14 +369,14 @@ pub fn copies_by_owner(loads: [Load]) -> List<List<Address>> {
 // Returns each owner's copies, but for those that a locked process has or shares. The kernel copies
 // a locked page whether or not it's written, so no layout can be counted on to save one.
 pub fn unlocked_copies(loads: [Load]) -> List<List<Address>> {
-  var owners = List<List<Address>>()
+  var owners = copies_by_owner(loads)
+  families = Set.of(loads.map(load => load.base)).keys()
   for at, load in loads {
-    if not load.is_locked { owners.push(own_pages(at, loads).keys()) }
-  }
+    if not load.is_locked { continue }
 
-  locked = forked_by_family(loads.filter(load => load.is_locked))
-  for base, pages in forked_by_family(loads) {
-    owners.push(pages.difference(locked.get(base) else Set()).keys())
+    owners[at].clear()
+    family = families.find(load.base) else panic("each load has a family")
+    owners[loads.size + family].retain(page => not load.forked_copies.has(page))
   }
 
   owners

@@ -49,6 +49,12 @@ test "a load that has no relatives pays for its pages in swap as for any others"
     == [[1, 2, 6], [1, 2], [], []]
 }
 
+test "a locked load's copies, and those that it shares with its own family, can't be saved" {
+  locked = Load { ..load_of("fc.w..", 4096), is_locked: true }
+  loads = [load_of("f.c...", 8192), load_of("f.....", 8192), locked, load_of("fcfw..", 4096)]
+  expect unlocked_copies(loads) == [[3], [], [], [2], [1], [3]]
+}
+
 // What processes may do, with the four pages that come from the file. A `process` picks one of
 // them.
 type Page = Int where 0 <= it < 4
