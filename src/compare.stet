@@ -3,6 +3,7 @@
 import ./blocks { Blocks }
 import ./elf { Library }
 import ./hints { Hints, first_label }
+import ./loader { is_written_by_loader, undo_loader_writes }
 import ./spans { Address, PageSize, Span }
 import ./suspects { CopiedPage }
 
@@ -64,44 +65,6 @@ pub fn Differences.unaccounted(self, pages: [CopiedPage]) -> List<Address> {
   differing = Set.of(@by_row.keys().map(row => row.page))
   unexplained = pages.filter(each => not each.is_explained()).map(each => each.page)
   unexplained.filter(page => not differing.has(page)).sorted()
-}
-
-pub spec fn is_written_by_loader(address: Int, library: Library) -> Bool {
-  (any word in library.relocations { word <= address < word + library.word_size })
-    or any span in library.wide_writes { span.start <= address < span.end }
-}
-
-// Gives the bytes from `start` to `end` their original values back, where they're in the piece.
-fn undo(edit memory: [u8], original: [u8], piece: Span, start: Int, end: Int) {
-  require memory.size == piece.size() and original.size == piece.size()
-  claim every at in 0..memory.size {
-    memory[at] == if start <= piece.start + at < end { original[at] } else { (old memory)[at] }
-  }
-
-  for address in max(start, piece.start)..min(end, piece.end) {
-    memory[address - piece.start] = original[address - piece.start]
-  }
-}
-
-fn undo_loader_writes(edit memory: [u8], original: [u8], piece: Span, library: Library) {
-  require memory.size == piece.size() and original.size == piece.size()
-  claim every at in 0..memory.size {
-    memory[at]
-      == if is_written_by_loader(piece.start + at, library) {
-        original[at]
-      } else {
-        (old memory)[at]
-      }
-  }
-
-  first = library.relocations.partition_point(word => word + library.word_size <= piece.start)
-  end = library.relocations.partition_point(word => word < piece.end)
-  for at in first..end {
-    word = library.relocations[at]
-    undo(edit memory, original, piece, word, word + library.word_size)
-  }
-
-  for span in library.wide_writes { undo(edit memory, original, piece, span.start, span.end) }
 }
 
 // A byte that's the block's own and is on the page isn't as the file has it, and the loader didn't

@@ -1,18 +1,19 @@
 // Matches copied pages to the blocks on them. The flags only say that something on a page was
 // written, so a block is never more than a suspect, even if there's a clue against it.
-import ./blocks { Blocks, holds }
+import ./blocks { Block, Blocks, holds }
 import ./elf { Library }
-import ./hints { Hints }
+import ./hints { Behavior, Hints }
+import ./loader
 import ./spans { Address, PageSize, Span }
 
 pub table Clue | label: Str {
-  hinted       | "changes"    // the developer says that it changes
+  changes      | "changes"    // the developer says that it changes
   relocated    | "relocated"  // the loader writes to this part of it
   constant     | "constant"   // the developer says that it never changes
   no_clue      | ""
 }
 
-fn Clue.is_of_a_write(self) -> Bool { self is :hinted | :relocated }
+fn Clue.is_of_a_write(self) -> Bool { self is :changes | :relocated }
 
 pub data Suspect {
   block: Size,  // its position among the blocks
@@ -28,7 +29,8 @@ pub data CopiedPage {
 }
 
 pub spec fn has_known_writer(page: CopiedPage) -> Bool {
-  page.is_cleared_by_loader or any suspect in page.suspects { suspect.clue is :hinted | :relocated }
+  page.is_cleared_by_loader
+    or any suspect in page.suspects { suspect.clue is :changes | :relocated }
 }
 
 // Returns whether something is known to write to the page. If not, the hints may be missing a name.
@@ -47,7 +49,7 @@ pub fn CopiedPage.refutes_a_hint(self) -> Bool {
 
 pub spec fn may_be_written(suspect: Suspect, page: CopiedPage, blocks: Blocks) -> Bool {
   if has_known_writer(page) {
-    suspect.clue is :hinted | :relocated
+    suspect.clue is :changes | :relocated
       or blocks.all.get(suspect.block) is some(block) and block.symbols.size == 0
   } else {
     suspect.clue != :constant or every other in page.suspects { other.clue == :constant }
@@ -132,22 +134,17 @@ pub spec fn has_its_clue(suspect: Suspect, blocks: Blocks, library: Library, hin
   is_relocated = library.relocates(suspect.part)
     or is_zeros and library.relocates(block.span)
     or behavior == :constant and any span in library.wide_writes { span.overlaps(suspect.part) }
-  (suspect.clue == :hinted) == (behavior == :changes)
+  (suspect.clue == :changes) == (behavior == :changes)
     and (suspect.clue == :constant) == (behavior == :constant and not is_relocated)
     and (suspect.clue == :no_clue) == (behavior is none and not is_relocated)
 }
 
-fn clue_for(at: Size, part: Span, blocks: Blocks, library: Library, hints: Hints) -> Clue {
-  if hints.says(at, :changes) { return :hinted }
+fn clue_for(behavior: Behavior?, part: Span, block: Block, library: Library) -> Clue {
+  if behavior == :changes { return :changes }
 
-  // Only a program has a relocation in .bss, to have all of a library's variable copied there.
-  block = blocks.all[at]
-  written = if library.sections[block.section].is_zero_filled { block.span } else { part }
-  if library.relocates(written) { return :relocated }
-  if not hints.says(at, :constant) { return :no_clue }
-
-  // The hint says nothing of the loader, which copies all of a constant table into a program.
-  if library.wide_writes.any(span => span.overlaps(part)) { :relocated } else { :constant }
+  is_constant = behavior == :constant
+  if loader.is_relocated(part, block, is_constant, library) { return :relocated }
+  if is_constant { :constant } else { :no_clue }
 }
 
 fn suspects_on(
@@ -168,17 +165,14 @@ fn suspects_on(
 
   (first, end) = blocks.on_page(page, page_size)
   List.filled_by(end - first, offset => {
-    span = blocks.all[first + offset].span
+    at = first + offset
+    block = blocks.all[at]
     part = Span {
-      start: max(span.start, page * page_size),
-      end: min(span.end, (page + 1) * page_size),
+      start: max(block.span.start, page * page_size),
+      end: min(block.span.end, (page + 1) * page_size),
     }
 
-    Suspect {
-      block: first + offset,
-      part,
-      clue: clue_for(first + offset, part, blocks, library, hints),
-    }
+    Suspect { block: at, part, clue: clue_for(hints.behaviors.get(at), part, block, library) }
   })
 }
 
