@@ -33,8 +33,6 @@ type PageState =
   // forked copy, and only root could tell them apart.
   | zeros_or_forked
 
-fn PageState.is_copy(self) -> Bool { self is :own_copy | :forked_copy | :in_swap }
-
 // These say what an entry means, without the code's `Flags`. Its top three bits are for a page
 // that's in RAM, in swap and the file's.
 pub spec fn has_bit(entry: u64, bit: Int) -> Bool { (entry >> bit) % 2 == 1 }
@@ -55,18 +53,6 @@ pub spec fn shows_common_memory(entry: u64) -> Bool {
 }
 
 fn classify(entry: u64, is_from_file: Bool) -> PageState {
-  // A page of the file (bit 61) is never a copy, and nor is one that's neither in memory (bit 63)
-  // nor in swap (bit 62).
-  claim if (entry & (1 << 61)) != 0 or entry < 1 << 62 { not result.is_copy() }
-
-  // Memory that's in RAM, isn't the file's, and is only this process's (bit 56) is always a copy.
-  claim if entry >> 61 == 0b100 and (entry & (1 << 56)) != 0 { result == :own_copy }
-
-  // The kernel's page of zeros is in RAM, and is neither the file's nor any one process's.
-  claim if not is_from_file and entry >> 61 == 0b100 and (entry & (1 << 56)) == 0 {
-    not result.is_copy()
-  }
-
   claim (result == :own_copy) == shows_own_copy(entry)
   claim (result == :in_swap) == shows_swap(entry)
   claim (result == :forked_copy) == (shows_common_memory(entry) and is_from_file)

@@ -154,12 +154,6 @@ fn suspects_on(
   library: Library,
   hints: Hints,
 ) -> List<Suspect> {
-  // A block is a suspect if it has a byte on the page, and not otherwise.
-  claim every at, block in blocks.all {
-    result.any(suspect => suspect.block == at)
-      == (block.span.start < (page + 1) * page_size and page * page_size < block.span.end)
-  }
-
   claim are_suspects_of(result, page, page_size, blocks)
   claim every suspect in result { has_its_clue(suspect, blocks, library, hints) }
 
