@@ -13,7 +13,7 @@ import ./pagemap
 import ./proc { Original, Pid, Survey }
 import ./regroup
 import ./report
-import ./suspects
+import ./suspects { CopiedPage }
 
 // Finds the variables that may be keeping a library's pages from being shared.
 type Command =
@@ -133,29 +133,6 @@ fn measure(
   survey
 }
 
-fn list_pages(named: cli.File, options: Pages) -> Text {
-  claim if not options.compare { proc.read_memory never called }
-
-  (library, opened) = open_library(named)
-  blocks = Blocks.of(library)
-  given = read_hints(options.hints, blocks)
-  survey = measure(options.pids, opened, library, blocks, options.compare)
-  owners = pagemap.copies_by_owner(survey.loads)
-  pages = suspects.copied_pages(owners, survey.page_size, blocks, library, given)
-  report.costly_pages(survey, pages, blocks, library)
-}
-
-fn draft_hints(named: cli.File, options: Draft) -> Text {
-  (library, opened) = open_library(named)
-  blocks = Blocks.of(library)
-  given = read_hints(options.hints, blocks)
-  survey = measure(options.pids, opened, library, blocks, compares: true)
-  differences = survey.differences else panic("memory was compared")
-  owners = pagemap.copies_by_owner(survey.loads)
-  pages = suspects.copied_pages(owners, survey.page_size, blocks, library, given)
-  report.drafted_hints(survey, differences, pages, blocks, given)
-}
-
 fn hint_what_differs(
   edit given: Hints,
   differences: Differences,
@@ -177,26 +154,63 @@ fn hint_what_differs(
   given.state(missed, :changes)
 }
 
-fn plan_layout(named: cli.File, options: Plan) -> Text {
-  claim if not options.compare { proc.read_memory never called }
+// What a command does about the processes' memory.
+type Comparison =
+  | skipped
+  | reported
+  | taken_as_hints  // each variable that differs is taken to change
 
+// What every command starts from.
+data Findings {
+  library: Library,
+  blocks: Blocks,
+  hints: Hints,
+  survey: Survey,
+  pages: List<CopiedPage>,
+}
+
+fn examine(
+  named: cli.File,
+  hints_file: cli.File?,
+  chosen: [Pid],
+  comparison: Comparison,
+) -> Findings {
   (library, opened) = open_library(named)
   blocks = Blocks.of(library)
-  var given = read_hints(options.hints, blocks)
-  survey = measure(options.pids, opened, library, blocks, options.compare)
-  if survey.differences is some(differences) {
-    hint_what_differs(edit given, differences, blocks, notes_missed: options.hints is not none)
+  var given = read_hints(hints_file, blocks)
+  survey = measure(chosen, opened, library, blocks, compares: comparison != :skipped)
+  if comparison == :taken_as_hints and survey.differences is some(differences) {
+    hint_what_differs(edit given, differences, blocks, notes_missed: hints_file is not none)
   }
 
   owners = pagemap.copies_by_owner(survey.loads)
   pages = suspects.copied_pages(owners, survey.page_size, blocks, library, given)
+  Findings { library, blocks, hints: given, survey, pages }
+}
+
+fn list_pages(named: cli.File, options: Pages) -> Text {
+  claim if not options.compare { proc.read_memory never called }
+
+  comparison: Comparison = if options.compare { :reported } else { :skipped }
+  found = examine(named, options.hints, options.pids, comparison)
+  report.costly_pages(found.survey, found.pages, found.blocks, found.library)
+}
+
+fn draft_hints(named: cli.File, options: Draft) -> Text {
+  found = examine(named, options.hints, options.pids, :reported)
+  differences = found.survey.differences else panic("memory was compared")
+  report.drafted_hints(found.survey, differences, found.pages, found.blocks, found.hints)
+}
+
+fn plan_layout(named: cli.File, options: Plan) -> Text {
+  claim if not options.compare { proc.read_memory never called }
+
+  comparison: Comparison = if options.compare { :taken_as_hints } else { :skipped }
+  Findings { library, blocks, hints: given, survey, pages } =
+    examine(named, options.hints, options.pids, comparison)
+  unlocked = pagemap.unlocked_copies(survey.loads)
   proposal = regroup.propose(
-    blocks,
-    given,
-    pagemap.unlocked_copies(survey.loads),
-    pages,
-    library,
-    survey.page_size,
+    blocks, given, unlocked, pages, library, survey.page_size,
   ) catch TooLarge(_) {
     fail Failure {
       trouble: :bad_input,
