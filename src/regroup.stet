@@ -49,8 +49,8 @@ fn best_layout(
 ) -> (List<Span>, Int) {
   claim if succeeds { is_valid(result.0, needs) }
 
-  // The order goes by just the pages where there's something to save. So a block that's written on
-  // a page that only a locked process has copied is ordered as if that page were still shared.
+  // The order goes by just the pages where there's something to save. So a page that only a locked
+  // process has copied can make a block `written` in the plan, and yet not move it.
   savable = savable_pages(unlocked, pages)
   ordering_groups = groups_of(blocks, hints, savable, library, page_size)
   candidates =

@@ -1,6 +1,6 @@
 // Matches copied pages to the blocks on them. The flags only say that something on a page was
 // written, so a block is never more than a suspect, even if there's a clue against it.
-import ./blocks { Block, Blocks, holds }
+import ./blocks { Block, Blocks }
 import ./elf { Library }
 import ./hints { Behavior, Hints }
 import ./loader
