@@ -4,7 +4,7 @@ set -eu
 . "$(dirname "$0")/harness.inc"
 
 # The commands for the script, as README.md gives them. Only the files' names are changed.
-sed -n '/^### By a script/,/^### Limits/s/^    //p' "$example/../README.md" |
+sed -n '/^### By a script/,/^## Limits/s/^    //p' "$example/../README.md" |
   sed 's/\.\.\/example\/store\.c/session.c/; s/\.\.\/example/"$example"/' > commands
 
 begin "a library that clears its .bss" 3 ""
