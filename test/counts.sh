@@ -29,7 +29,8 @@ for layout in -fuse-ld=bfd -fuse-ld=gold -Wl,-z,norelro -Wl,-z,now -Wl,-z,max-pa
   [ "$(grep -c " changes " out)" = 10 ] || fail "a counter isn't listed"
 done
 
-# A parent and its child share what was copied before the fork, and pages that are only read are free.
+# A parent and its child share what was copied before the fork, and pages that are only read are
+# free.
 begin "a fork" 0 ""
 cat > forker.c <<'C'
 #include <stdio.h>
@@ -68,7 +69,8 @@ load libtext.so
 for command in pages plan; do
   run $command libtext.so --hints hints
   expect_text out ': 2 private copies'
-  expect_text notes "the library has text relocations, and the copies that they cause aren't counted"
+  expect_text notes \
+    "the library has text relocations, and the copies that they cause aren't counted"
 done
 
 begin "text relocations that were only allowed" 1 -Wl,-z,notext

@@ -12,7 +12,8 @@ lld=$(lld_flags)
 for seed in ${SEEDS:-$(seq 7001 7020)}; do
   for linker in -fuse-ld=bfd -fuse-ld=gold ${lld:+"$lld"}; do
     begin "seed $seed" 3 "$linker"
-    draw "$seed" -v objects=$((seed % 3 == 0)) -v by_order="$([ "$linker" = -fuse-ld=bfd ] || echo 1)"
+    draw "$seed" -v objects=$((seed % 3 == 0)) \
+      -v by_order="$([ "$linker" = -fuse-ld=bfd ] || echo 1)"
     load libold.so
 
     measure hints --hints hints

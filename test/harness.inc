@@ -18,6 +18,8 @@
 #   warnings    what the compiler and the linker have said
 #   hints       what `plan` reads
 #   plan        what `plan` writes
+#   ready       the pipe on which a process says that it has started
+# The programs helper, family, written and locker are built there too.
 tests=$(cd "$(dirname "$0")" && pwd)
 example=$(cd "$tests/../example" && pwd)
 
@@ -156,7 +158,8 @@ expect_rows() {
   word=$1
   shift
   for name in "$@"; do
-    found=$(sed -n "s/^  0x.* \.[a-z.]*  *\([a-z ]*\)  $name\$/[\1]/p" out | sed 's/ *]/]/' | sort -u)
+    found=$(sed -n "s/^  0x.* \.[a-z.]*  *\([a-z ]*\)  $name\$/[\1]/p" out |
+      sed 's/ *]/]/' | sort -u)
     [ "$found" = "[$word]" ] || fail "expected [$word] for $name, but got: $found"
   done
 }
@@ -169,7 +172,8 @@ expect_sequence() {
 
 # Usage: expect_locked COUNT. The notes have to count that many processes that have locked the data.
 expect_locked() {
-  found=$(sed -n "s/.*note: \([0-9]*\) process.* locked .*whether or not they're written.*/\1/p" notes)
+  found=$(grep "whether or not they're written" notes |
+    sed -n 's/.*note: \([0-9]*\) process.* locked .*/\1/p')
   [ "${found:-0}" = "$1" ] || fail "expected a note on $1 that are locked, but got: $(cat notes)"
 }
 
@@ -178,8 +182,9 @@ expect_locked() {
 expect_all_writes_known() {
   grep -q '^  0x' "$1" || return 0
   [ -e written ] || cc -o written "$tests/written.c" -ldl
-  addresses=$(for role in $(seq "$processes"); do ROLE=$role ./written "./$library" || exit; done) ||
-    fail "its memory couldn't be compared with its file"
+  addresses=$(for role in $(seq "$processes"); do
+    ROLE=$role ./written "./$library" || exit
+  done) || fail "its memory couldn't be compared with its file"
 
   missed=$({
     awk '/^  0x.*  written  / { print $2, $3 }' "$1" | while read -r old size; do

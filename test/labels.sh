@@ -21,7 +21,7 @@ measure pages
 expect_text out racing_views
 expect_no_text notes 'is stripped'
 
-begin "a hidden variable isn't the C runtime's, though gold lists it after that file" 1 -fuse-ld=gold
+begin "a hidden variable isn't the C runtime's, though gold lists it there" 1 -fuse-ld=gold
 write_example
 load libold.so -Dstatic='__attribute__((visibility("hidden")))' store.c
 measure pages

@@ -10,7 +10,7 @@ write_example() {
 }
 
 # Usage: write_store [DECLARATIONS STATEMENTS]. Twenty counters are each followed by a price list.
-# Then come the declarations, which the hints leave out, or else a cache that's written in 20 places.
+# Then come the declarations, which have no hints, or else a cache that's written in 20 places.
 write_store() {
   echo 'changes counter*' > hints
   if [ $# = 0 ]; then

@@ -47,7 +47,8 @@ check 'mlock(browse, 1)' 0 9
 plan_overlaid() {
   begin "other memory, and then $1" 3 -fuse-ld=bfd
   overlay='mmap(ring, 4096, PROT_READ | PROT_WRITE, MAP_SHARED | MAP_ANONYMOUS | MAP_FIXED, -1, 0)'
-  write_counters "$in_first_helper { $overlay; $1; }" 'char ring[4096] __attribute__((aligned(4096)));'
+  write_counters "$in_first_helper { $overlay; $1; }" \
+    'char ring[4096] __attribute__((aligned(4096)));'
   plan
   head -n 1 notes > first_note
   expect_text first_note 'note: 1 process has other memory'

@@ -4,6 +4,7 @@
 # These files are written:
 #   layout.ld, order  the linker's input, for each way
 #   warnings          all that awk, the compiler and the linker said on the way
+#   old_protections   what `protections` printed for the old library
 #   relinked          what `pages` prints for the new library
 
 # Prints what the last helper may do with each function and variable, and with the loader's tables.
